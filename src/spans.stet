@@ -1,0 +1,98 @@
+// Stretches of consecutive numbers, and sets made of them. They stand for positions on the sheet,
+// for the identities of lines, and for pages of the file.
+
+// The file format's numbers stop here, so that adding a few of them can't overflow.
+pub const max_index = 1 << 60
+
+pub type Index = Int where 0 <= it <= max_index
+
+// The numbers from `start` up to, but not including, `end`.
+pub data Span { start: Index, end: Index } where start <= end
+
+// Returns none if the span would reach past `max_index`.
+pub fn Span.sized(start: Index, size: Index) -> Span? {
+  Span { start, end: try Index.of(start + size) }
+}
+
+pub fn Span.size(self) -> Index { @end - @start }
+
+pub fn Span.is_empty(self) -> Bool { @start == @end }
+
+pub fn Span.has(self, number: Int) -> Bool { @start <= number < @end }
+
+// Returns the numbers that are in both spans, or none if there aren't any.
+pub fn Span.overlap(self, other: Span) -> Span? {
+  start = max(@start, other.start)
+  end = min(@end, other.end)
+  if start < end { Span { start, end } } else { none }
+}
+
+// A set of numbers. Its spans are in order and aren't empty, and no two of them touch.
+pub type SpanSet { pub readonly spans: List<Span> = [] }
+
+pub fn SpanSet.new() -> SpanSet { SpanSet {} }
+
+pub fn SpanSet.of(spans: [Span]) -> SpanSet {
+  var set = SpanSet()
+  for span in spans.sorted_by(each => each.start) { set.add(span) }
+  set
+}
+
+pub fn SpanSet.is_empty(self) -> Bool { @spans.is_empty() }
+
+// Returns the place of the first span that has `number` or a higher one.
+fn SpanSet.first_reaching(self, number: Int) -> Size {
+  @spans.partition_point(span => span.end <= number)
+}
+
+pub fn SpanSet.has(self, number: Int) -> Bool {
+  @spans.get(@first_reaching(number)) is some(span) and span.start <= number
+}
+
+pub fn SpanSet.overlaps(self, other: Span) -> Bool {
+  @spans.get(@first_reaching(other.start)) is some(span) and span.overlap(other) is not none
+}
+
+pub fn SpanSet.covers(self, other: Span) -> Bool {
+  other.is_empty()
+    or (@spans.get(@first_reaching(other.start)) is some(span) and span.overlap(other) == other)
+}
+
+// Returns the parts of the set that are inside `bounds`, in order.
+pub fn SpanSet.within(self, bounds: Span) -> List<Span> {
+  var parts = List<Span>()
+  for span in @spans[@first_reaching(bounds.start)..] {
+    parts.push(span.overlap(bounds) else break)
+  }
+
+  parts
+}
+
+pub fn SpanSet.add(edit self, added: Span) {
+  if added.is_empty() { return }
+
+  first = @spans.partition_point(span => span.end < added.start)
+  past = @spans.partition_point(span => span.start <= added.end)
+  if first == past { return @spans.insert(first, added) }
+
+  @spans[first] = Span {
+    start: min(added.start, @spans[first].start),
+    end: max(added.end, @spans[past - 1].end),
+  }
+
+  @spans.remove_range(first + 1, past)
+}
+
+pub fn SpanSet.remove(edit self, removed: Span) {
+  if removed.is_empty() { return }
+
+  first = @first_reaching(removed.start)
+  past = @spans.partition_point(span => span.start < removed.end)
+  if first == past { return }
+
+  start = @spans[first].start
+  end = @spans[past - 1].end
+  @spans.remove_range(first, past)
+  if removed.end < end { @spans.insert(first, Span { start: removed.end, end }) }
+  if start < removed.start { @spans.insert(first, Span { start, end: removed.start }) }
+}

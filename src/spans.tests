@@ -1,0 +1,44 @@
+type Small = Int where 0 <= it <= 12
+type Step = add(Small, Small) | remove(Small, Small)
+
+fn between(a: Small, b: Small) -> Span { Span { start: min(a, b), end: max(a, b) } }
+
+fn numbers(spans: [Span]) -> List<Int> {
+  var all = List<Int>()
+  for span in spans {
+    for number in span.start..span.end { all.push(number) }
+  }
+
+  all
+}
+
+test "a SpanSet agrees with a plain set" (steps: List<Step>, low: Small, high: Small) {
+  var set = SpanSet(), model = Set<Int>()
+  probe = between(low, high)
+  probed = numbers([probe])
+  for step in steps {
+    match step {
+      :add(a, b) => {
+        set.add(between(a, b))
+        model.extend(numbers([between(a, b)]))
+      }
+      :remove(a, b) => {
+        set.remove(between(a, b))
+        model.retain(number => not min(a, b) <= number < max(a, b))
+      }
+    }
+
+    expect numbers(set.spans) == model.keys().sorted()
+    expect set.spans.all(span => not span.is_empty() and not model.has(span.end))
+    expect set.has(low) == model.has(low)
+    expect set.overlaps(probe) == probed.any(number => model.has(number))
+    expect set.covers(probe) == probed.all(number => model.has(number))
+    expect numbers(set.within(probe)) == probed.filter(number => model.has(number))
+  }
+}
+
+expect SpanSet.of([between(5, 7), between(0, 2), between(2, 3)]).spans
+  == [between(0, 3), between(5, 7)]
+
+expect Span.sized(max_index - 1, 1) == Span { start: max_index - 1, end: max_index }
+expect Span.sized(max_index, 1) is none
