@@ -1,0 +1,110 @@
+// A sheet's folder: a file of pages, and the journal that protects each change to it.
+//
+// A change is first saved whole as the journal, and counts as made from that moment. Then it's
+// copied into the page file, and the journal is removed. If a run finds a journal, the run before
+// it was cut short. A writer finishes the copy, and a reader just looks in the journal first.
+import bytes { Bytes }
+import crc
+import io
+import ./spans { Index }
+
+pub const page_bytes = 512
+
+// Page numbers stop here so that a page's place in bytes fits the file calls.
+pub type Page = Int where 0 <= it <= 1 << 50
+
+// Each write starts at the page that is its key, and may run on into the pages after it.
+pub data Change { writes: Map<Page, List<u8>>, page_count: Page }
+
+Change is Bytes { is_saved = true }
+
+// The files don't hold what this program wrote. `part` says where, in a few words.
+pub data Damage { part: Text }
+
+// A change reached the journal, but the disk wouldn't confirm that it will last.
+pub data Unconfirmed { cause: io.Error }
+
+// A change that is `journaled` is safe too, but it's left to the next writer to copy it.
+pub type Outcome = applied | journaled(io.Error)
+
+pub type Access = read | write | create
+
+// An open page file. Readers share the folder's lock, and a writer has it alone.
+pub type PageFile { folder: Path, lock: io.Lock, file: io.File, unapplied: Map<Page, List<u8>> }
+
+fn journal_path(folder: Path) -> Path { "{folder}/sheet.journal" }
+
+pub fn open(folder: Path, access: Access) -> PageFile {
+  if access is :create { io.make_folders(folder) }
+  lock = io.lock("{folder}/", shared: access is :read)
+  path: Path = "{folder}/sheet.pages"
+  file = if access is :read { io.open(path) } else { io.open_to_write(path, access is :create) }
+  var pages = PageFile { folder, lock, file, unapplied: Map() }
+  change = read_journal(folder) else return pages
+
+  if access is :read {
+    pages.unapplied = take change.writes
+  } else {
+    // The last run may have been stopped before the journal's name was on the disk.
+    io.sync_parent(journal_path(folder))
+    pages.apply(change)
+  }
+
+  pages
+}
+
+fn read_journal(folder: Path) -> Change? {
+  saved = io.read(journal_path(folder)) catch io.Error { reason: :missing, .. } { return none }
+  body = without_checksum(saved) else fail Damage { part: "the journal" }
+  change = bytes.try_decode<Change>(body) else fail Damage { part: "the journal" }
+  change
+}
+
+// Returns whether no change has ever been made.
+pub fn PageFile.is_blank(self) -> Bool { @unapplied.is_empty() and @file.size() == 0 }
+
+// Reads back what one write began at `page`. Returns none if the file ends too soon.
+pub fn PageFile.read(self, page: Page, size: Index) -> List<u8>? {
+  if @unapplied.get(page) is some(written) { return copy try written.slice(0, size) }
+  @file.read_exact(page * page_bytes, size)
+}
+
+pub fn PageFile.commit(self, change: Change) -> Outcome {
+  // The page file isn't touched until the journal has been saved.
+  claim before PageFile.apply(_, _) { io.save returned _ }
+  claim if succeeds { io.save returned _ }
+
+  io.save(journal_path(@folder), with_checksum(bytes.encode(change))) catch cause {
+    may_be_saved = io.exists(journal_path(@folder)) catch _ { true }
+    if may_be_saved { fail Unconfirmed { cause } }
+    fail cause
+  }
+
+  @apply(change) catch cause { return :journaled(cause) }
+  :applied
+}
+
+// Copies a journaled change into the page file. It's safe to repeat after any part of it.
+fn PageFile.apply(self, change: Change) {
+  // The journal stays until the page file has been synced.
+  claim before io.remove(_, _) { io.File.sync returned _ }
+
+  @file.resize(change.page_count * page_bytes)
+  for page, written in change.writes { @file.write_at(page * page_bytes, written) }
+  @file.sync()
+  io.remove(journal_path(@folder))
+}
+
+pub fn checksum(body: [u8]) -> u32 { crc.crc32c(0, body) }
+
+pub fn with_checksum(take body: List<u8>) -> List<u8> {
+  body.put_le32(checksum(body))
+  body
+}
+
+// Returns none if the bytes don't end in their own checksum.
+pub fn without_checksum(saved: [u8]) -> [u8]? {
+  expected = try saved.le32(saved.size - 4)
+  body = saved[..saved.size - 4]
+  if checksum(body) == expected { body } else { none }
+}

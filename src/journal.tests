@@ -1,0 +1,54 @@
+import system { FakeDisk }
+
+with Fs, Disk, FileInfo, FileControl = FakeDisk.new()
+
+// Writes the same word to two pages that aren't neighbors.
+fn twice(word: Str) -> Change {
+  Change { writes: Map.of_pairs([(0, copy word.bytes), (5, copy word.bytes)]), page_count: 6 }
+}
+
+fn words(access: Access) -> Text {
+  pages = open("s", access)
+  [0, 5].map(page => (pages.read(page, 3) else []).utf8_lossy()).join(" ")
+}
+
+test "a change is applied, and its journal is removed" {
+  expect open("s", :create).is_blank()
+  expect open("s", :write).commit(twice("old")) is :applied
+  expect not io.exists("s/sheet.journal")
+  expect words(:read) == "old old"
+  expect not open("s", :read).is_blank()
+}
+
+test "after a power cut, a change is whole or absent, and lasts if it was confirmed" {
+  _ = open("s", :create).commit(twice("old"))
+  Disk.power_loss_after = each(0..14)
+  outcome: Outcome? = open("s", :write).commit(twice("new")) catch _ { none }
+  Disk.restart(each(0..10))
+
+  seen = words(:read)
+  expect seen == "new new" or (seen == "old old" and outcome is none)
+  expect words(:write) == seen
+  expect not io.exists("s/sheet.journal")
+}
+
+test "a change that can't be copied yet is read from the journal, and copied later" {
+  _ = open("s", :create).commit(twice("old"))
+  Disk.resize.answer_next(:failed(:full))
+  expect open("s", :write).commit(twice("new")) is :journaled(_)
+  expect io.read("s/sheet.pages").starts_with("old")
+  expect words(:read) == "new new"
+  expect words(:write) == "new new"
+  expect io.read("s/sheet.pages").starts_with("new")
+}
+
+test "a damaged journal is reported, and isn't applied" {
+  _ = open("s", :create).commit(twice("old"))
+  var saved = with_checksum(bytes.encode(twice("new")))
+  saved[each(0..saved.size)] ^= 1
+  io.save("s/sheet.journal", saved)
+  expect words(each(Access.all)) fails Damage { part: "the journal" }
+  expect io.read("s/sheet.pages").starts_with("old")
+}
+
+expect without_checksum([1, 2, 3]) is none
