@@ -11,7 +11,9 @@ import ./spans { Index }
 pub const page_bytes = 512
 
 // Page numbers stop here so that a page's place in bytes fits the file calls.
-pub type Page = Int where 0 <= it <= 1 << 50
+pub const max_page = 1 << 50
+
+pub type Page = Int where 0 <= it <= max_page
 
 // Each write starts at the page that is its key, and may run on into the pages after it.
 pub data Change { writes: Map<Page, List<u8>>, page_count: Page }

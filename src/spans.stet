@@ -1,5 +1,6 @@
 // Stretches of consecutive numbers, and sets made of them. They stand for positions on the sheet,
 // for the identities of lines, and for pages of the file.
+import bytes { Bytes }
 
 // The file format's numbers stop here, so that adding a few of them can't overflow.
 pub const max_index = 1 << 60
@@ -29,6 +30,8 @@ pub fn Span.overlap(self, other: Span) -> Span? {
 
 // A set of numbers. Its spans are in order and aren't empty, and no two of them touch.
 pub type SpanSet { pub readonly spans: List<Span> = [] }
+
+pub SpanSet is Bytes
 
 pub fn SpanSet.new() -> SpanSet { SpanSet {} }
 

@@ -1,0 +1,112 @@
+// Records of any size, kept in the pages of a sheet's file.
+//
+// Page 0 is the header, which points to the root record. That has the list of free pages and the
+// caller's catalog, from which every other record is reached. A pointer carries the checksum of
+// what it points to, so a damaged or misplaced page can't be taken for the right one.
+import bytes { Bytes }
+import ./journal { Access, Damage, Outcome, Page, PageFile, max_page, page_bytes }
+import ./spans { Span, SpanSet }
+
+const magic = "paged measurement sheet 1\n"
+const checksum_bytes = 4
+
+// Where a record is. It takes whole pages, one after another.
+pub data Record { page: Page, size: Size, checksum: u32 }
+
+Record is Bytes { is_saved = true }
+
+// `free` includes the root's own pages, since every commit writes a new root.
+data Root { free: SpanSet, catalog: List<u8> }
+
+Root is Bytes { is_saved = true }
+
+// One transaction. Its writes stay in memory until `commit`, so dropping it changes nothing.
+// The last span of `free` is all the pages past the end of the file.
+pub type Store { file: PageFile, free: SpanSet, writes: Map<Page, List<u8>> = Map() }
+
+pub fn Record.pages(self) -> Span { Span { start: @page, end: @page + pages_for(@size) } }
+
+fn pages_for(size: Size) -> Size { size.ceil_div(page_bytes) }
+
+fn all_record_pages() -> SpanSet { SpanSet.of([Span { start: 1, end: max_page }]) }
+
+// Returns the store and its catalog, which is none if nothing has been committed yet.
+pub fn open(folder: Path, access: Access) -> (Store, List<u8>?) {
+  var store = Store { file: journal.open(folder, access), free: all_record_pages() }
+  if store.file.is_blank() { return (store, none) }
+
+  header = store.file.read(0, page_bytes) else fail Damage { part: "the header" }
+  root_record = decode_header(header) else fail Damage { part: "the header" }
+  Root { free, catalog } = store.read<Root>(root_record)
+  store.free = free
+  (store, catalog)
+}
+
+fn encode_header(root: Record) -> List<u8> {
+  var header = concat([magic, bytes.encode(root)])
+  header.grow_to(page_bytes - checksum_bytes, 0)
+  journal.with_checksum(header)
+}
+
+fn decode_header(header: [u8]) -> Record? {
+  body = try (try journal.without_checksum(header)).strip_prefix(magic)
+  var at = 0
+  bytes.try_decode_at<Record>(body, edit at)
+}
+
+pub fn Store.read<T: Bytes<bytes.Anywhere> + Owned>(self, record: Record) -> T {
+  saved = if @writes.get(record.page) is some(written) {
+    some(copy written)
+  } else {
+    @file.read(record.page, record.size)
+  }
+
+  if saved is some(body) and journal.checksum(body) == record.checksum {
+    if bytes.try_decode<T>(body) is some(value) { return value }
+  }
+
+  fail Damage { part: "the record at page {record.page}" }
+}
+
+pub fn Store.write<T: Bytes<bytes.Anywhere>>(edit self, value: T) -> Record {
+  body = bytes.encode(value)
+  pages = allocate(edit @free, pages_for(body.size))
+  record = Record { page: pages.start, size: body.size, checksum: journal.checksum(body) }
+  @writes[record.page] = body
+  record
+}
+
+// Takes the first stretch of free pages that's long enough, which keeps the file short.
+fn allocate(edit free: SpanSet, count: Size) -> Span {
+  start = free.spans.first_where(span => span.size() >= count)?.start
+    else panic("no disk has max_page pages")
+  pages = Span { start, end: start + count }
+  free.remove(pages)
+  pages
+}
+
+// The record's pages can be used again at once, because nothing is overwritten before the commit.
+pub fn Store.release(edit self, record: Record) {
+  require not @free.overlaps(record.pages())
+
+  _ = @writes.swap_remove(record.page)
+  @free.add(record.pages())
+}
+
+pub fn Store.commit(take self, take catalog: List<u8>) -> Outcome {
+  root = @write(Root { free: @free, catalog })
+  @writes[0] = encode_header(root)
+  page_count = @free.spans.last()?.start else panic("no disk has max_page pages")
+  @file.commit(journal.Change { writes: take @writes, page_count })
+}
+
+// Fails unless every page is either free or in exactly one of these records.
+pub fn Store.check_pages(self, records: [Record]) {
+  var accounted = copy @free
+  for record in records.sorted_by(each => each.page) {
+    if accounted.overlaps(record.pages()) { fail Damage { part: "the use of page {record.page}" } }
+    accounted.add(record.pages())
+  }
+
+  if accounted.spans != all_record_pages().spans { fail Damage { part: "the list of free pages" } }
+}
