@@ -32,14 +32,38 @@ pub fn Tile.form(self) -> Form {
   }
 }
 
+// What a tile means: the text of each cell, which is "" if it's empty.
+spec fn Tile.text(self, key: Key) -> Text {
+  match self {
+    :sparse(cells) => text_at(cells, key)
+    :dense(grid) => grid.text(key)
+  }
+}
+
+spec fn Grid.text(self, key: Key) -> Text {
+  down = key.0 - @top
+  across = key.1 - @left
+  if 0 <= down < @rows.size and 0 <= across < @rows[down].size { @rows[down][across] } else { "" }
+}
+
 pub fn Area.has(self, key: Key) -> Bool { @rows.has(key.0) and @columns.has(key.1) }
 
 // Returns the smallest rectangle that holds all the cells.
 pub fn bounds(cells: Cells) -> Area {
   require not cells.is_empty()
+  claim every key, _ in cells { result.has(key) }
+  claim any key, _ in cells { key.0 == result.rows.start }
+  claim any key, _ in cells { key.0 == result.rows.end - 1 }
+  claim any key, _ in cells { key.1 == result.columns.start }
+  claim any key, _ in cells { key.1 == result.columns.end - 1 }
 
   var top = max_index, left = max_index, bottom = 0, right = 0
   for (row, column), _ in cells {
+    invariant top == max_index or any key, _ in cells { key.0 == top }
+    invariant bottom == 0 or any key, _ in cells { key.0 == bottom - 1 }
+    invariant left == max_index or any key, _ in cells { key.1 == left }
+    invariant right == 0 or any key, _ in cells { key.1 == right - 1 }
+
     (top, bottom) = (min(top, row), max(bottom, row + 1))
     (left, right) = (min(left, column), max(right, column + 1))
   }
@@ -55,6 +79,9 @@ pub fn form_for(cell_count: Size, area: Area) -> Form {
 
 pub fn pack(take cells: Cells) -> Tile {
   require not cells.is_empty()
+  claim every key: Key { result.text(key) == text_at(old cells, key) }
+  claim (result is :dense(_))
+    == (2 * (old cells).size >= bounds(old cells).rows.size() * bounds(old cells).columns.size())
 
   area = bounds(cells)
   match form_for(cells.size, area) {
@@ -64,6 +91,9 @@ pub fn pack(take cells: Cells) -> Tile {
 }
 
 fn grid_of(cells: Cells, area: Area) -> Grid {
+  proved require every key, _ in cells { area.has(key) }
+  claim every key: Key { result.text(key) == text_at(cells, key) }
+
   top = area.rows.start
   left = area.columns.start
   rows = List.filled_by(area.rows.size(), down => {
@@ -76,6 +106,8 @@ fn grid_of(cells: Cells, area: Area) -> Grid {
 fn text_at(cells: Cells, key: Key) -> Text { copy cells.get(key) else "" }
 
 pub fn unpack(take tile: Tile) -> Cells {
+  claim every key: Key { text_at(result, key) == (old tile).text(key) }
+
   match take tile {
     :sparse(cells) => cells
     :dense(grid) => cells_of(grid)
@@ -83,12 +115,32 @@ pub fn unpack(take tile: Tile) -> Cells {
 }
 
 fn cells_of(grid: Grid) -> Cells {
+  claim every key: Key { text_at(result, key) == grid.text(key) }
+
   var cells = Cells()
   for down, row in grid.rows {
+    invariant every key: Key {
+      text_at(cells, key) == if key.0 < grid.top + down { grid.text(key) } else { "" }
+    }
+
     for across, text in row {
+      invariant every key: Key {
+        is_done =
+          key.0 < grid.top + down or (key.0 == grid.top + down and key.1 < grid.left + across)
+        text_at(cells, key) == if is_done { grid.text(key) } else { "" }
+      }
+
       if text != "" { cells[(grid.top + down, grid.left + across)] = text }
     }
   }
 
   cells
 }
+
+// Whichever form is chosen, every cell comes back with its value, and no other cell appears.
+pub proof fn form_keeps_values(cells: Cells, key: Key) {
+  require not cells.is_empty()
+  claim if unpack(pack(cells)) returns unpacked { unpacked.get(key) == cells.get(key) }
+}
+
+claim every tile: Tile { bytes.try_decode<Tile>(bytes.encode(tile)) == tile }
