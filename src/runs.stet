@@ -1,0 +1,89 @@
+// A sequence of identities, written as runs of consecutive ones. Lines that were made together take
+// one run however many they are, until something comes between them.
+import ./spans { Index, Span }
+
+// The sequence that some runs stand for.
+pub spec fn ids(runs: [Span]) -> [Int] {
+  last = runs.last() else return []
+  ids(runs[..runs.size - 1]) + range_list(last.start, last.end)
+}
+
+pub fn length(runs: [Span]) -> Index {
+  claim result == ids(runs).size
+
+  var total: Index = 0
+  for at, run in runs {
+    invariant total == ids(runs[..at]).size
+
+    total += run.size()
+  }
+
+  total
+}
+
+// Adds a run at the end, as part of the last one if it carries straight on from it.
+fn push(edit runs: List<Span>, run: Span) {
+  claim ids(runs) == ids(old runs) + range_list(run.start, run.end)
+
+  if runs.last() is some(last) and last.end == run.start {
+    runs[runs.size - 1] = Span { start: last.start, end: run.end }
+  } else if not run.is_empty() {
+    runs.push(run)
+  }
+}
+
+fn extend(edit runs: List<Span>, more: [Span]) {
+  claim ids(runs) == ids(old runs) + ids(more)
+
+  for at, run in more {
+    invariant ids(runs) == ids(old runs) + ids(more[..at])
+
+    push(edit runs, run)
+  }
+}
+
+// Returns the first `count` identities, and the rest.
+fn split(runs: [Span], count: Index) -> (List<Span>, List<Span>) {
+  claim ids(result.0) + ids(result.1) == ids(runs)
+  claim ids(result.0).size == min(count, ids(runs).size)
+
+  var front = List<Span>(), back = List<Span>(), left = count
+  for at, run in runs {
+    invariant ids(front) + ids(back) == ids(runs[..at])
+    invariant ids(front).size + left == count
+    invariant left == 0 or ids(back).size == 0
+
+    taken = min(left, run.size())
+    push(edit front, Span { start: run.start, end: run.start + taken })
+    push(edit back, Span { start: run.start + taken, end: run.end })
+    left -= taken
+  }
+
+  (front, back)
+}
+
+// Returns the identities at these positions.
+pub fn slice(runs: [Span], positions: Span) -> List<Span> {
+  require positions.end <= length(runs)
+  claim ids(result) == ids(runs)[positions.start..positions.end]
+
+  (front, _) = split(runs, positions.end)
+  split(front, positions.start).1
+}
+
+// Returns the sequence with `added` in place of the identities at these positions.
+pub fn splice(runs: [Span], positions: Span, added: [Span]) -> List<Span> {
+  require positions.end <= length(runs)
+  claim ids(result) == ids(runs)[..positions.start] + ids(added) + ids(runs)[positions.end..]
+
+  var spliced = split(runs, positions.start).0
+  extend(edit spliced, added)
+  extend(edit spliced, split(runs, positions.end).1)
+  spliced
+}
+
+const sample = [Span { start: 0, end: 3 }, Span { start: 9, end: 10 }, Span { start: 3, end: 5 }]
+
+expect length(sample) == 6
+expect slice(sample, Span { start: 2, end: 4 }) == [Span { start: 2, end: 3 }, sample[1]]
+expect splice(sample, Span { start: 3, end: 4 }, []) == [Span { start: 0, end: 5 }]
