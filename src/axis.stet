@@ -1,0 +1,157 @@
+// The rows, or the columns, of a sheet: their identities, in the order in which they're shown.
+//
+// The order is a paged list. An edit rewrites only the pages that it touches, and the index of
+// pages that's kept here. Positions count from 0.
+import bytes { Bytes }
+import ./runs
+import ./spans { Index, Span, SpanSet }
+import ./store { Record, Store }
+
+pub type Capacity = Int where 2 <= it <= 1 << 20
+
+pub type Axis {
+  capacity: Capacity,
+  pages: List<PageEntry> = [],
+  pub readonly size: Index = 0,
+  // Every identity below this has been given to a line, which may since have been deleted.
+  pub readonly next_id: Index = 0,
+}
+  claim every method { @next_id >= old @next_id }
+
+pub Axis is Bytes
+
+data PageEntry { record: Record, line_count: Index }
+
+data OrderPage { runs: List<Span> }
+
+OrderPage is Bytes { is_saved = true }
+
+// Neighboring pages, by their places in the index, and the position of their first line.
+data PageRange { first: Size, past: Size, position: Index }
+
+// All `max_index` identities have been used.
+pub data OutOfIds {}
+
+// A page splits when it would have more than `capacity` runs.
+pub fn Axis.new(capacity: Capacity) -> Axis { Axis { capacity } }
+
+pub fn Axis.positions(self) -> Span { Span { start: 0, end: @size } }
+
+// Returns the identities of the lines at these positions, in order.
+pub fn Axis.ids_at(self, store: Store, positions: Span) -> List<Span> {
+  require positions.end <= @size
+
+  range = @pages_holding(positions)
+  runs.slice(read_runs(store, @pages[range.first..range.past]), range.relative(positions))
+}
+
+// Returns where these lines are now. Those that have been deleted are left out.
+pub fn Axis.positions_of(self, store: Store, ids: SpanSet) -> SpanSet {
+  var found = SpanSet(), position = 0
+  for run in read_runs(store, @pages) {
+    for part in ids.within(run) {
+      start = position + (part.start - run.start)
+      found.add(Span { start, end: start + part.size() })
+    }
+
+    position += run.size()
+  }
+
+  found
+}
+
+// Makes new lines at these positions, and returns their identities.
+pub fn Axis.insert(edit self, edit store: Store, positions: Span) -> Span {
+  require positions.start <= @size
+
+  // No identity is given out twice.
+  claim if succeeds { result.start == old @next_id and result.end == @next_id }
+  claim before Axis.splice(_, _, _, added) {
+    every run in added { run.start >= old @next_id }
+  }
+
+  fresh = Span.sized(@next_id, positions.size()) else fail OutOfIds {}
+  @next_id = fresh.end
+  @splice(edit store, Span { start: positions.start, end: positions.start }, [fresh])
+  fresh
+}
+
+// Adds lines at the end until there are at least `size`.
+pub fn Axis.grow_to(edit self, edit store: Store, size: Index) {
+  if size > @size { _ = @insert(edit store, Span { start: @size, end: size }) }
+}
+
+// Takes these lines out of the order, and returns their identities.
+pub fn Axis.remove(edit self, edit store: Store, positions: Span) -> List<Span> {
+  removed = @ids_at(store, positions)
+  @splice(edit store, positions, [])
+  removed
+}
+
+// Moves these lines so that the first of them ends up at position `to`.
+pub fn Axis.move(edit self, edit store: Store, positions: Span, to: Index) {
+  require to + positions.size() <= @size
+
+  moved = @remove(edit store, positions)
+  @splice(edit store, Span { start: to, end: to }, moved)
+}
+
+// Puts `added` in place of the lines at these positions.
+fn Axis.splice(edit self, edit store: Store, positions: Span, added: [Span]) {
+  var range = @pages_holding(positions)
+  old_runs = read_runs(store, @pages[range.first..range.past])
+
+  // allow(slow-guard): it only adds up the pages that were just read.
+  var new_runs = runs.splice(old_runs, range.relative(positions), added)
+
+  // What would be less than half a page is joined to the next, so only the last page is that short.
+  if 0 < new_runs.size < @capacity / 2 and range.past < @pages.size {
+    new_runs.append(read_runs(store, [@pages[range.past]]))
+    range.past += 1
+  }
+
+  for page in @pages[range.first..range.past] { store.release(page.record) }
+  written = write_pages(edit store, new_runs, @capacity)
+  @pages = @pages[..range.first] + written + @pages[range.past..]
+  @size = @size - positions.size() + runs.length(added)
+}
+
+// For an empty span, this returns the page where a line at that position would go, if there is one.
+fn Axis.pages_holding(self, positions: Span) -> PageRange {
+  var first = 0, position = 0
+  while first + 1 < @pages.size and position + @pages[first].line_count <= positions.start {
+    position += @pages[first].line_count
+    first += 1
+  }
+
+  var past = first, end = position
+  while past < @pages.size and (past == first or end < positions.end) {
+    end += @pages[past].line_count
+    past += 1
+  }
+
+  PageRange { first, past, position }
+}
+
+fn PageRange.relative(self, positions: Span) -> Span {
+  Span { start: positions.start - @position, end: positions.end - @position }
+}
+
+fn read_runs(store: Store, pages: [PageEntry]) -> List<Span> {
+  var all = List<Span>()
+  for page in pages { all.append(store.read<OrderPage>(page.record).runs) }
+  all
+}
+
+// Shares the runs evenly among as few pages as will hold them.
+fn write_pages(edit store: Store, all: [Span], capacity: Capacity) -> List<PageEntry> {
+  page_count = all.size.ceil_div(capacity)
+  var pages = List<PageEntry>()
+  for page in 0..page_count {
+    share = all[all.size * page / page_count..all.size * (page + 1) / page_count]
+    record = store.write(OrderPage { runs: copy share })
+    pages.push(PageEntry { record, line_count: runs.length(share) })
+  }
+
+  pages
+}

@@ -1,0 +1,78 @@
+import system { FakeDisk }
+import ./helpers { test_store }
+import ./spans { max_index }
+
+with Fs, Disk, FileInfo, FileControl = FakeDisk.new()
+
+type SmallCapacity = Int where 2 <= it <= 6
+type Count = Int where 1 <= it <= 5
+type Step = insert(u8, Count) | remove(u8, Count) | move(u8, Count, u8)
+
+fn numbers(spans: [Span]) -> List<Int> {
+  var all = List<Int>()
+  for span in spans {
+    for number in span.start..span.end { all.push(number) }
+  }
+
+  all
+}
+
+// Chooses up to `count` of the positions below `size`.
+fn pick(size: Size, choice: u8, count: Count) -> Span {
+  start = Int(choice) % (size + 1)
+  Span { start, end: min(start + count, size) }
+}
+
+test "an axis agrees with a plain list" (capacity: SmallCapacity, steps: List<Step>) {
+  var store = test_store(), axis = Axis(capacity), model = List<Int>(), made = 0
+  marked = SpanSet.of([Span { start: 1, end: 4 }, Span { start: 6, end: 9 }])
+  for step in [Step.insert(0, 5), Step.insert(2, 5)] + steps {
+    match step {
+      :insert(choice, count) => {
+        start = Int(choice) % (model.size + 1)
+        _ = axis.insert(edit store, Span { start, end: start + count })
+        for offset in 0..count { model.insert(start + offset, made + offset) }
+        made += count
+      }
+      :remove(choice, count) => {
+        gone = pick(model.size, choice, count)
+        removed = axis.remove(edit store, gone)
+        expect numbers(removed) == model[gone.start..gone.end]
+        model.remove_range(gone.start, gone.end)
+      }
+      :move(choice, count, target) => {
+        from = pick(model.size, choice, count)
+        to = Int(target) % (model.size - from.size() + 1)
+        axis.move(edit store, from, to)
+        rest = model[..from.start] + model[from.end..]
+        model = rest[..to] + model[from.start..from.end] + rest[to..]
+      }
+    }
+
+    expect numbers(axis.ids_at(store, axis.positions())) == model
+    expect numbers(axis.positions_of(store, marked).spans)
+      == numbers([axis.positions()]).filter(at => marked.has(model[at]))
+    for at, page in axis.pages {
+      run_count = read_runs(store, [page]).size
+      expect run_count <= capacity and (run_count >= capacity / 2 or at == axis.pages.size - 1)
+    }
+
+    store.check_pages(axis.pages.map(page => page.record))
+  }
+}
+
+test "an insert rewrites just one page of a long order" {
+  var store = test_store(), axis = Axis(8)
+  for _ in 0..200 { _ = axis.insert(edit store, Span { start: 0, end: 1 }) }
+  before = copy axis.pages
+  _ = axis.insert(edit store, Span { start: 100, end: 101 })
+  expect before.size >= 25
+  expect before.count(page => not axis.pages.has(page)) == 1
+}
+
+test "identities run out, and aren't used again" {
+  var store = test_store(), axis = Axis(2)
+  axis.grow_to(edit store, max_index)
+  _ = axis.remove(edit store, axis.positions())
+  expect axis.grow_to(edit store, 1) fails OutOfIds {}
+}
