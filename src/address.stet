@@ -1,0 +1,117 @@
+// How people name places on the sheet: the cell B2, the cells B2:D9, the columns C:E, the row 7.
+//
+// Columns are always in capitals, which leaves every other word free to be a range's name.
+import ./spans { Index, Span, max_index }
+
+// A line's place, counting from 0.
+pub type Position = Int where 0 <= it < max_index
+
+pub table Direction | noun: Str {
+  rows              | "row"
+  columns           | "column"
+}
+
+pub data Line { direction: Direction, position: Position }
+
+pub data Lines { direction: Direction, positions: Span }
+
+pub data Cell { row: Position, column: Position }
+
+pub data Rectangle { rows: Span, columns: Span }
+
+const capitals = ascii_set_where(c => c is 'A'..='Z')
+
+pub fn label(direction: Direction, position: Position) -> Text {
+  if direction is :rows { return "{position + 1}" }
+
+  var letters = "", rest = position + 1
+  while rest > 0 {
+    letters = "{Char(u8('A' + (rest - 1) % 26))}{letters}"
+    rest = (rest - 1) / 26
+  }
+
+  letters
+}
+
+fn parse_row(text: Str) -> Position? {
+  number = try Index.of(try text.parse_digits(10))
+  Position.of(number - 1)
+}
+
+fn parse_column(text: Str) -> Position? {
+  var number = 0
+  for letter in text.bytes {
+    if not capitals.has(letter) { return none }
+    number = try (try number.checked_mul(26)).checked_add(Int(letter - 'A') + 1)
+  }
+
+  Position.of(number - 1)
+}
+
+// Reads "FIRST:LAST", or one item that is both.
+fn ends(text: Str) -> (Str, Str) {
+  (first, last) = text.cut(':')
+  (first, last else first)
+}
+
+// The two ends may come in either order.
+fn between(a: Position, b: Position) -> Span { Span { start: min(a, b), end: max(a, b) + 1 } }
+
+fn joined(first: Str, last: Str) -> Text {
+  if first == last { first } else { "{first}:{last}" }
+}
+
+pub Line is Shown, FromText {
+  misfit = "has to be a column such as C, or a row such as 7"
+
+  fn text(self) -> Text { label(@direction, @position) }
+
+  fn read(text: Str) -> Line? {
+    if parse_row(text) is some(position) { return Line { direction: :rows, position } }
+    Line { direction: :columns, position: try parse_column(text) }
+  }
+}
+
+pub Lines is Shown, FromText {
+  misfit = "has to be columns such as C or C:E, or rows such as 7 or 7:9"
+
+  fn text(self) -> Text {
+    joined(label(@direction, @positions.start), label(@direction, @positions.end - 1))
+  }
+
+  fn read(text: Str) -> Lines? {
+    (first_text, last_text) = ends(text)
+    first = try Line.read(first_text)
+    last = try Line.read(last_text)
+    if first.direction != last.direction { return none }
+    Lines { direction: first.direction, positions: between(first.position, last.position) }
+  }
+}
+
+pub Cell is Shown, FromText {
+  misfit = "has to be a cell such as B2"
+
+  fn text(self) -> Text { label(:columns, @column) + label(:rows, @row) }
+
+  fn read(text: Str) -> Cell? {
+    letters = text.skip(0, capitals)
+    Cell { row: try parse_row(text[letters..]), column: try parse_column(text[..letters]) }
+  }
+}
+
+pub Rectangle is Shown, FromText {
+  misfit = "has to be cells such as B2 or B2:D9"
+
+  fn text(self) -> Text {
+    first = Cell { row: @rows.start, column: @columns.start }
+    last = Cell { row: @rows.end - 1, column: @columns.end - 1 }
+    joined("{first}", "{last}")
+  }
+
+  fn read(text: Str) -> Rectangle? {
+    (first_text, last_text) = ends(text)
+    first = try Cell.read(first_text)
+    last = try Cell.read(last_text)
+    Rectangle { rows: between(first.row, last.row), columns: between(first.column, last.column) }
+  }
+}
