@@ -29,6 +29,11 @@ OrderPage is Bytes { is_saved = true }
 // Neighboring pages, by their places in the index, and the position of their first line.
 data PageRange { first: Size, past: Size, position: Index }
 
+// Where some lines are shown, sorted by identity.
+pub type Placement { runs: List<PlacedRun> }
+
+data PlacedRun { ids: Span, position: Index }
+
 // All `max_index` identities have been used.
 pub data OutOfIds {}
 
@@ -43,6 +48,29 @@ pub fn Axis.ids_at(self, store: Store, positions: Span) -> List<Span> {
 
   range = @pages_holding(positions)
   runs.slice(read_runs(store, @pages[range.first..range.past]), range.relative(positions))
+}
+
+// Finds the lines at these positions. A position past the end has none.
+pub fn Axis.place(self, store: Store, positions: SpanSet) -> Placement {
+  var placed = List<PlacedRun>()
+  for span in positions.within(@positions()) {
+    var position = span.start
+    for ids in @ids_at(store, span) {
+      placed.push(PlacedRun { ids, position })
+      position += ids.size()
+    }
+  }
+
+  placed.sort_by(run => run.ids.start)
+  Placement { runs: placed }
+}
+
+pub fn Placement.ids(self) -> SpanSet { SpanSet.of(@runs.map(run => run.ids)) }
+
+pub fn Placement.position_of(self, id: Index) -> Index {
+  run = @runs[@runs.partition_point(each => each.ids.end <= id)]
+  if not run.ids.has(id) { panic("only a line that was placed is asked for") }
+  run.position + (id - run.ids.start)
 }
 
 // Returns where these lines are now. Those that have been deleted are left out.

@@ -1,0 +1,125 @@
+// A sheet as its user sees it, by position. The two axes turn positions into identities, and the
+// tiles hold the cells by identity.
+import bytes { Bytes }
+import io
+import ./address { Position, Rectangle }
+import ./axis { Axis }
+import ./journal { Access, Damage, Outcome }
+import ./spans { Span, SpanSet }
+import ./store { Store }
+import ./tile { Id, Value }
+import ./tile_tree { Selection, TileTree }
+
+// One transaction on a sheet. Nothing is changed on the disk until `save`.
+pub type Sheet { store: Store, catalog: Catalog }
+
+data Catalog { rows: Axis, columns: Axis, tiles: TileTree }
+
+Catalog is Bytes { is_saved = true }
+
+// The cells where these rows cross these columns, by position. It may reach past the sheet's edge.
+pub data Window { rows: SpanSet, columns: SpanSet }
+
+pub data Entry { row: Position, column: Position, value: Value }
+
+pub type Refusal = no_sheet | already_exists | too_far
+
+pub fn Window.of(rectangle: Rectangle) -> Window {
+  Window { rows: SpanSet.of([rectangle.rows]), columns: SpanSet.of([rectangle.columns]) }
+}
+
+pub fn create(folder: Path, tile_cells: tile_tree.Capacity, page_runs: axis.Capacity) -> Sheet {
+  (opened, saved) = store.open(folder, :create)
+  if saved is not none { fail Refusal.already_exists }
+
+  catalog = Catalog { rows: Axis(page_runs), columns: Axis(page_runs), tiles: TileTree(tile_cells) }
+  Sheet { store: opened, catalog }
+}
+
+pub fn open(folder: Path, access: Access) -> Sheet {
+  (opened, saved) = store.open(folder, access) catch io.Error { reason: :missing, .. } {
+    fail Refusal.no_sheet
+  }
+
+  encoded = saved else fail Refusal.no_sheet
+  catalog = bytes.try_decode<Catalog>(encoded) else fail Damage { part: "the catalog" }
+  Sheet { store: opened, catalog }
+}
+
+pub fn Sheet.save(take self) -> Outcome { (take @store).commit(bytes.encode(@catalog)) }
+
+pub fn Sheet.extent(self) -> Rectangle {
+  Rectangle { rows: @catalog.rows.positions(), columns: @catalog.columns.positions() }
+}
+
+// Returns the window's cells that aren't empty, in reading order.
+pub fn Sheet.read(self, window: Window) -> List<Entry> {
+  rows = @catalog.rows.place(@store, window.rows)
+  columns = @catalog.columns.place(@store, window.columns)
+  cells = @catalog.tiles.read(@store, Selection { rows: rows.ids(), columns: columns.ids() })
+
+  var entries = List<Entry>()
+  for cell in take cells {
+    entries.push(Entry {
+      row: rows.position_of(cell.key.0),
+      column: columns.position_of(cell.key.1),
+      value: take cell.value,
+    })
+  }
+
+  entries.sort_by(entry => (entry.row, entry.column))
+  entries
+}
+
+// Replaces a rectangle of cells, with its top left at `corner`. The rest of a row that's shorter
+// than `width` is emptied. The sheet grows to fit.
+pub fn Sheet.paste(
+  edit self,
+  corner: address.Cell,
+  width: spans.Index,
+  take rows: List<List<Text>>,
+) {
+  area = Rectangle {
+    rows: Span.sized(corner.row, rows.size) else fail Refusal.too_far,
+    columns: Span.sized(corner.column, width) else fail Refusal.too_far,
+  }
+
+  @grow_to_hold(area)
+  @clear(Window.of(area))
+
+  row_ids = each_id(@catalog.rows.ids_at(@store, area.rows))
+  column_ids = each_id(@catalog.columns.ids_at(@store, area.columns))
+  var cells = List<tile_tree.Cell>()
+  for down, row in take rows {
+    for across, value in take row {
+      if value != "" {
+        cells.push(tile_tree.Cell { key: (row_ids[down], column_ids[across]), value })
+      }
+    }
+  }
+
+  @catalog.tiles.put(edit @store, cells)
+}
+
+pub fn Sheet.clear(edit self, window: Window) { @catalog.tiles.erase(edit @store, @select(window)) }
+
+fn Sheet.select(self, window: Window) -> Selection {
+  Selection {
+    rows: @catalog.rows.place(@store, window.rows).ids(),
+    columns: @catalog.columns.place(@store, window.columns).ids(),
+  }
+}
+
+fn Sheet.grow_to_hold(edit self, area: Rectangle) {
+  @catalog.rows.grow_to(edit @store, area.rows.end)
+  @catalog.columns.grow_to(edit @store, area.columns.end)
+}
+
+fn each_id(runs: [Span]) -> List<Id> {
+  var ids = List<Id>()
+  for run in runs {
+    for id in run.start..run.end { ids.push(id) }
+  }
+
+  ids
+}

@@ -1,0 +1,42 @@
+import system { FakeDisk }
+
+with Fs, Disk, FileInfo, FileControl = FakeDisk.new()
+
+fn at(text: Str) -> address.Cell { address.Cell.read(text) else panic("not a cell") }
+
+fn contents(sheet: Sheet, cells: Str) -> Text {
+  window = Window.of(Rectangle.read(cells) else panic("not cells"))
+  sheet.read(window)
+    .map(entry => {
+      "{address.Cell { row: entry.row, column: entry.column }}={entry.value}"
+    })
+    .join(" ")
+}
+
+test "a block replaces its whole rectangle, and is there when the sheet is opened again" {
+  var sheet = create("s", 2, 2)
+  sheet.paste(at("B2"), 3, [["a", "b", "c"], ["d", "e", "f"]])
+  sheet.paste(at("C2"), 2, [["x"], ["", "y"]])
+  _ = sheet.save()
+
+  saved = open("s", :read)
+  expect "{saved.extent()}" == "A1:D3"
+  expect contents(saved, "A1:Z99") == "B2=a C2=x B3=d D3=y"
+  expect contents(saved, "C1:D2") == "C2=x"
+}
+
+test "a sheet has to be created, and only once" {
+  expect open("s", :write) fails Refusal.no_sheet
+  _ = create("s", 2, 2)
+  expect open("s", :read) fails Refusal.no_sheet
+  _ = create("s", 2, 2).save()
+  expect create("s", 2, 2) fails Refusal.already_exists
+}
+
+test "a block can reach the last row, but not pass it" {
+  var sheet = create("s", 2, 2)
+  last = "A1152921504606846976"
+  sheet.paste(at(last), 1, [["x"]])
+  expect contents(sheet, "A1:{last}") == "{last}=x"
+  expect sheet.paste(at(last), 1, [["x"], ["y"]]) fails Refusal.too_far
+}
