@@ -43,6 +43,13 @@ pub fn SpanSet.of(spans: [Span]) -> SpanSet {
 
 pub fn SpanSet.is_empty(self) -> Bool { @spans.is_empty() }
 
+// Visits the numbers in order.
+pub fn SpanSet.each<E>(self, visit: fn(Index) fails E) {
+  for span in @spans {
+    for number in span.start..span.end { visit(number) }
+  }
+}
+
 // Returns the place of the first span that has `number` or a higher one.
 fn SpanSet.first_reaching(self, number: Int) -> Size {
   @spans.partition_point(span => span.end <= number)

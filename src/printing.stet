@@ -1,0 +1,101 @@
+// Prints a window of a sheet. It goes a band of rows at a time, and an empty cell takes no memory,
+// so a window can be of any size.
+import io
+import printf
+import unicode
+import ./address { Position, label }
+import ./sheet { Entry, Sheet, Window }
+import ./spans { Span, SpanSet }
+
+const band_rows = 256
+const gutter = 2
+
+// Each band is a table of its own, so a long window repeats its column labels.
+pub fn print_table(sheet: Sheet, window: Window, add: fn([u8]) fails io.Error) {
+  each_band(window, band => print_band_table(band, sheet.read(band), add))
+}
+
+fn each_band<E>(window: Window, visit: fn(Window) fails E) {
+  var rows = SpanSet(), count = 0
+  for span in window.rows.spans {
+    var start = span.start
+    while start < span.end {
+      end = min(span.end, start + band_rows - count)
+      rows.add(Span { start, end })
+      count += end - start
+      start = end
+      if count == band_rows {
+        visit(Window { rows: replace(edit rows, SpanSet()), columns: copy window.columns })
+        count = 0
+      }
+    }
+  }
+
+  if count > 0 { visit(Window { rows, columns: window.columns }) }
+}
+
+// Visits each of the band's rows, even an empty one, with its entries.
+fn each_row<E>(band: Window, entries: [Entry], visit: fn(Position, [Entry]) fails E) {
+  var next = 0
+  band.rows.each(row => {
+    first = next
+    while next < entries.size and entries[next].row == row { next += 1 }
+    visit(row, entries[first..next])
+  })
+}
+
+// Visits each of the columns with its text in one row.
+fn each_text<E>(columns: SpanSet, row: [Entry], visit: fn(Position, Str) fails E) {
+  var next = 0
+  columns.each(column => if row.get(next) is some(entry) and entry.column == column {
+    visit(column, entry.value)
+    next += 1
+  } else {
+    visit(column, "")
+  })
+}
+
+fn print_band_table(band: Window, take entries: List<Entry>, add: fn([u8]) fails io.Error) {
+  var widths = Map<Position, Int>()
+  for edit entry in entries {
+    entry.value = printf.replace_control_chars(entry.value)
+    edit width = widths.get_or_insert(entry.column, 0)
+    width = max(width, unicode.display_width(entry.value))
+  }
+
+  last_rows = band.rows.spans.last() else panic("a band has rows")
+  margin = label(:rows, last_rows.end - 1).size
+
+  var line = TableLine { owed_spaces: margin }
+  band.columns.each(column => line.add_cell(label(:columns, column), width_of(column, widths), add))
+  add("\n")
+
+  each_row(band, entries, (row, cells) => {
+    add(label(:rows, row).pad_start(margin))
+    line = TableLine {}
+    each_text(
+      band.columns,
+      cells,
+      (column, text) => line.add_cell(text, width_of(column, widths), add),
+    )
+    add("\n")
+  })
+}
+
+fn width_of(column: Position, widths: Map<Position, Int>) -> Int {
+  max(label(:columns, column).size, widths.get(column) else 0)
+}
+
+// Padding is only printed once something follows it, so that no line ends in spaces.
+data TableLine { owed_spaces: Int = 0 }
+
+fn TableLine.add_cell(edit self, text: Str, width: Int, add: fn([u8]) fails io.Error) {
+  @owed_spaces += gutter
+  if text != "" {
+    for _ in 0..@owed_spaces { add(" ") }
+    add(text)
+    @owed_spaces = 0
+  }
+
+  @owed_spaces += width - unicode.display_width(text)
+}
