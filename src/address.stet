@@ -19,6 +19,9 @@ pub data Cell { row: Position, column: Position }
 
 pub data Rectangle { rows: Span, columns: Span }
 
+// What a command prints or clears.
+pub type Target = cells(Rectangle) | lines(Lines)
+
 const capitals = ascii_set_where(c => c is 'A'..='Z')
 
 pub fn label(direction: Direction, position: Position) -> Text {
@@ -113,5 +116,21 @@ pub Rectangle is Shown, FromText {
     first = try Cell.read(first_text)
     last = try Cell.read(last_text)
     Rectangle { rows: between(first.row, last.row), columns: between(first.column, last.column) }
+  }
+}
+
+pub Target is Shown, FromText {
+  misfit = "has to be cells such as B2:D9, columns such as C:E, or rows such as 7:9"
+
+  fn text(self) -> Text {
+    match self {
+      :cells(rectangle) => "{rectangle}"
+      :lines(lines) => "{lines}"
+    }
+  }
+
+  fn read(text: Str) -> Target? {
+    if Rectangle.read(text) is some(rectangle) { return :cells(rectangle) }
+    :lines(try Lines.read(text))
   }
 }

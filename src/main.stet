@@ -2,10 +2,12 @@
 //
 // Each run opens the sheet in FOLDER, and either prints from it or makes one change to it.
 import cli
+import csv
 import io
 import system
-import ./address { Cell, Rectangle }
+import ./address { Cell, Target }
 import ./axis
+import ./blocks
 import ./journal
 import ./printing
 import ./sheet { Sheet, Window }
@@ -15,9 +17,17 @@ import ./tile_tree
 data Options { folder: cli.File, command: Command }
 
 type Command =
-  | init(Tuning)                         // create an empty sheet
-  | set(cell: Cell, value: cli.AnyText)  // put a value in one cell
-  | show(cells: Rectangle?)              // print some cells, or the whole sheet
+  | init(Tuning)                                   // create an empty sheet
+  | set(cell: Cell, value: cli.AnyText)            // put a value in one cell
+  | paste(corner: Cell, file: cli.File?, Pasting)  // paste a block from a file or standard input
+  | clear(window: Target)                          // empty some cells
+  | show(window: Target?, Showing)                 // print some cells, or the whole sheet
+
+data Pasting { format: blocks.Format = :csv }
+
+data Showing {
+  format: blocks.Format?,  // print just the values, in place of a table
+}
 
 data Tuning {
   tile_cells: tile_tree.Capacity = 1024,  // split a tile that has more cells than this
@@ -25,6 +35,8 @@ data Tuning {
 }
 
 Options is cli.Cli { folder as "FOLDER", command as "COMMAND" }
+Pasting is cli.Cli { format as "--format" }
+Showing is cli.Cli { format as "--format" }
 
 // The input can't be used. The message says why.
 data BadInput { message: Text }
@@ -41,12 +53,32 @@ fn run(folder: Path, command: Command) {
         else fail BadInput { message: "the value isn't UTF-8" }
       change(folder, (edit opened) => opened.paste(cell, 1, [[value]]))
     }
-    :show(cells) => {
-      opened = sheet.open(folder, :read)
-      window = Window.of(cells else opened.extent())
-      io.with_stdout(add => printing.print_table(opened, window, add))
+    :paste(corner, file, pasting) => {
+      // The input is read before the sheet is locked, since it may be a `show` of the same sheet.
+      block = read_block(file?.path(), pasting.format)
+      change(folder, (edit opened) => block.paste_into(edit opened, corner))
     }
+    :clear(target) => change(folder, (edit opened) => opened.clear(opened.window(target)))
+    :show(target, showing) => show(sheet.open(folder, :read), target, showing.format)
   }
+}
+
+fn read_block(file: Path?, format: blocks.Format) -> blocks.Block {
+  input = io.reader_or_stdin(file).read_all() catch error {
+    fail BadInput { message: "{error.unquoted()}" }
+  }
+
+  text = input.utf8() else fail BadInput { message: "the block isn't UTF-8" }
+  blocks.parse(text, format)
+}
+
+fn show(opened: Sheet, target: Target?, format: blocks.Format?) {
+  window = opened.window(target else :cells(opened.extent()))
+  io.with_stdout(add => if format is some(chosen) {
+    printing.print_block(opened, window, chosen, add)
+  } else {
+    printing.print_table(opened, window, add)
+  })
 }
 
 // Saves all of the edit, or none of it if it fails.
@@ -83,6 +115,7 @@ fn main() -> u8 {
       axis.OutOfIds(_) =>
         report(refused, "the sheet has no identities left for that many new lines")
       BadInput(input) => report(bad_usage, input.message)
+      csv.ParseError(error) => report(bad_usage, "the block can't be read: {error}")
       journal.Damage(damage) => report(file_trouble, "the sheet is damaged, in {damage.part}")
       journal.Unconfirmed(unconfirmed) => report(
         file_trouble,

@@ -18,6 +18,8 @@ fn output(command: Str, input: Str = "") -> Text {
 
 fn ok(command: Str, input: Str = "") { expect output(command, input) == "" }
 
+fn values(window: Str = "") -> Text { output("show {window} --format csv") }
+
 fn failure(exit_code: u8, message: Str) -> CommandResult {
   CommandResult { exit_code, stderr: "sheet: {message}\n" }
 }
@@ -34,6 +36,31 @@ test "values are kept as typed, and shown in a table" with scenarios {
     ok("set A1 ''")
     expect output("show A1:B1") == "   A  B\n1     日本\n"
     expect output("show Z9:AA10") == "    Z  AA\n 9\n10\n"
+  })
+}
+
+test "blocks are pasted, cleared and printed" with scenarios {
+  with_sheet(() => {
+    ok("paste A1", "plant,mass,note\np1,1.50,\"wilted, dry\"\np2,2.25\n")
+    ok("paste B3 --format tsv", "2,5\tredone\n")
+    expect values() == "plant,mass,note\np1,1.50,\"wilted, dry\"\np2,\"2,5\",redone\n"
+    expect output("show B:C --format tsv") == "mass\tnote\n1.50\twilted, dry\n2,5\tredone\n"
+    expect values("B3:D4") == "\"2,5\",redone,\n,,\n"
+
+    ok("clear 1")
+    ok("clear C2:Z99")
+    expect values() == ",,\np1,1.50,\np2,\"2,5\",\n"
+  })
+}
+
+test "a block that can't be read changes nothing" with scenarios {
+  with_sheet(() => {
+    expect run_command("s paste A1", input: "a\n\"b")
+      == failure(2, "the block can't be read: a quote isn't closed, on line 2")
+    expect run_command("s paste A1", input: [0xff]) == failure(2, "the block isn't UTF-8")
+    expect run_command("s paste A1 absent") == failure(2, "absent: no such file or folder")
+    ok("paste B2", "")
+    expect values() == ""
   })
 }
 

@@ -4,6 +4,7 @@ import io
 import printf
 import unicode
 import ./address { Position, label }
+import ./blocks
 import ./sheet { Entry, Sheet, Window }
 import ./spans { Span, SpanSet }
 
@@ -13,6 +14,25 @@ const gutter = 2
 // Each band is a table of its own, so a long window repeats its column labels.
 pub fn print_table(sheet: Sheet, window: Window, add: fn([u8]) fails io.Error) {
   each_band(window, band => print_band_table(band, sheet.read(band), add))
+}
+
+// Prints only the values, exactly, in a form that `paste` reads.
+pub fn print_block(
+  sheet: Sheet,
+  window: Window,
+  format: blocks.Format,
+  add: fn([u8]) fails io.Error,
+) {
+  each_band(window, band => each_row(band, sheet.read(band), (_, cells) => {
+    var is_first = true
+    each_text(band.columns, cells, (_, text) => {
+      if not is_first { add([format.separator]) }
+      add(blocks.field(text, format))
+      is_first = false
+    })
+
+    add("\n")
+  }))
 }
 
 fn each_band<E>(window: Window, visit: fn(Window) fails E) {

@@ -2,7 +2,7 @@
 // tiles hold the cells by identity.
 import bytes { Bytes }
 import io
-import ./address { Position, Rectangle }
+import ./address { Position, Rectangle, Target }
 import ./axis { Axis }
 import ./journal { Access, Damage, Outcome }
 import ./spans { Span, SpanSet }
@@ -50,6 +50,17 @@ pub fn Sheet.save(take self) -> Outcome { (take @store).commit(bytes.encode(@cat
 
 pub fn Sheet.extent(self) -> Rectangle {
   Rectangle { rows: @catalog.rows.positions(), columns: @catalog.columns.positions() }
+}
+
+// Whole rows or columns reach as far as the sheet does.
+pub fn Sheet.window(self, target: Target) -> Window {
+  match target {
+    :cells(rectangle) => Window.of(rectangle)
+    :lines(lines) => match lines.direction {
+      :rows => Window.of(Rectangle { ..@extent(), rows: lines.positions })
+      :columns => Window.of(Rectangle { ..@extent(), columns: lines.positions })
+    }
+  }
 }
 
 // Returns the window's cells that aren't empty, in reading order.
