@@ -5,7 +5,7 @@ import cli
 import csv
 import io
 import system
-import ./address { Cell, Target }
+import ./address { Cell, Line, Lines, Target }
 import ./axis
 import ./blocks
 import ./journal
@@ -21,6 +21,9 @@ type Command =
   | set(cell: Cell, value: cli.AnyText)            // put a value in one cell
   | paste(corner: Cell, file: cli.File?, Pasting)  // paste a block from a file or standard input
   | clear(window: Target)                          // empty some cells
+  | insert(lines: Lines)                           // make empty rows or columns at these places
+  | move(lines: Lines, to: Line)                   // move rows or columns so that they begin at TO
+  | delete(lines: Lines)                           // delete rows or columns, and what's in them
   | show(window: Target?, Showing)                 // print some cells, or the whole sheet
 
 data Pasting { format: blocks.Format = :csv }
@@ -59,6 +62,17 @@ fn run(folder: Path, command: Command) {
       change(folder, (edit opened) => block.paste_into(edit opened, corner))
     }
     :clear(target) => change(folder, (edit opened) => opened.clear(opened.window(target)))
+    :insert(lines) => change(folder, (edit opened) => opened.insert(lines))
+    :move(lines, to) => {
+      if to.direction != lines.direction {
+        fail BadInput {
+          message: "a {lines.direction.noun} can't be moved to a {to.direction.noun}",
+        }
+      }
+
+      change(folder, (edit opened) => opened.move(lines, to.position))
+    }
+    :delete(lines) => change(folder, (edit opened) => opened.delete(lines))
     :show(target, showing) => show(sheet.open(folder, :read), target, showing.format)
   }
 }
@@ -100,6 +114,7 @@ fn refusal_message(refusal: sheet.Refusal) -> Text {
     :no_sheet => "there's no sheet in this folder; `init` creates one"
     :already_exists => "there's already a sheet in this folder"
     :too_far => "that reaches past the last line that a sheet can have"
+    :past_the_edge(direction, line_count) => "that's past the edge of the sheet, which has {line_count.with_noun(direction.noun, direction.name)}"
   }
 }
 

@@ -64,6 +64,46 @@ test "a block that can't be read changes nothing" with scenarios {
   })
 }
 
+test "lines are inserted, moved and deleted" with scenarios {
+  with_sheet(() => {
+    ok("paste A1", "a,b,c\nd,e,f\n")
+    ok("insert B:C")
+    ok("insert 3")
+    expect values() == "a,,,b,c\nd,,,e,f\n,,,,\n"
+    ok("move D:E A")
+    ok("move 1 3")
+    expect values() == "e,f,d,,\n,,,,\nb,c,a,,\n"
+    ok("delete 2")
+    ok("delete C:D")
+    expect values() == "e,f,\nb,c,\n"
+  })
+}
+
+test "a deleted column's contents don't come back in a new one" with scenarios {
+  with_sheet(() => {
+    ok("paste A1", "a,gone\nb,gone\n")
+    ok("delete B")
+    ok(each("insert B", "set B1 ''"))
+    expect values() == "a,\nb,\n"
+  })
+}
+
+test "lines that aren't there are refused" with scenarios {
+  with_sheet(() => {
+    ok("paste A1", "a,b,c\n")
+    edge = "that's past the edge of the sheet, which has"
+    for command in ["insert E", "delete C:D", "move D A", "move A:B C"] {
+      expect run_command("s {command}") == failure(1, "{edge} 3 columns")
+    }
+
+    expect run_command("s delete 2") == failure(1, "{edge} 1 row")
+    expect run_command("s move A 1") == failure(2, "a column can't be moved to a row")
+    expect run_command("s insert 1:1152921504606846976")
+      == failure(1, "the sheet has no identities left for that many new lines")
+    expect values() == "a,b,c\n"
+  })
+}
+
 test "a long window repeats its labels" with scenarios {
   with_sheet(() => {
     ok("set A256 x")

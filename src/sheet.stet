@@ -2,10 +2,10 @@
 // tiles hold the cells by identity.
 import bytes { Bytes }
 import io
-import ./address { Position, Rectangle, Target }
+import ./address { Direction, Lines, Position, Rectangle, Target }
 import ./axis { Axis }
 import ./journal { Access, Damage, Outcome }
-import ./spans { Span, SpanSet }
+import ./spans { Index, Span, SpanSet, max_index }
 import ./store { Store }
 import ./tile { Id, Value }
 import ./tile_tree { Selection, TileTree }
@@ -22,7 +22,11 @@ pub data Window { rows: SpanSet, columns: SpanSet }
 
 pub data Entry { row: Position, column: Position, value: Value }
 
-pub type Refusal = no_sheet | already_exists | too_far
+pub type Refusal =
+  | no_sheet
+  | already_exists
+  | too_far
+  | past_the_edge(direction: Direction, line_count: Index)
 
 pub fn Window.of(rectangle: Rectangle) -> Window {
   Window { rows: SpanSet.of([rectangle.rows]), columns: SpanSet.of([rectangle.columns]) }
@@ -84,12 +88,7 @@ pub fn Sheet.read(self, window: Window) -> List<Entry> {
 
 // Replaces a rectangle of cells, with its top left at `corner`. The rest of a row that's shorter
 // than `width` is emptied. The sheet grows to fit.
-pub fn Sheet.paste(
-  edit self,
-  corner: address.Cell,
-  width: spans.Index,
-  take rows: List<List<Text>>,
-) {
+pub fn Sheet.paste(edit self, corner: address.Cell, width: Index, take rows: List<List<Text>>) {
   area = Rectangle {
     rows: Span.sized(corner.row, rows.size) else fail Refusal.too_far,
     columns: Span.sized(corner.column, width) else fail Refusal.too_far,
@@ -113,6 +112,49 @@ pub fn Sheet.paste(
 }
 
 pub fn Sheet.clear(edit self, window: Window) { @catalog.tiles.erase(edit @store, @select(window)) }
+
+// Makes empty lines at these positions. The lines that were there move down or to the right.
+pub fn Sheet.insert(edit self, lines: Lines) {
+  claim identical(@catalog.tiles, old @catalog.tiles)
+  claim tile_tree.write_tile never called
+
+  @check_reach(lines.direction, lines.positions.start)
+  _ = @catalog.axis(lines.direction).insert(edit @store, lines.positions)
+}
+
+// Moves lines so that the first of them ends up at position `to`.
+pub fn Sheet.move(edit self, lines: Lines, to: Position) {
+  claim identical(@catalog.tiles, old @catalog.tiles)
+  claim tile_tree.write_tile never called
+
+  @check_reach(lines.direction, max(lines.positions.end, to + lines.positions.size()))
+  @catalog.axis(lines.direction).move(edit @store, lines.positions, to)
+}
+
+// No line gets these identities again, so their cells could never be seen. They're erased to free
+// their space, and so that they don't count towards how full a tile is.
+pub fn Sheet.delete(edit self, lines: Lines) {
+  @check_reach(lines.direction, lines.positions.end)
+  ids = SpanSet.of(@catalog.axis(lines.direction).remove(edit @store, lines.positions))
+  every_id = SpanSet.of([Span { start: 0, end: max_index }])
+  @catalog.tiles.erase(edit @store, match lines.direction {
+    :rows => Selection { rows: ids, columns: every_id }
+    :columns => Selection { rows: every_id, columns: ids }
+  })
+}
+
+// Fails unless the sheet has at least `needed` lines.
+fn Sheet.check_reach(self, direction: Direction, needed: Int) {
+  line_count = @catalog.axis(direction).size
+  if needed > line_count { fail Refusal.past_the_edge(direction, line_count) }
+}
+
+fn Catalog.axis(self, direction: Direction) -> edit Axis {
+  match direction {
+    :rows => @rows
+    :columns => @columns
+  }
+}
 
 fn Sheet.select(self, window: Window) -> Selection {
   Selection {
