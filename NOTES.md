@@ -4,8 +4,8 @@
 SPEC.md leaves these open. Each says what the program does today.
 
 - **What does a named range do when one of its lines is moved away?** It keeps the line, so a range
-  can be in several pieces, such as `B2:C9,F2:F9`. A line that is moved into the middle of a range
-  doesn't join it. Most spreadsheets track only a range's corners, and would lose or gain cells.
+  can be in several pieces. A line that is moved into the middle of a range doesn't join it.
+  Most spreadsheets track only a range's corners, and would lose or gain cells.
 - **Does a line inserted in a named range join it?** Yes, if the lines on both sides of it belong to
   the range. One inserted at the range's edge doesn't.
 - **Are there numbers or formulas?** No. A value is text, kept exactly as it was given, so `1.50`,

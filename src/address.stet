@@ -1,6 +1,7 @@
 // How people name places on the sheet: the cell B2, the cells B2:D9, the columns C:E, the row 7.
 //
 // Columns are always in capitals, which leaves every other word free to be a range's name.
+import unicode
 import ./spans { Index, Span, max_index }
 
 // A line's place, counting from 0.
@@ -19,10 +20,22 @@ pub data Cell { row: Position, column: Position }
 
 pub data Rectangle { rows: Span, columns: Span }
 
+pub type Name = Text
+  where is_name(it),
+    "has to be a word of letters, digits, _, - and ., that starts with a letter and doesn't look like a cell or a column"
+
 // What a command prints or clears.
-pub type Target = cells(Rectangle) | lines(Lines)
+pub type Target = cells(Rectangle) | lines(Lines) | named(Name)
 
 const capitals = ascii_set_where(c => c is 'A'..='Z')
+
+fn is_name(text: Str) -> Bool {
+  chars = text.char_list()
+  chars.first() is some(first)
+    and unicode.is_letter(first)
+    and chars.all(c => unicode.is_letter(c) or c is '0'..='9' | '_' | '-' | '.')
+    and not chars.all(c => c is 'A'..='Z' | '0'..='9')
+}
 
 pub fn label(direction: Direction, position: Position) -> Text {
   if direction is :rows { return "{position + 1}" }
@@ -120,17 +133,19 @@ pub Rectangle is Shown, FromText {
 }
 
 pub Target is Shown, FromText {
-  misfit = "has to be cells such as B2:D9, columns such as C:E, or rows such as 7:9"
+  misfit = "has to be cells such as B2:D9, columns such as C:E, rows such as 7:9, or a name"
 
   fn text(self) -> Text {
     match self {
       :cells(rectangle) => "{rectangle}"
       :lines(lines) => "{lines}"
+      :named(name) => name
     }
   }
 
   fn read(text: Str) -> Target? {
     if Rectangle.read(text) is some(rectangle) { return :cells(rectangle) }
-    :lines(try Lines.read(text))
+    if Lines.read(text) is some(lines) { return :lines(lines) }
+    :named(try Name.of(text))
   }
 }

@@ -38,3 +38,8 @@ test "anything else is refused" {
   )
   expect Rectangle.read(text) is none and Lines.read(text) is none
 }
+
+test "a name can't be mistaken for an address" {
+  expect Target.read(each("pH", "week1", "OD_600", "Größe")) is some(:named(_))
+  expect Name.of(each("", "CO2", "MASS", "7", "2nd", "a b", "a:b", "-a")) is none
+}

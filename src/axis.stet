@@ -50,6 +50,14 @@ pub fn Axis.ids_at(self, store: Store, positions: Span) -> List<Span> {
   runs.slice(read_runs(store, @pages[range.first..range.past]), range.relative(positions))
 }
 
+// Returns the identities on either side of the gap before `position`, or none at either end.
+pub fn Axis.neighbors(self, store: Store, position: Index) -> (Index, Index)? {
+  if not 0 < position < @size { return none }
+
+  pair = @ids_at(store, Span { start: position - 1, end: position + 1 })
+  (pair[0].start, pair[pair.size - 1].end - 1)
+}
+
 // Finds the lines at these positions. A position past the end has none.
 pub fn Axis.place(self, store: Store, positions: SpanSet) -> Placement {
   var placed = List<PlacedRun>()

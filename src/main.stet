@@ -5,7 +5,7 @@ import cli
 import csv
 import io
 import system
-import ./address { Cell, Line, Lines, Target }
+import ./address { Cell, Line, Lines, Name, Rectangle, Target }
 import ./axis
 import ./blocks
 import ./journal
@@ -24,6 +24,9 @@ type Command =
   | insert(lines: Lines)                           // make empty rows or columns at these places
   | move(lines: Lines, to: Line)                   // move rows or columns so that they begin at TO
   | delete(lines: Lines)                           // delete rows or columns, and what's in them
+  | name(name: Name, cells: Rectangle)             // name some cells
+  | unname(name: Name)                             // forget a name, and keep its cells
+  | names                                          // list the names, and where their cells are now
   | show(window: Target?, Showing)                 // print some cells, or the whole sheet
 
 data Pasting { format: blocks.Format = :csv }
@@ -73,6 +76,9 @@ fn run(folder: Path, command: Command) {
       change(folder, (edit opened) => opened.move(lines, to.position))
     }
     :delete(lines) => change(folder, (edit opened) => opened.delete(lines))
+    :name(name, cells) => change(folder, (edit opened) => opened.name(name, cells))
+    :unname(name) => change(folder, (edit opened) => opened.unname(name))
+    :names => print(printing.names_table(sheet.open(folder, :read)))
     :show(target, showing) => show(sheet.open(folder, :read), target, showing.format)
   }
 }
@@ -95,6 +101,8 @@ fn show(opened: Sheet, target: Target?, format: blocks.Format?) {
   })
 }
 
+fn print(text: Str) { io.with_stdout(add => add(text)) }
+
 // Saves all of the edit, or none of it if it fails.
 fn change<E>(folder: Path, edit_sheet: fn(edit Sheet) fails E) {
   var opened = sheet.open(folder, :write)
@@ -114,6 +122,8 @@ fn refusal_message(refusal: sheet.Refusal) -> Text {
     :no_sheet => "there's no sheet in this folder; `init` creates one"
     :already_exists => "there's already a sheet in this folder"
     :too_far => "that reaches past the last line that a sheet can have"
+    :unknown_name(name) => "no range is named {name} (a column's letters are capitals)"
+    :range_deleted(name) => "all the cells of {name} have been deleted"
     :past_the_edge(direction, line_count) => "that's past the edge of the sheet, which has {line_count.with_noun(direction.noun, direction.name)}"
   }
 }

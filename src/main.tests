@@ -104,6 +104,37 @@ test "lines that aren't there are refused" with scenarios {
   })
 }
 
+test "a named range follows its cells" with scenarios {
+  with_sheet(() => {
+    ok("paste A1", "a,b,c,d\ne,f,g,h\n")
+    ok("name week1 B1:C2")
+    ok("name corner A1")
+    ok("insert 1")
+    ok("insert D")
+    ok("insert C")
+    expect output("names") == "corner  A2\nweek1   B2:D3\n"
+    expect values("week1") == "b,,c\nf,,g\n"
+
+    ok("move B F")
+    ok("move A B")
+    expect output("names") == "corner  B2\nweek1   columns A,C,F of rows 2:3\n"
+    expect output("show week1") == "   A  C  F\n2     c  b\n3     g  f\n"
+
+    ok("delete 2")
+    ok("insert 2")
+    expect output("names") == "corner  (deleted)\nweek1   columns A,C,F of rows 3\n"
+    expect run_command("s show corner") == failure(1, "all the cells of corner have been deleted")
+
+    ok("clear week1")
+    expect values("3") == ",e,,,h,\n"
+    ok("name week1 B3")
+    ok("unname corner")
+    expect output("names") == "week1  B3\n"
+    expect run_command("s {each("show", "clear", "unname")} corner")
+      == failure(1, "no range is named corner (a column's letters are capitals)")
+  })
+}
+
 test "a long window repeats its labels" with scenarios {
   with_sheet(() => {
     ok("set A256 x")

@@ -3,7 +3,7 @@
 import io
 import printf
 import unicode
-import ./address { Position, label }
+import ./address { Direction, Lines, Position, Rectangle, label }
 import ./blocks
 import ./sheet { Entry, Sheet, Window }
 import ./spans { Span, SpanSet }
@@ -33,6 +33,24 @@ pub fn print_block(
 
     add("\n")
   }))
+}
+
+pub fn names_table(sheet: Sheet) -> Text {
+  rows: List<List<Text>> = sheet.names().map(((name, window)) => [name, whereabouts(window)])
+  unicode.format_table(rows, [])
+}
+
+fn whereabouts(range: Window?) -> Text {
+  window = range else return "(deleted)"
+  if window.rows.spans is [rows] and window.columns.spans is [columns] {
+    return "{Rectangle { rows, columns }}"
+  }
+
+  "columns {pieces(:columns, window.columns)} of rows {pieces(:rows, window.rows)}"
+}
+
+fn pieces(direction: Direction, lines: SpanSet) -> Text {
+  lines.spans.map(positions => "{Lines { direction, positions }}").join(",")
 }
 
 fn each_band<E>(window: Window, visit: fn(Window) fails E) {

@@ -2,7 +2,7 @@
 // tiles hold the cells by identity.
 import bytes { Bytes }
 import io
-import ./address { Direction, Lines, Position, Rectangle, Target }
+import ./address { Direction, Lines, Name, Position, Rectangle, Target }
 import ./axis { Axis }
 import ./journal { Access, Damage, Outcome }
 import ./spans { Index, Span, SpanSet, max_index }
@@ -13,7 +13,8 @@ import ./tile_tree { Selection, TileTree }
 // One transaction on a sheet. Nothing is changed on the disk until `save`.
 pub type Sheet { store: Store, catalog: Catalog }
 
-data Catalog { rows: Axis, columns: Axis, tiles: TileTree }
+// A named range is kept by identity, so moving or deleting lines doesn't have to update it.
+data Catalog { rows: Axis, columns: Axis, tiles: TileTree, names: Map<Text, Selection> = Map() }
 
 Catalog is Bytes { is_saved = true }
 
@@ -27,6 +28,8 @@ pub type Refusal =
   | already_exists
   | too_far
   | past_the_edge(direction: Direction, line_count: Index)
+  | unknown_name(Name)
+  | range_deleted(Name)
 
 pub fn Window.of(rectangle: Rectangle) -> Window {
   Window { rows: SpanSet.of([rectangle.rows]), columns: SpanSet.of([rectangle.columns]) }
@@ -64,7 +67,36 @@ pub fn Sheet.window(self, target: Target) -> Window {
       :rows => Window.of(Rectangle { ..@extent(), rows: lines.positions })
       :columns => Window.of(Rectangle { ..@extent(), columns: lines.positions })
     }
+    :named(name) => {
+      range = @catalog.names.get(name) else fail Refusal.unknown_name(name)
+      @locate(range) else fail Refusal.range_deleted(name)
+    }
   }
+}
+
+// Returns none if none of the range's cells are left.
+fn Sheet.locate(self, range: Selection) -> Window? {
+  rows = @catalog.rows.positions_of(@store, range.rows)
+  columns = @catalog.columns.positions_of(@store, range.columns)
+  if rows.is_empty() or columns.is_empty() { none } else { Window { rows, columns } }
+}
+
+// Returns each name, in order, with where its cells are now, if any are left.
+pub fn Sheet.names(self) -> List<(Text, Window?)> {
+  var names = List<(Text, Window?)>()
+  for name, range in @catalog.names { names.push((name, @locate(range))) }
+  names.sort_by(named => named.0[..])
+  names
+}
+
+// Replaces any range that has this name. The sheet grows to fit.
+pub fn Sheet.name(edit self, name: Name, cells: Rectangle) {
+  @grow_to_hold(cells)
+  @catalog.names[name] = @select(Window.of(cells))
+}
+
+pub fn Sheet.unname(edit self, name: Name) {
+  if @catalog.names.swap_remove(name) is none { fail Refusal.unknown_name(name) }
 }
 
 // Returns the window's cells that aren't empty, in reading order.
@@ -119,7 +151,15 @@ pub fn Sheet.insert(edit self, lines: Lines) {
   claim tile_tree.write_tile never called
 
   @check_reach(lines.direction, lines.positions.start)
-  _ = @catalog.axis(lines.direction).insert(edit @store, lines.positions)
+  neighbors = @catalog.axis(lines.direction).neighbors(@store, lines.positions.start)
+  fresh = @catalog.axis(lines.direction).insert(edit @store, lines.positions)
+
+  // The new lines join each named range that has the lines on both sides of them.
+  (before, after) = neighbors else return
+  for _, edit range in @catalog.names {
+    edit members = if lines.direction is :rows { range.rows } else { range.columns }
+    if members.has(before) and members.has(after) { members.add(fresh) }
+  }
 }
 
 // Moves lines so that the first of them ends up at position `to`.
