@@ -3,6 +3,7 @@
 // The order is a paged list. An edit rewrites only the pages that it touches, and the index of
 // pages that's kept here. Positions count from 0.
 import bytes { Bytes }
+import ./journal { Damage }
 import ./runs
 import ./spans { Index, Span, SpanSet }
 import ./store { Record, Store }
@@ -130,6 +131,26 @@ pub fn Axis.move(edit self, edit store: Store, positions: Span, to: Index) {
 
   moved = @remove(edit store, positions)
   @splice(edit store, Span { start: to, end: to }, moved)
+}
+
+pub fn Axis.records(self) -> List<Record> { @pages.map(page => page.record) }
+
+// Returns every line's identity, and fails unless the pages are well formed and none is repeated.
+pub fn Axis.survey(self, store: Store) -> SpanSet {
+  var live = SpanSet()
+  for page in @pages {
+    damage = Damage { part: "the order at page {page.record.page}" }
+    page_runs = read_runs(store, [page])
+    if runs.length(page_runs) != page.line_count { fail damage }
+
+    for run in page_runs {
+      if live.overlaps(run) or run.end > @next_id { fail damage }
+      live.add(run)
+    }
+  }
+
+  if runs.length(live.spans) != @size { fail Damage { part: "the number of lines" } }
+  live
 }
 
 // Puts `added` in place of the lines at these positions.

@@ -57,7 +57,8 @@ test "an axis agrees with a plain list" (capacity: SmallCapacity, steps: List<St
       expect run_count <= capacity and (run_count >= capacity / 2 or at == axis.pages.size - 1)
     }
 
-    store.check_pages(axis.pages.map(page => page.record))
+    expect numbers(axis.survey(store).spans) == model.sorted()
+    store.check_pages(axis.records())
   }
 }
 

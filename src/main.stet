@@ -17,17 +17,19 @@ import ./tile_tree
 data Options { folder: cli.File, command: Command }
 
 type Command =
-  | init(Tuning)                                   // create an empty sheet
-  | set(cell: Cell, value: cli.AnyText)            // put a value in one cell
+  | init(Tuning)  // create an empty sheet
+  | set(cell: Cell, value: cli.AnyText)  // put a value in one cell
   | paste(corner: Cell, file: cli.File?, Pasting)  // paste a block from a file or standard input
-  | clear(window: Target)                          // empty some cells
-  | insert(lines: Lines)                           // make empty rows or columns at these places
-  | move(lines: Lines, to: Line)                   // move rows or columns so that they begin at TO
-  | delete(lines: Lines)                           // delete rows or columns, and what's in them
-  | name(name: Name, cells: Rectangle)             // name some cells
-  | unname(name: Name)                             // forget a name, and keep its cells
-  | names                                          // list the names, and where their cells are now
-  | show(window: Target?, Showing)                 // print some cells, or the whole sheet
+  | clear(window: Target)  // empty some cells
+  | insert(lines: Lines)  // make empty rows or columns at these places
+  | move(lines: Lines, to: Line)  // move rows or columns so that they begin at TO
+  | delete(lines: Lines)  // delete rows or columns, and what's in them
+  | name(name: Name, cells: Rectangle)  // name some cells
+  | unname(name: Name)  // forget a name, and keep its cells
+  | names  // list the names, and where their cells are now
+  | show(window: Target?, Showing)  // print some cells, or the whole sheet
+  | tiles  // list the tiles, with the form and place of each
+  | check  // read the whole sheet, and report any damage
 
 data Pasting { format: blocks.Format = :csv }
 
@@ -80,6 +82,8 @@ fn run(folder: Path, command: Command) {
     :unname(name) => change(folder, (edit opened) => opened.unname(name))
     :names => print(printing.names_table(sheet.open(folder, :read)))
     :show(target, showing) => show(sheet.open(folder, :read), target, showing.format)
+    :tiles => print(printing.tiles_table(sheet.open(folder, :read)))
+    :check => print(printing.check_report(sheet.open(folder, :read)))
   }
 }
 

@@ -1,5 +1,5 @@
 // These tests run the real main on a simulated machine, with a sheet in the folder s.
-import server/scenarios { CommandResult, run_command, start_command }
+import server/scenarios { CommandResult, read_file_bytes, run_command, start_command, write_file }
 
 // The tiles and pages are tiny, so that a few cells are enough to split them.
 fn with_sheet(scene: fn()) {
@@ -132,6 +132,55 @@ test "a named range follows its cells" with scenarios {
     expect output("names") == "week1  B3\n"
     expect run_command("s {each("show", "clear", "unname")} corner")
       == failure(1, "no range is named corner (a column's letters are capitals)")
+  })
+}
+
+// Returns each tile's form and number of cells.
+fn tile_forms() -> Text {
+  output("tiles").lines()[1..].map(line => line.words().list()[..2].join(" ")).join(", ")
+}
+
+test "tiles change form, split and merge, and the values stay" with scenarios {
+  with_sheet(() => {
+    ok("paste A1", "1.0,,\n,,007\n")
+    expect tile_forms() == "sparse 2"
+    ok("set B1 x")
+    expect tile_forms() == "dense 3"
+    ok("paste A2", "y,z")
+    expect tile_forms() == "dense 4, dense 1"
+    expect output("check") == "ok: 2 rows, 3 columns, 5 values in 2 tiles\n"
+    expect values() == "1.0,x,\ny,z,007\n"
+    ok("clear B")
+    ok("clear A2")
+    expect tile_forms() == "sparse 2"
+    expect values() == "1.0,,\n,,007\n"
+  })
+}
+
+fn page_file() -> List<u8> { read_file_bytes("s/sheet.pages") else panic("no page file") }
+
+test "a damaged file is reported, or else the damage was in unused bytes" with scenarios {
+  with_sheet(() => {
+    ok("paste A1", "a,b,c\nd,e,f\n")
+    ok("name all A1:C2")
+    intact = page_file()
+    var reported = 0
+    for at in 0..intact.size by 29 {
+      var flipped = copy intact
+      flipped[at] ^= 0x10
+      for damaged in [flipped, copy intact[..at + 1]] {
+        write_file("s/sheet.pages", damaged)
+        shown = run_command("s show all --format csv")
+        expect run_command("s check").exit_code == shown.exit_code
+        if shown != CommandResult { stdout: "a,b,c\nd,e,f\n" } {
+          expect shown.exit_code == 3 and shown.stdout == ""
+          expect shown.stderr.starts_with("sheet: the sheet is damaged, in the ")
+          reported += 1
+        }
+      }
+    }
+
+    expect reported > intact.size / 29
   })
 }
 

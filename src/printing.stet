@@ -1,5 +1,5 @@
-// Prints a window of a sheet. It goes a band of rows at a time, and an empty cell takes no memory,
-// so a window can be of any size.
+// What the commands print. A window goes a band of rows at a time, and an empty cell takes no
+// memory, so it can be of any size.
 import io
 import printf
 import unicode
@@ -38,6 +38,30 @@ pub fn print_block(
 pub fn names_table(sheet: Sheet) -> Text {
   rows: List<List<Text>> = sheet.names().map(((name, window)) => [name, whereabouts(window)])
   unicode.format_table(rows, [])
+}
+
+pub fn tiles_table(sheet: Sheet) -> Text {
+  var rows: List<List<Text>> = [["form", "cells", "area", "page", "bytes"]]
+  for tile in sheet.survey() {
+    area = "{tile.area.rows.size()}x{tile.area.columns.size()}"
+    rows.push([
+      tile.form.name,
+      "{tile.cell_count}",
+      area,
+      "{tile.record.page}",
+      "{tile.record.size}",
+    ])
+  }
+
+  unicode.format_table(rows, [:left, :right, :right, :right, :right])
+}
+
+pub fn check_report(sheet: Sheet) -> Text {
+  tiles = sheet.survey()
+  rows = sheet.extent().rows.size().with_noun("row", "rows")
+  columns = sheet.extent().columns.size().with_noun("column", "columns")
+  cells = tiles.sum(tile => tile.cell_count).with_noun("value", "values")
+  "ok: {rows}, {columns}, {cells} in {tiles.size.with_noun("tile", "tiles")}\n"
 }
 
 fn whereabouts(range: Window?) -> Text {

@@ -8,7 +8,7 @@ import ./journal { Access, Damage, Outcome }
 import ./spans { Index, Span, SpanSet, max_index }
 import ./store { Store }
 import ./tile { Id, Value }
-import ./tile_tree { Selection, TileTree }
+import ./tile_tree { Selection, TileSummary, TileTree }
 
 // One transaction on a sheet. Nothing is changed on the disk until `save`.
 pub type Sheet { store: Store, catalog: Catalog }
@@ -181,6 +181,16 @@ pub fn Sheet.delete(edit self, lines: Lines) {
     :rows => Selection { rows: ids, columns: every_id }
     :columns => Selection { rows: every_id, columns: ids }
   })
+}
+
+// Reads every record, and fails unless they agree with each other and with the free pages.
+pub fn Sheet.survey(self) -> List<TileSummary> {
+  live = Selection { rows: @catalog.rows.survey(@store), columns: @catalog.columns.survey(@store) }
+  survey = @catalog.tiles.survey(@store, live)
+  tile_records = survey.tiles.map(summary => summary.record)
+  order_records = @catalog.rows.records() + @catalog.columns.records()
+  @store.check_pages(tile_records + survey.branches + order_records)
+  survey.tiles
 }
 
 // Fails unless the sheet has at least `needed` lines.

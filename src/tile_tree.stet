@@ -2,9 +2,10 @@
 //
 // Nothing here knows where a line is shown, so rearranging lines has no reason to come here.
 import bytes { Bytes }
+import ./journal { Damage }
 import ./spans { Index, Span, SpanSet }
 import ./store { Record, Store }
-import ./tile { Area, Cells, Key, Tile, Value }
+import ./tile { Area, Cells, Form, Key, Tile, Value }
 
 pub type Capacity = Int where 1 <= it <= 1 << 20
 
@@ -32,6 +33,11 @@ pub data Cell { key: Key, value: Value }
 
 // The cells where these rows cross these columns, by identity.
 pub data Selection { rows: SpanSet, columns: SpanSet }
+
+// `area` is the smallest rectangle that holds the tile's cells.
+pub data TileSummary { record: Record, form: Form, cell_count: Size, area: Area }
+
+pub data Survey { tiles: List<TileSummary> = [], branches: List<Record> = [] }
 
 pub fn Selection.has(self, key: Key) -> Bool { @rows.has(key.0) and @columns.has(key.1) }
 
@@ -197,6 +203,48 @@ fn merge(edit store: Store, branch: Branch) -> Node? {
   }
 
   write_tile(edit store, cells)
+}
+
+// Reads the whole tree, and fails unless it's well formed and has only cells that are `live`.
+pub fn TileTree.survey(self, store: Store, live: Selection) -> Survey {
+  var survey = Survey {}
+  if @root is some(node) { @survey_in(store, node, @square(), live, edit survey) }
+  survey
+}
+
+fn TileTree.survey_in(
+  self,
+  store: Store,
+  node: Node,
+  square: Square,
+  live: Selection,
+  edit survey: Survey,
+) {
+  damage = Damage { part: "the cells under page {node.record.page}" }
+  match node.kind {
+    :tile => {
+      saved = store.read<Tile>(node.record)
+      form = saved.form()
+      cells = tile.unpack(saved)
+      if cells.size != node.cell_count or not 0 < cells.size <= @capacity { fail damage }
+      if not cells.all((key, _) => square.area().has(key) and live.has(key)) { fail damage }
+
+      area = tile.bounds(cells)
+      if form != tile.form_for(cells.size, area) { fail damage }
+      survey.tiles.push(TileSummary { record: node.record, form, cell_count: cells.size, area })
+    }
+    :branch => {
+      branch = store.read<Branch>(node.record)
+      if branch.cell_count() != node.cell_count or node.cell_count <= @capacity / 2 { fail damage }
+
+      survey.branches.push(node.record)
+      for which, quarter in branch.quarters {
+        if quarter is some(child) {
+          @survey_in(store, child, square.quarter(which), live, edit survey)
+        }
+      }
+    }
+  }
 }
 
 fn Branch.cell_count(self) -> Size { @quarters.sum(quarter => quarter?.cell_count else 0) }

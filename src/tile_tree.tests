@@ -47,6 +47,8 @@ test "a tree agrees with a plain map" (capacity: SmallCapacity, steps: List<Step
 
     expect by_key(tree.read(store, select(every_id, every_id))) == model
     expect tree.cell_count() == model.size
+    survey = tree.survey(store, select(every_id, every_id))
+    store.check_pages(survey.branches + survey.tiles.map(summary => summary.record))
   }
 
   tree.erase(edit store, select(every_id, every_id))
@@ -65,4 +67,10 @@ test "a tile splits when it overflows, and merges again at half" {
   tree.erase(edit store, select(every_id, between(1, 1)))
   expect tree.root?.kind == :tile
   expect tree.cell_count() == 2
+}
+
+test "a survey finds a cell of a line that's gone" {
+  var store = test_store(), tree = TileTree(4)
+  tree.put(edit store, block(between(0, 1), between(0, 1), "x"))
+  expect tree.survey(store, select(every_id, between(0, 0))) fails Damage { .. }
 }
