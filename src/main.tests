@@ -209,3 +209,172 @@ test "a reader that goes away ends the tool with 141" with scenarios {
     expect process.wait_for_exit(1m) == 141
   })
 }
+
+// A model of the sheet: a plain grid that really moves its cells, with a flag on each line that
+// says whether it's in the one named range. It shares no code with the program.
+data Model {
+  grid: List<List<Text>> = [],
+  named_rows: List<Bool> = [],
+  named_columns: List<Bool> = [],
+}
+
+type Place = Int where 0 <= it <= 7
+type Count = Int where 1 <= it <= 4
+type Way = down | across
+
+data Patch { top: Place, left: Place, height: Count, width: Count }
+
+type Step =
+  | paste(Patch, holes: u16)
+  | clear(Patch)
+  | name(Patch)
+  | insert(Way, Place, Count)
+  | move(Way, Place, Count, to: Place)
+  | delete(Way, Place, Count)
+
+fn line_name(way: Way, place: Int) -> Text {
+  if way is :down { "{place + 1}" } else { "{Char(u8('A' + place))}" }
+}
+
+fn lines_name(way: Way, first: Place, count: Count) -> Text {
+  "{line_name(way, first)}:{line_name(way, first + count - 1)}"
+}
+
+fn cell_name(row: Int, column: Int) -> Text { line_name(:across, column) + line_name(:down, row) }
+
+fn Patch.text(self) -> Text {
+  "{cell_name(@top, @left)}:{cell_name(@top + @height - 1, @left + @width - 1)}"
+}
+
+fn Patch.has(self, row: Int, column: Int) -> Bool {
+  @top <= row < @top + @height and @left <= column < @left + @width
+}
+
+fn Model.flags(self, way: Way) -> edit List<Bool> {
+  if way is :down { @named_rows } else { @named_columns }
+}
+
+// Replaces the lines by those that `sources` lists, where none stands for a new, empty line.
+fn Model.rearrange(edit self, way: Way, sources: [Int?], new_is_named: Bool = false) {
+  if way is :down {
+    @grid = rearranged(@grid, sources, List.filled(@named_columns.size, ""))
+  } else {
+    for edit row in @grid { row = rearranged(row, sources, "") }
+  }
+
+  flags = rearranged(@flags(way), sources, new_is_named)
+  @flags(way) = flags
+}
+
+fn rearranged<T: Copy>(items: [T], sources: [Int?], fresh: T) -> List<T> {
+  sources.map(source => if source is some(at) { copy items[at] } else { copy fresh })
+}
+
+fn kept(from: Int, to: Int) -> List<Int?> { List.filled_by(to - from, at => some(from + at)) }
+
+fn Model.grow(edit self, patch: Patch) {
+  while @named_rows.size < patch.top + patch.height {
+    @rearrange(:down, kept(0, @named_rows.size) + [none])
+  }
+
+  while @named_columns.size < patch.left + patch.width {
+    @rearrange(:across, kept(0, @named_columns.size) + [none])
+  }
+}
+
+fn Model.fill(edit self, patch: Patch, text_for: fn(Int, Int) -> Text) {
+  for row, edit cells in @grid {
+    for column, edit text in cells {
+      if patch.has(row, column) { text = text_for(row, column) }
+    }
+  }
+}
+
+fn Model.text(self, has_row: fn(Int) -> Bool, has_column: fn(Int) -> Bool) -> Text {
+  var text = ""
+  for row, cells in @grid {
+    if not has_row(row) { continue }
+    var shown = List<Text>()
+    for column, value in cells {
+      if has_column(column) { shown.push(value) }
+    }
+
+    text.add(shown.join(",") + "\n")
+  }
+
+  text
+}
+
+// Takes the step in both the model and the program.
+fn Model.take_step(edit self, step: Step, number: Int) {
+  match step {
+    :paste(patch, holes) => {
+      @grow(patch)
+      @fill(patch, (row, column) => {
+        if (holes >> (row % 4 * 4 + column % 4)) % 2 == 1 { "" } else { "{number}.{row}{column}" }
+      })
+
+      block = @text(row => patch.has(row, patch.left), column => patch.has(patch.top, column))
+      ok("paste {cell_name(patch.top, patch.left)}", block)
+    }
+    :clear(patch) => {
+      @fill(patch, (_, _) => "")
+      ok("clear {patch.text()}")
+    }
+    :name(patch) => {
+      @grow(patch)
+      for row, edit flag in @named_rows { flag = patch.has(row, patch.left) }
+      for column, edit flag in @named_columns { flag = patch.has(patch.top, column) }
+      ok("name range {patch.text()}")
+    }
+    :insert(way, at, count) => {
+      size = @flags(way).size
+      if not rearranges("insert {lines_name(way, at, count)}", at <= size) { return }
+      is_inside = 0 < at < size and @flags(way)[at - 1] and @flags(way)[at]
+      fresh: List<Int?> = List.filled(count, none)
+      @rearrange(way, kept(0, at) + fresh + kept(at, size), is_inside)
+    }
+    :move(way, at, count, to) => {
+      size = @flags(way).size
+      command = "move {lines_name(way, at, count)} {line_name(way, to)}"
+      if not rearranges(command, max(at, to) + count <= size) { return }
+      rest = kept(0, at) + kept(at + count, size)
+      @rearrange(way, rest[..to] + kept(at, at + count) + rest[to..])
+    }
+    :delete(way, at, count) => {
+      size = @flags(way).size
+      if not rearranges("delete {lines_name(way, at, count)}", at + count <= size) { return }
+      @rearrange(way, kept(0, at) + kept(at + count, size))
+    }
+  }
+}
+
+// Runs a command that has to be refused unless it `fits`, and returns that.
+fn rearranges(command: Str, fits: Bool) -> Bool {
+  expect run_command("s {command}").exit_code == if fits { 0 } else { 1 }
+  fits
+}
+
+test "the program agrees with a plain grid" (steps: List<Step>) with scenarios {
+  start = [
+    Step.paste(Patch { top: 0, left: 0, height: 4, width: 4 }, 0),
+    Step.name(Patch { top: 1, left: 1, height: 4, width: 4 }),
+  ]
+  with_sheet(() => {
+    var model = Model {}
+    for number, step in start + steps {
+      model.take_step(step, number)
+      expect values() == model.text(_ => true, _ => true)
+
+      named = run_command("s show range --format csv")
+      if model.named_rows.has(true) and model.named_columns.has(true) {
+        stdout = model.text(row => model.named_rows[row], column => model.named_columns[column])
+        expect named == CommandResult { stdout }
+      } else {
+        expect named.exit_code == 1
+      }
+    }
+
+    expect output("check").starts_with("ok")
+  })
+}

@@ -40,3 +40,48 @@ test "a block can reach the last row, but not pass it" {
   expect contents(sheet, "A1:{last}") == "{last}=x"
   expect sheet.paste(at(last), 1, [["x"], ["y"]]) fails Refusal.too_far
 }
+
+type Place = Int where 0 <= it <= 5
+type Rearrangement = insert(Direction, Place) | move(Direction, Place, to: Place)
+
+fn line(direction: Direction, start: Place) -> Lines {
+  Lines { direction, positions: Span { start, end: start + 1 } }
+}
+
+test "inserts and moves write no byte of any tile" (steps: List<Rearrangement>) {
+  var filled = create("s", 4, 2)
+  filled.paste(at("A1"), 7, List.filled(7, List.filled(7, "1.5")))
+  filled.paste(at("Z40"), 1, [["note"]])
+  filled.delete(line(:columns, 2))  // This leaves free pages among the tiles.
+  tiles = filled.survey()
+  _ = filled.save()
+
+  earlier_writes = Disk.write_at.calls.size
+  for step in steps {
+    var sheet = open("s", :write)
+    match step {
+      :insert(direction, place) => sheet.insert(line(direction, place))
+      :move(direction, place, to) => sheet.move(line(direction, place), to)
+    }
+
+    _ = sheet.save()
+  }
+
+  expect open("s", :read).survey() == tiles
+  var journals = 0
+  for call in Disk.write_at.calls[earlier_writes..] {
+    // The page file starts with its header, so this write was to the other file.
+    if call.args.at == 0 and not call.args.data.starts_with("paged measurement sheet") {
+      journals += 1
+      continue
+    }
+
+    written = Span { start: call.args.at, end: call.args.at + call.args.data.size }
+    for tile in tiles {
+      start = tile.record.page * journal.page_bytes
+      expect written.overlap(Span { start, end: start + tile.record.size }) is none
+    }
+  }
+
+  expect journals == steps.size
+}
