@@ -1,5 +1,8 @@
 // These tests run the real main on a simulated machine, with a sheet in the folder s.
-import server/scenarios { CommandResult, read_file_bytes, run_command, start_command, write_file }
+import server/scenarios {
+  CommandResult, check_all_or_nothing, check_concurrent, read_file_bytes, run_command,
+  start_command, write_file,
+}
 
 // The tiles and pages are tiny, so that a few cells are enough to split them.
 fn with_sheet(scene: fn()) {
@@ -210,6 +213,47 @@ test "a reader that goes away ends the tool with 141" with scenarios {
   })
 }
 
+table TestCommand | arguments: Str {
+  set             | "s set B2 x"
+  paste           | "s paste B2 block"
+  clear           | "s clear A1:B3"
+  insert          | "s insert B"
+  move            | "s move 1 3"
+  delete          | "s delete A"
+  name            | "s name mass B1:B3"
+  unname          | "s unname first"
+  show            | "s show"
+}
+
+const state: List<Text> = ["s show", "s names", "s check"]
+
+fn with_filled_sheet(scene: fn()) {
+  with_sheet(() => {
+    write_file("block", "1,2,3\n4,5,6\n7,8,9\n")
+    ok("paste A1", "a,b,c\nd,e,f\ng,h,i\n")
+    ok("name first A1:C1")
+    scene()
+  })
+}
+
+test "whatever fails, a command happens completely or not at all" with scenarios {
+  set_time_limit(5m)
+  command = each(TestCommand.all.filter(which => which is not :show))
+  with_filled_sheet(() => check_all_or_nothing(command.arguments, reads: state))
+}
+
+test "whatever fails, a sheet is created completely or not at all" with scenarios {
+  scenarios.run(main, autostart: false, () => check_all_or_nothing("s init", reads: state))
+}
+
+test "two commands at once act as if one ran after the other" (
+  first: TestCommand,
+  second: TestCommand,
+) with scenarios {
+  set_time_limit(5m)
+  with_filled_sheet(() => check_concurrent(first.arguments, second.arguments, reads: state))
+}
+
 // A model of the sheet: a plain grid that really moves its cells, with a flag on each line that
 // says whether it's in the one named range. It shares no code with the program.
 data Model {
@@ -355,7 +399,11 @@ fn rearranges(command: Str, fits: Bool) -> Bool {
   fits
 }
 
-test "the program agrees with a plain grid" (steps: List<Step>) with scenarios {
+// Each step runs the program three times, so a longer list would take too long.
+type Steps = List<Step> where it.size <= 30
+
+test "the program agrees with a plain grid" (steps: Steps) with scenarios {
+  set_time_limit(5m)
   start = [
     Step.paste(Patch { top: 0, left: 0, height: 4, width: 4 }, 0),
     Step.name(Patch { top: 1, left: 1, height: 4, width: 4 }),
