@@ -48,6 +48,8 @@ pub fn Axis.ids_at(self, store: Store, positions: Span) -> List<Span> {
   require positions.end <= @size
 
   range = @pages_holding(positions)
+
+  // allow(slow-guard): it only adds up the pages that were just read.
   runs.slice(read_runs(store, @pages[range.first..range.past]), range.relative(positions))
 }
 

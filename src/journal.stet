@@ -37,6 +37,9 @@ pub type PageFile { folder: Path, lock: io.Lock, file: io.File, unapplied: Map<P
 fn journal_path(folder: Path) -> Path { "{folder}/sheet.journal" }
 
 pub fn open(folder: Path, access: Access) -> PageFile {
+  claim before PageFile.apply(_, _) { read_journal returned some(_) and io.sync_parent returned _ }
+  claim if access is :read { PageFile.apply never called }
+
   if access is :create { io.make_folders(folder) }
   lock = io.lock("{folder}/", shared: access is :read)
   path: Path = "{folder}/sheet.pages"

@@ -11,7 +11,14 @@ import ./blocks
 import ./journal
 import ./printing
 import ./sheet { Sheet, Window }
+import ./tile
 import ./tile_tree
+
+// The claims about `write_tile` and `apply` cover the whole program, as there's no way around them.
+claim never uses tile.pack except [tile_tree.write_tile]
+claim never uses io.File.write_at except [journal.PageFile.apply]
+claim never uses io.File.resize except [journal.PageFile.apply]
+claim never uses journal.PageFile.apply except [journal.open, journal.PageFile.commit]
 
 // Keeps a sheet of measurements in a folder.
 data Options { folder: cli.File, command: Command }
@@ -54,6 +61,8 @@ const bad_usage = 2
 const file_trouble = 3
 
 fn run(folder: Path, command: Command) {
+  claim if command is :insert(_) | :move(_, _) { tile_tree.write_tile never called }
+
   match command {
     :init(tuning) => save(sheet.create(folder, tuning.tile_cells, tuning.page_runs))
     :set(cell, argument) => {

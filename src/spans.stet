@@ -28,8 +28,14 @@ pub fn Span.overlap(self, other: Span) -> Span? {
   if start < end { Span { start, end } } else { none }
 }
 
-// A set of numbers. Its spans are in order and aren't empty, and no two of them touch.
+// A set of numbers.
 pub type SpanSet { pub readonly spans: List<Span> = [] }
+  claim every span in @spans { span.start < span.end }
+  claim every i in 1..@spans.size { @spans[i - 1].end < @spans[i].start }
+
+pub spec fn SpanSet.holds(self, number: Int) -> Bool {
+  any span in @spans { span.start <= number < span.end }
+}
 
 pub SpanSet is Bytes
 
@@ -56,6 +62,8 @@ fn SpanSet.first_reaching(self, number: Int) -> Size {
 }
 
 pub fn SpanSet.has(self, number: Int) -> Bool {
+  claim result == @holds(number)
+
   @spans.get(@first_reaching(number)) is some(span) and span.start <= number
 }
 
@@ -79,6 +87,10 @@ pub fn SpanSet.within(self, bounds: Span) -> List<Span> {
 }
 
 pub fn SpanSet.add(edit self, added: Span) {
+  claim every number: Int {
+    @holds(number) == ((old self).holds(number) or added.has(number))
+  }
+
   if added.is_empty() { return }
 
   first = @spans.partition_point(span => span.end < added.start)
@@ -94,10 +106,16 @@ pub fn SpanSet.add(edit self, added: Span) {
 }
 
 pub fn SpanSet.remove(edit self, removed: Span) {
+  claim every number: Int {
+    @holds(number) == ((old self).holds(number) and not removed.has(number))
+  }
+
   if removed.is_empty() { return }
 
   first = @first_reaching(removed.start)
   past = @spans.partition_point(span => span.start < removed.end)
+  prove every span in @spans[..first] { span.end <= removed.start }
+  prove every span in @spans[past..] { removed.end <= span.start }
   if first == past { return }
 
   start = @spans[first].start
@@ -105,4 +123,5 @@ pub fn SpanSet.remove(edit self, removed: Span) {
   @spans.remove_range(first, past)
   if removed.end < end { @spans.insert(first, Span { start: removed.end, end }) }
   if start < removed.start { @spans.insert(first, Span { start, end: removed.start }) }
+  prove every span in @spans { span.end <= removed.start or removed.end <= span.start }
 }

@@ -78,6 +78,12 @@ pub fn Store.write<T: Bytes<bytes.Anywhere>>(edit self, value: T) -> Record {
 
 // Takes the first stretch of free pages that's long enough, which keeps the file short.
 fn allocate(edit free: SpanSet, count: Size) -> Span {
+  // Only free pages are given out, and then they're no longer free.
+  claim result.size() == count
+  claim every page: Int {
+    if result.has(page) { (old free).holds(page) and not free.holds(page) }
+  }
+
   start = free.spans.first_where(span => span.size() >= count)?.start
     else panic("no disk has max_page pages")
   pages = Span { start, end: start + count }
@@ -87,7 +93,7 @@ fn allocate(edit free: SpanSet, count: Size) -> Span {
 
 // The record's pages can be used again at once, because nothing is overwritten before the commit.
 pub fn Store.release(edit self, record: Record) {
-  require not @free.overlaps(record.pages())
+  if @free.overlaps(record.pages()) { panic("a record is only released once") }
 
   _ = @writes.swap_remove(record.page)
   @free.add(record.pages())
