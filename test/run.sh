@@ -23,5 +23,17 @@ expect_exit 2 sheet set B2 "$(printf '\377')"
 expect_exit 0 sheet show
 printf '   A  B\n1\n2     1.50\n' | diff - out
 
+# A sheet can be pasted into itself, even when the block is more than a pipe holds.
+seq 100000 > numbers
+sheet paste A1 numbers
+sheet show A --format csv | sheet paste C1
+sheet show C --format csv | cmp - numbers
+
+# Writers that start together all take effect.
+for writer in 1 2 3 4 5 6 7 8; do sheet insert B & done
+wait
+sheet show K --format csv | cmp - numbers
+expect_exit 0 sheet check
+
 expect_exit 0 "$PROGRAM" --help
 grep -q usage out
