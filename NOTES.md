@@ -20,3 +20,25 @@ SPEC.md leaves these open. Each says what the program does today.
 6. A command happens completely or not at all, even if the power fails or another command runs at the
    same time. Once it has succeeded, it lasts.
 7. A damaged file is reported, and is never shown to me as measurements.
+
+## Other rules
+- The sheet has a size. `set`, `paste` and `name` grow it to fit. `insert` may add lines right at the
+  edge, but not beyond it, and `move` and `delete` refuse lines that aren't there.
+- `show` prints cells past the edge as empty, and `clear` ignores them. Whole rows or columns reach
+  as far as the sheet does.
+- A pasted block is a rectangle as wide as its longest row, and replaces all of it. Empty fields,
+  short rows and blank lines clear their cells. Input has to be UTF-8.
+- A quote that doesn't enclose a field, as in `5" pot`, is part of the value.
+- A table shows a control character, such as a line break, as U+FFFD, and repeats its column labels
+  every 256 rows. CSV and TSV output is exact, even for a value that starts with `=`.
+- A name starts with a letter, and has only letters, digits, `_`, `-` and `.`. It can't be all
+  capitals and digits, as `CO2` is, since that's how cells and columns are written. Case matters.
+- Giving a name again replaces its range. A name whose cells have all been deleted is listed as
+  `(deleted)`, and can't be shown or cleared.
+- A sheet can create 2^60 rows and 2^60 columns over its life, and then refuses to make more.
+- A change waits until other commands on the sheet have finished, including a `show` whose output
+  nobody is reading yet.
+- If a change reaches the journal but can't be copied to the page file, the command warns and exits
+  with 0, since the change is safe. If the disk can't confirm the journal, it exits with 3, and says
+  that the change may have been made.
+- Freed pages are used again, but aren't wiped. The file shrinks only when its last pages are free.
