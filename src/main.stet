@@ -10,7 +10,7 @@ import ./axis
 import ./blocks
 import ./journal
 import ./printing
-import ./sheet { Sheet, Window }
+import ./sheet { Sheet }
 import ./tile
 import ./tile_tree
 
@@ -18,6 +18,7 @@ import ./tile_tree
 claim never uses tile.pack except [tile_tree.write_tile]
 claim never uses io.File.write_at except [journal.PageFile.apply]
 claim never uses io.File.resize except [journal.PageFile.apply]
+claim never uses io.remove except [journal.PageFile.apply]
 claim never uses journal.PageFile.apply except [journal.open, journal.PageFile.commit]
 
 // Keeps a sheet of measurements in a folder.
@@ -137,7 +138,10 @@ fn refusal_message(refusal: sheet.Refusal) -> Text {
     :too_far => "that reaches past the last line that a sheet can have"
     :unknown_name(name) => "no range is named {name} (a column's letters are capitals)"
     :range_deleted(name) => "all the cells of {name} have been deleted"
-    :past_the_edge(direction, line_count) => "that's past the edge of the sheet, which has {line_count.with_noun(direction.noun, direction.name)}"
+    :past_the_edge(direction, line_count) => {
+      lines = line_count.with_noun(direction.noun, direction.name)
+      "that's past the edge of the sheet, which has {lines}"
+    }
   }
 }
 
