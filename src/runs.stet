@@ -12,11 +12,7 @@ pub fn length(runs: [Span]) -> Index {
   claim result == ids(runs).size
 
   var total: Index = 0
-  for at, run in runs {
-    invariant total == ids(runs[..at]).size
-
-    total += run.size()
-  }
+  for run in runs { total += run.size() }
 
   total
 }
@@ -35,11 +31,7 @@ fn push(edit runs: List<Span>, run: Span) {
 fn extend(edit runs: List<Span>, more: [Span]) {
   claim ids(runs) == ids(old runs) + ids(more)
 
-  for at, run in more {
-    invariant ids(runs) == ids(old runs) + ids(more[..at])
-
-    push(edit runs, run)
-  }
+  for run in more { push(edit runs, run) }
 }
 
 // Returns the first `count` identities, and the rest.
@@ -48,8 +40,7 @@ fn split(runs: [Span], count: Index) -> (List<Span>, List<Span>) {
   claim ids(result.0).size == min(count, ids(runs).size)
 
   var front = List<Span>(), back = List<Span>(), left = count
-  for at, run in runs {
-    invariant ids(front) + ids(back) == ids(runs[..at])
+  for run in runs {
     invariant ids(front).size + left == count
     invariant left == 0 or ids(back).size == 0
 

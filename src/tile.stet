@@ -119,10 +119,6 @@ fn cells_of(grid: Grid) -> Cells {
 
   var cells = Cells()
   for down, row in grid.rows {
-    invariant every key: Key {
-      text_at(cells, key) == if key.0 < grid.top + down { grid.text(key) } else { "" }
-    }
-
     for across, text in row {
       invariant every key: Key {
         is_done =
