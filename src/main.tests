@@ -138,6 +138,18 @@ test "a named range follows its cells" with scenarios {
   })
 }
 
+test "a new line joins every range that it's inside, and no other" with scenarios {
+  with_sheet(() => {
+    ok("name wide A1:D4")
+    ok("name before A1:B2")
+    ok("name inner B2:C3")
+    ok("name after C3:D4")
+    ok("insert C")
+    ok("insert 3:4")
+    expect output("names") == "after   D5:E6\nbefore  A1:B2\ninner   B2:D5\nwide    A1:E6\n"
+  })
+}
+
 // Returns each tile's form and number of cells.
 fn tile_forms() -> Text {
   output("tiles").lines()[1..].map(line => line.words().list()[..2].join(" ")).join(", ")
@@ -254,13 +266,15 @@ test "two commands at once act as if one ran after the other" (
   with_filled_sheet(() => check_concurrent(first.arguments, second.arguments, reads: state))
 }
 
-// A model of the sheet: a plain grid that really moves its cells, with a flag on each line that
-// says whether it's in the one named range. It shares no code with the program.
-data Model {
-  grid: List<List<Text>> = [],
-  named_rows: List<Bool> = [],
-  named_columns: List<Bool> = [],
-}
+// A model of the sheet: a plain grid that really moves its cells. It shares no code with the
+// program.
+data Model { grid: List<List<Text>> = [], width: Size = 0, ranges: Map<Word, Range> = Map() }
+
+// A named range has a flag for each line of the sheet, which says whether the line is in it.
+data Range { rows: List<Bool>, columns: List<Bool> }
+
+// These are in the order in which `names` lists them.
+type Word = ash | elm | oak
 
 type Place = Int where 0 <= it <= 7
 type Count = Int where 1 <= it <= 4
@@ -271,7 +285,9 @@ data Patch { top: Place, left: Place, height: Count, width: Count }
 type Step =
   | paste(Patch, holes: u16)
   | clear(Patch)
-  | name(Patch)
+  | name(Word, Patch)
+  | unname(Word)
+  | clear_named(Word)
   | insert(Way, Place, Count)
   | move(Way, Place, Count, to: Place)
   | delete(Way, Place, Count)
@@ -294,20 +310,61 @@ fn Patch.has(self, row: Int, column: Int) -> Bool {
   @top <= row < @top + @height and @left <= column < @left + @width
 }
 
-fn Model.flags(self, way: Way) -> edit List<Bool> {
-  if way is :down { @named_rows } else { @named_columns }
+fn Range.flags(self, way: Way) -> edit List<Bool> {
+  if way is :down { @rows } else { @columns }
 }
 
-// Replaces the lines by those that `sources` lists, where none stands for a new, empty line.
-fn Model.rearrange(edit self, way: Way, sources: [Int?], new_is_named: Bool = false) {
-  if way is :down {
-    @grid = rearranged(@grid, sources, List.filled(@named_columns.size, ""))
-  } else {
-    for edit row in @grid { row = rearranged(row, sources, "") }
+fn Range.has_cells(self) -> Bool { @rows.has(true) and @columns.has(true) }
+
+// Returns each stretch of lines that are flagged, as its first and last.
+fn stretches(flags: [Bool]) -> List<(Int, Int)> {
+  var found = List<(Int, Int)>(), first = 0
+  for at, flag in flags {
+    if not flag { first = at + 1 }
+    if flag and flags.get(at + 1) != true { found.push((first, at)) }
   }
 
-  flags = rearranged(@flags(way), sources, new_is_named)
-  @flags(way) = flags
+  found
+}
+
+fn from_to(first: Str, last: Str) -> Text {
+  if first == last { first } else { "{first}:{last}" }
+}
+
+fn Range.pieces(self, way: Way) -> Text {
+  stretches(@flags(way))
+    .map(((first, last)) => from_to(line_name(way, first), line_name(way, last)))
+    .join(",")
+}
+
+fn Range.whereabouts(self) -> Text {
+  if not @has_cells() { return "(deleted)" }
+  if stretches(@rows) is [(top, bottom)] and stretches(@columns) is [(left, right)] {
+    return from_to(cell_name(top, left), cell_name(bottom, right))
+  }
+
+  "columns {@pieces(:across)} of rows {@pieces(:down)}"
+}
+
+fn Model.size(self, way: Way) -> Size {
+  if way is :down { @grid.size } else { @width }
+}
+
+// Replaces the lines by those that `sources` lists, where none stands for a new, empty line. New
+// lines all go in one gap, and join the ranges that have the lines on both sides of it.
+fn Model.rearrange(edit self, way: Way, sources: [Int?]) {
+  if way is :down {
+    @grid = rearranged(@grid, sources, List.filled(@width, ""))
+  } else {
+    for edit row in @grid { row = rearranged(row, sources, "") }
+    @width = sources.size
+  }
+
+  gap = sources.find_where(source => source is none) else 0
+  for _, edit range in @ranges {
+    edit flags = range.flags(way)
+    flags = rearranged(flags, sources, flags.get(gap - 1) == true and flags.get(gap) == true)
+  }
 }
 
 fn rearranged<T: Copy>(items: [T], sources: [Int?], fresh: T) -> List<T> {
@@ -317,19 +374,21 @@ fn rearranged<T: Copy>(items: [T], sources: [Int?], fresh: T) -> List<T> {
 fn kept(from: Int, to: Int) -> List<Int?> { List.filled_by(to - from, at => some(from + at)) }
 
 fn Model.grow(edit self, patch: Patch) {
-  while @named_rows.size < patch.top + patch.height {
-    @rearrange(:down, kept(0, @named_rows.size) + [none])
-  }
+  while @grid.size < patch.top + patch.height { @rearrange(:down, kept(0, @grid.size) + [none]) }
+  while @width < patch.left + patch.width { @rearrange(:across, kept(0, @width) + [none]) }
+}
 
-  while @named_columns.size < patch.left + patch.width {
-    @rearrange(:across, kept(0, @named_columns.size) + [none])
+fn Model.range_of(self, patch: Patch) -> Range {
+  Range {
+    rows: List.filled_by(@grid.size, row => patch.has(row, patch.left)),
+    columns: List.filled_by(@width, column => patch.has(patch.top, column)),
   }
 }
 
-fn Model.fill(edit self, patch: Patch, text_for: fn(Int, Int) -> Text) {
+fn Model.fill(edit self, range: Range, text_for: fn(Int, Int) -> Text) {
   for row, edit cells in @grid {
     for column, edit text in cells {
-      if patch.has(row, column) { text = text_for(row, column) }
+      if range.rows[row] and range.columns[column] { text = text_for(row, column) }
     }
   }
 }
@@ -354,7 +413,7 @@ fn Model.take_step(edit self, step: Step, number: Int) {
   match step {
     :paste(patch, holes) => {
       @grow(patch)
-      @fill(patch, (row, column) => {
+      @fill(@range_of(patch), (row, column) => {
         if (holes >> (row % 4 * 4 + column % 4)) % 2 == 1 { "" } else { "{number}.{row}{column}" }
       })
 
@@ -362,65 +421,81 @@ fn Model.take_step(edit self, step: Step, number: Int) {
       ok("paste {cell_name(patch.top, patch.left)}", block)
     }
     :clear(patch) => {
-      @fill(patch, (_, _) => "")
+      @fill(@range_of(patch), (_, _) => "")
       ok("clear {patch.text()}")
     }
-    :name(patch) => {
+    :name(word, patch) => {
       @grow(patch)
-      for row, edit flag in @named_rows { flag = patch.has(row, patch.left) }
-      for column, edit flag in @named_columns { flag = patch.has(patch.top, column) }
-      ok("name range {patch.text()}")
+      @ranges[word] = @range_of(patch)
+      ok("name {word} {patch.text()}")
+    }
+    :unname(word) => _ = is_accepted("unname {word}", @ranges.swap_remove(word) is not none)
+    :clear_named(word) => {
+      range = @ranges.get(word) else Range { rows: [], columns: [] }
+      if is_accepted("clear {word}", range.has_cells()) { @fill(range, (_, _) => "") }
     }
     :insert(way, at, count) => {
-      size = @flags(way).size
-      if not rearranges("insert {lines_name(way, at, count)}", at <= size) { return }
-      is_inside = 0 < at < size and @flags(way)[at - 1] and @flags(way)[at]
+      size = @size(way)
+      if not is_accepted("insert {lines_name(way, at, count)}", at <= size) { return }
       fresh: List<Int?> = List.filled(count, none)
-      @rearrange(way, kept(0, at) + fresh + kept(at, size), is_inside)
+      @rearrange(way, kept(0, at) + fresh + kept(at, size))
     }
     :move(way, at, count, to) => {
-      size = @flags(way).size
+      size = @size(way)
       command = "move {lines_name(way, at, count)} {line_name(way, to)}"
-      if not rearranges(command, max(at, to) + count <= size) { return }
+      if not is_accepted(command, max(at, to) + count <= size) { return }
       rest = kept(0, at) + kept(at + count, size)
       @rearrange(way, rest[..to] + kept(at, at + count) + rest[to..])
     }
     :delete(way, at, count) => {
-      size = @flags(way).size
-      if not rearranges("delete {lines_name(way, at, count)}", at + count <= size) { return }
+      size = @size(way)
+      if not is_accepted("delete {lines_name(way, at, count)}", at + count <= size) { return }
       @rearrange(way, kept(0, at) + kept(at + count, size))
     }
   }
 }
 
 // Runs a command that has to be refused unless it `fits`, and returns that.
-fn rearranges(command: Str, fits: Bool) -> Bool {
+fn is_accepted(command: Str, fits: Bool) -> Bool {
   expect run_command("s {command}").exit_code == if fits { 0 } else { 1 }
   fits
 }
 
-// Each step runs the program three times, so a longer list would take too long.
+// Expects the program to show the model's cells, and each of its ranges.
+fn Model.compare(self) {
+  expect values() == @text(_ => true, _ => true)
+
+  var listing = ""
+  for word in Word.all {
+    range = @ranges.get(word) else continue
+    listing.add("{word}  {range.whereabouts()}\n")
+    shown = run_command("s show {word} --format csv")
+    if range.has_cells() {
+      stdout = @text(row => range.rows[row], column => range.columns[column])
+      expect shown == CommandResult { stdout }
+    } else {
+      expect shown == failure(1, "all the cells of {word} have been deleted")
+    }
+  }
+
+  expect output("names") == listing
+}
+
+// Each step runs the program up to six times, so a longer list would take too long.
 type Steps = List<Step> where it.size <= 30
 
 test "the program agrees with a plain grid" (steps: Steps) with scenarios {
   set_time_limit(5m)
   start = [
     Step.paste(Patch { top: 0, left: 0, height: 4, width: 4 }, 0),
-    Step.name(Patch { top: 1, left: 1, height: 4, width: 4 }),
+    Step.name(:elm, Patch { top: 1, left: 1, height: 4, width: 4 }),
+    Step.name(:ash, Patch { top: 0, left: 2, height: 3, width: 4 }),
   ]
   with_sheet(() => {
     var model = Model {}
     for number, step in start + steps {
       model.take_step(step, number)
-      expect values() == model.text(_ => true, _ => true)
-
-      named = run_command("s show range --format csv")
-      if model.named_rows.has(true) and model.named_columns.has(true) {
-        stdout = model.text(row => model.named_rows[row], column => model.named_columns[column])
-        expect named == CommandResult { stdout }
-      } else {
-        expect named.exit_code == 1
-      }
+      model.compare()
     }
 
     expect output("check").starts_with("ok")
