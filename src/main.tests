@@ -207,6 +207,30 @@ test "a long window repeats its labels" with scenarios {
   })
 }
 
+test "a long range in pieces prints each of its rows once, in order" with scenarios {
+  with_sheet(() => {
+    ok("paste A1", List.filled_by(600, row => "v{row}\n").join(""))
+    ok("name long A1:A600")
+
+    // Two rows from outside the range cut it in three, on and around the ends of its bands.
+    first_gap = each(1, 100, 255, 256, 257)
+    second_gap = each(300, 513, 514)
+    ok("paste A601", "outside\noutside\n")
+    ok("move 601 {first_gap + 1}")
+    ok("move 602 {second_gap + 1}")
+    rows = List.filled_by(602, row => row).filter(row => row != first_gap and row != second_gap)
+
+    expect values("long") == List.filled_by(600, row => "v{row}\n").join("")
+    var expected = List<Text>()
+    for number, row in rows {
+      if number % 256 == 0 { expected.push("A") }
+      expected.push("{row + 1} v{number}")
+    }
+
+    expect output("show long").lines().map(line => line.words().list().join(" ")) == expected
+  })
+}
+
 test "a sheet has to be created, and only once" with scenarios {
   with_sheet(() => {
     no_sheet = failure(1, "there's no sheet in this folder; `init` creates one")
