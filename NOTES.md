@@ -41,4 +41,6 @@ SPEC.md leaves these open. Each says what the program does today.
 - If a change reaches the journal but can't be copied to the page file, the command warns and exits
   with 0, since the change is safe. If the disk can't confirm the journal, it exits with 3, and says
   that the change may have been made.
+- A page file that's empty is damaged, and so is a journal with no page file. `init` refuses both.
+  A folder that has neither file has no sheet, and nor does one whose `init` was cut short.
 - Freed pages are used again, but aren't wiped. The file shrinks only when its last pages are free.

@@ -10,6 +10,9 @@ import ./spans { Index }
 
 pub const page_bytes = 512
 
+// What a page file holds until its first change. It's never empty, so one that is has been damaged.
+const blank = "no sheet yet\n"
+
 // Page numbers stop here so that a page's place in bytes fits the file calls.
 pub const max_page = 1 << 50
 
@@ -43,6 +46,11 @@ pub fn open(folder: Path, access: Access) -> PageFile {
   if access is :create { io.make_folders(folder) }
   lock = io.lock("{folder}/", shared: access is :read)
   path: Path = "{folder}/sheet.pages"
+  if not io.exists(path) {
+    if io.exists(journal_path(folder)) { fail Damage { part: "the page file, which is missing" } }
+    if access is :create { io.save_new(path, blank) }
+  }
+
   file = if access is :read { io.open(path) } else { io.open_to_write(path, access is :create) }
   var pages = PageFile { folder, lock, file, unapplied: Map() }
   change = read_journal(folder) else return pages
@@ -66,7 +74,9 @@ fn read_journal(folder: Path) -> Change? {
 }
 
 // Returns whether no change has ever been made.
-pub fn PageFile.is_blank(self) -> Bool { @unapplied.is_empty() and @file.size() == 0 }
+pub fn PageFile.is_blank(self) -> Bool {
+  @unapplied.is_empty() and @file.size() == blank.size and @file.read_all() == blank.bytes
+}
 
 // Reads back what one write began at `page`. Returns none if the file ends too soon.
 pub fn PageFile.read(self, page: Page, size: Index) -> List<u8>? {

@@ -1,6 +1,6 @@
 // These tests run the real main on a simulated machine, with a sheet in the folder s.
 import server/scenarios {
-  CommandResult, check_all_or_nothing, check_concurrent, read_file_bytes, run_command,
+  CommandResult, check_all_or_nothing, check_concurrent, read_file_bytes, remove_file, run_command,
   start_command, write_file,
 }
 
@@ -196,6 +196,37 @@ test "a damaged file is reported, or else the damage was in unused bytes" with s
     }
 
     expect reported > intact.size / 29
+  })
+}
+
+test "a page file that's been cut to nothing is damaged, and isn't started afresh" with scenarios {
+  with_sheet(() => {
+    ok("set A1 x")
+    write_file("s/sheet.pages", [])
+    expect run_command("s {each("check", "show", "set A1 y", "init")}")
+      == failure(3, "the sheet is damaged, in the header")
+    expect page_file() == []
+  })
+}
+
+// Runs a change on a disk that fills up once the journal has been saved.
+fn leave_in_journal(command: Str) {
+  Disk.resize.answer_next(:failed(:full))
+  result = run_command(command)
+  expect result.exit_code == 0 and result.stderr.contains("only in the journal")
+}
+
+test "a journal that has lost its page file is reported, and is kept" with scenarios {
+  with_sheet(() => {
+    ok("paste A1", "a,b,c\nd,e,f\n")
+    leave_in_journal("s set A1 x")
+    pages = page_file()
+    remove_file("s/sheet.pages")
+    expect run_command("s {each("check", "show", "set A1 y", "init")}")
+      == failure(3, "the sheet is damaged, in the page file, which is missing")
+
+    write_file("s/sheet.pages", pages)
+    expect values() == "x,b,c\nd,e,f\n"
   })
 }
 
