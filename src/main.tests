@@ -303,6 +303,82 @@ fn with_filled_sheet(scene: fn()) {
   })
 }
 
+fn is_damage_report(result: CommandResult) -> Bool {
+  result.exit_code == 3
+    and result.stdout == ""
+    and result.stderr.starts_with("sheet: the sheet is damaged, in the ")
+}
+
+fn read_state() -> List<CommandResult> { state.map(command => run_command(command)) }
+
+// Returns the file with each page in turn changed, zeroed, swapped for the next, or cut off.
+fn damaged_copies(intact: [u8]) -> List<List<u8>> {
+  var copies = List<List<u8>>()
+  for at in 0..intact.size by journal.page_bytes {
+    end = at + journal.page_bytes
+    next = end % intact.size
+    for page in [
+      concat([intact[at..at + 3], [intact[at + 3] ^ 1], intact[at + 4..end]]),
+      List.filled(journal.page_bytes, u8(0)),
+      copy intact[next..next + journal.page_bytes],
+    ] {
+      copies.push(concat([intact[..at], page, intact[end..]]))
+    }
+
+    copies.push(copy intact[..at])
+  }
+
+  copies
+}
+
+test "a change to a damaged sheet is refused, or else doesn't hide the damage" with scenarios {
+  set_time_limit(5m)
+  command = each(TestCommand.all.filter(which => which is not :show)).arguments
+  with_filled_sheet(() => {
+    intact = page_file()
+    expect run_command(command) == CommandResult {}
+    expected = read_state()
+
+    var refusals = 0
+    for damaged in damaged_copies(intact) {
+      write_file("s/sheet.pages", damaged)
+      result = run_command(command)
+      if result == CommandResult {} {
+        seen = read_state()
+        for at, shown in seen { expect shown == expected[at] or is_damage_report(shown) }
+
+        // If `check` passes, there's no damage left for another command to find.
+        expect is_damage_report(seen[2]) or seen == expected
+      } else {
+        expect is_damage_report(result) and page_file() == damaged
+        refusals += 1
+      }
+
+      expect read_file_bytes("s/sheet.journal") is none
+    }
+
+    // Every command reads the header and the root.
+    expect refusals >= 8
+  })
+}
+
+test "every command reports a damaged journal, and leaves both files alone" with scenarios {
+  with_filled_sheet(() => {
+    leave_in_journal("s set A1 x")
+    pages = page_file()
+    intact = read_file_bytes("s/sheet.journal") else panic("no journal")
+    var flipped = copy intact
+    flipped[intact.size / 2] ^= 1
+    for damaged in [flipped, [], copy intact[..4], copy intact[..intact.size - 1]] {
+      write_file("s/sheet.journal", damaged)
+      for command in TestCommand.all {
+        expect run_command(command.arguments) == failure(3, "the sheet is damaged, in the journal")
+        expect page_file() == pages and read_file_bytes("s/sheet.journal") == damaged
+      }
+    }
+  })
+}
+
 test "whatever fails, a command happens completely or not at all" with scenarios {
   set_time_limit(5m)
   command = each(TestCommand.all.filter(which => which is not :show))
