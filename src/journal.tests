@@ -42,6 +42,23 @@ test "a change that can't be copied yet is read from the journal, and copied lat
   expect io.read("s/sheet.pages").starts_with("new")
 }
 
+test "a power cut while an earlier run's journal is being copied loses nothing" {
+  _ = open("s", :create).commit(twice("old"))
+  Disk.resize.answer_next(:failed(:full))
+  expect open("s", :write).commit(twice("new")) is :journaled(_)
+
+  // The run that finishes the copy is cut short, and so is the one after it.
+  for _ in 0..2 {
+    Disk.power_loss_after = each(0..8)
+    _ = words(:write) catch _ { "" }
+    Disk.restart(each(0..4))
+    expect words(:read) == "new new"
+  }
+
+  expect words(:write) == "new new"
+  expect not io.exists("s/sheet.journal")
+}
+
 test "a damaged journal is reported, and isn't applied" {
   _ = open("s", :create).commit(twice("old"))
   var saved = with_checksum(bytes.encode(twice("new")))

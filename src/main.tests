@@ -385,6 +385,41 @@ test "whatever fails, a command happens completely or not at all" with scenarios
   with_filled_sheet(() => check_all_or_nothing(command.arguments, reads: state))
 }
 
+// How far an earlier run got with copying its journal into the page file.
+type Progress = not_begun | half_copied | all_copied
+
+// Leaves the journal of a change that the user was told is saved.
+fn interrupt(command: Str, progress: Progress) {
+  before = page_file()
+  leave_in_journal(command)
+  saved = read_file_bytes("s/sheet.journal") else panic("no journal")
+
+  // A change that's refused still finishes the copy first.
+  expect run_command("s unname absent").exit_code == 1
+  after = page_file()
+  write_file("s/sheet.journal", saved)
+  write_file("s/sheet.pages", match progress {
+    :not_begun => before
+    :half_copied => concat([after[..after.size / 2], before[min(after.size / 2, before.size)..]])
+    :all_copied => after
+  })
+}
+
+test "whatever fails, an earlier run's journal is finished and not lost" with scenarios {
+  set_time_limit(5m)
+
+  // One of these grows the page file, and the other shrinks it.
+  earlier = each("s paste C3 block", "s delete B:C")
+  progress = each(Progress.all)
+  with_filled_sheet(() => {
+    interrupt(earlier, progress)
+    expect values("1:3")
+      == if earlier.contains("paste") { "a,b,c,,\nd,e,f,,\ng,h,1,2,3\n" } else { "a\nd\ng\n" }
+
+    check_all_or_nothing("s move 1 3", reads: state)
+  })
+}
+
 test "whatever fails, a sheet is created completely or not at all" with scenarios {
   scenarios.run(main, autostart: false, () => check_all_or_nothing("s init", reads: state))
 }
