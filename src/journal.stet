@@ -6,7 +6,7 @@
 import bytes { Bytes }
 import crc
 import io
-import ./spans { Index }
+import ./spans { Index, Span, SpanSet }
 
 pub const page_bytes = 512
 
@@ -19,7 +19,8 @@ pub const max_page = 1 << 50
 pub type Page = Int where 0 <= it <= max_page
 
 // Each write starts at the page that is its key, and may run on into the pages after it.
-pub data Change { writes: Map<Page, List<u8>>, page_count: Page }
+// `commit` fills in `size_before`, which is the page file's size in bytes without this change.
+pub data Change { writes: Map<Page, List<u8>>, page_count: Page, size_before: Size? = none }
 
 Change is Bytes { is_saved = true }
 
@@ -84,11 +85,12 @@ pub fn PageFile.read(self, page: Page, size: Index) -> List<u8>? {
   @file.read_exact(page * page_bytes, size)
 }
 
-pub fn PageFile.commit(self, change: Change) -> Outcome {
+pub fn PageFile.commit(self, take change: Change) -> Outcome {
   // The page file isn't touched until the journal has been saved.
   claim before PageFile.apply(_, _) { io.save returned _ }
   claim if succeeds { io.save returned _ }
 
+  change.size_before = @file.size()
   io.save(journal_path(@folder), with_checksum(bytes.encode(change))) catch cause {
     may_be_saved = io.exists(journal_path(@folder)) catch _ { true }
     if may_be_saved { fail Unconfirmed { cause } }
@@ -104,11 +106,33 @@ fn PageFile.apply(self, change: Change) {
   // The journal stays until the page file has been synced.
   claim before io.remove(_, _) { io.File.sync returned _ }
 
-  @file.resize(change.page_count * page_bytes)
+  // If an earlier try's sync failed, the space that it added stays lost, even if it's written and
+  // synced again, until it has been cut off.
+  size = change.page_count * page_bytes
+  if change.size_before is some(before) and before < size { @file.resize(before) }
+  @file.resize(size)
+  for gap in change.gaps().spans {
+    @file.write_at(gap.start * page_bytes, List.filled(gap.size() * page_bytes, 0))
+  }
+
   for page, written in change.writes { @file.write_at(page * page_bytes, written) }
   @file.sync()
   io.remove(journal_path(@folder))
 }
+
+// Returns the pages that a change adds to the file but doesn't write. Left as holes, they'd be new
+// space to a later change, in a place where it couldn't be cut off.
+fn Change.gaps(self) -> SpanSet {
+  before = @size_before else return SpanSet()
+  var gaps = SpanSet.of([Span { start: min(pages_for(before), @page_count), end: @page_count }])
+  for page, written in @writes {
+    gaps.remove(Span { start: page, end: page + pages_for(written.size) })
+  }
+
+  gaps
+}
+
+pub fn pages_for(size: Size) -> Size { size.ceil_div(page_bytes) }
 
 pub fn checksum(body: [u8]) -> u32 { crc.crc32c(0, body) }
 

@@ -59,6 +59,27 @@ test "a power cut while an earlier run's journal is being copied loses nothing" 
   expect not io.exists("s/sheet.journal")
 }
 
+// Writes a word in the given page of a file that's many of the disk's blocks long.
+fn long_change(page: Page, word: Str) -> Change {
+  Change { writes: Map.of_pairs([(page, copy word.bytes)]), page_count: max(page + 1, 100) }
+}
+
+test "a copy whose sync failed is made to last by the next writer" {
+  _ = open("s", :create).commit(long_change(0, "old"))
+
+  // The first change wrote one of these pages, passed over one, and stopped short of the last.
+  page = each(0, 50, 200)
+  Disk.syncs_before_failure = 2
+  expect open("s", :write).commit(long_change(page, "new")) is :journaled(_)
+  Disk.syncs_before_failure = none
+  if each(false, true) { Disk.drop_cache() }
+
+  _ = open("s", :write)
+  expect not io.exists("s/sheet.journal")
+  Disk.restart(0)
+  expect open("s", :read).read(page, 3) == "new".bytes
+}
+
 test "a damaged journal is reported, and isn't applied" {
   _ = open("s", :create).commit(twice("old"))
   var saved = with_checksum(bytes.encode(twice("new")))

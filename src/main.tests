@@ -1,7 +1,7 @@
 // These tests run the real main on a simulated machine, with a sheet in the folder s.
 import server/scenarios {
-  CommandResult, check_all_or_nothing, check_concurrent, read_file_bytes, remove_file, run_command,
-  start_command, write_file,
+  CommandResult, check_all_or_nothing, check_concurrent, power_loss, read_file_bytes, remove_file,
+  set_disk_fault, run_command, start_command, write_file,
 }
 
 // The tiles and pages are tiny, so that a few cells are enough to split them.
@@ -417,6 +417,23 @@ test "whatever fails, an earlier run's journal is finished and not lost" with sc
       == if earlier.contains("paste") { "a,b,c,,\nd,e,f,,\ng,h,1,2,3\n" } else { "a\nd\ng\n" }
 
     check_all_or_nothing("s move 1 3", reads: state)
+  })
+}
+
+test "a change that grew the file lasts, though the page file's first sync failed" with scenarios {
+  with_filled_sheet(() => {
+    block = List.filled_by(100, row => "a{row},b{row},c{row}\n").join("")
+
+    // The journal and its folder are synced before the page file is.
+    set_disk_fault(:error_after(2), checks_next_run: false)
+    pasted = run_command("s paste A1", input: block)
+    expect pasted.exit_code == 0 and pasted.stderr.contains("only in the journal")
+    set_disk_fault(:ok)
+
+    ok("name last A100")
+    power_loss()
+    expect values() == block
+    expect output("check").starts_with("ok")
   })
 }
 

@@ -4,7 +4,7 @@
 // caller's catalog, from which every other record is reached. A pointer carries the checksum of
 // what it points to, so a damaged or misplaced page can't be taken for the right one.
 import bytes { Bytes }
-import ./journal { Access, Damage, Outcome, Page, PageFile, max_page, page_bytes }
+import ./journal { Access, Damage, Outcome, Page, PageFile, max_page, page_bytes, pages_for }
 import ./spans { Span, SpanSet }
 
 const magic = "paged measurement sheet 1\n"
@@ -25,8 +25,6 @@ Root is Bytes { is_saved = true }
 pub type Store { file: PageFile, free: SpanSet, writes: Map<Page, List<u8>> = Map() }
 
 pub fn Record.pages(self) -> Span { Span { start: @page, end: @page + pages_for(@size) } }
-
-fn pages_for(size: Size) -> Size { size.ceil_div(page_bytes) }
 
 fn all_record_pages() -> SpanSet { SpanSet.of([Span { start: 1, end: max_page }]) }
 
