@@ -2,11 +2,16 @@
 //
 // The order is a paged list. An edit rewrites only the pages that it touches, and the index of
 // pages that's kept here. Positions count from 0.
+//
+// The claims compare it with a plain list. They suppose that the store gives back what it was
+// given.
 import bytes { Bytes }
 import ./journal { Damage }
 import ./runs
 import ./spans { Index, Span, SpanSet }
 import ./store { Record, Store }
+
+part proofs/axis
 
 pub type Capacity = Int where 2 <= it <= 1 << 20
 
@@ -38,16 +43,64 @@ data PlacedRun { ids: Span, position: Index }
 // All `max_index` identities have been used.
 pub data OutOfIds {}
 
+// For proofs: the identities in the order page that each pointer leads to. One table does for
+// before and after an edit, since a pointer has the checksum of what it points to.
+pub spec data Orders { pages: SpecMap<Record, [Int]> }
+
+spec fn Orders.at(self, record: Record) -> [Int] { @pages.get(record) else [] }
+
+// Each order page that the call reads or writes is as this table has it.
+pub spec fn Orders.are_stored(self) -> Bool {
+  (every Store.read<OrderPage>(_, record) returned page { runs.ids(page.runs) == @at(record) })
+    and every Store.write<OrderPage>(_, page) returned record { runs.ids(page.runs) == @at(record) }
+}
+
+spec fn Orders.of(self, pages: [PageEntry]) -> [Int] { pages.flat_map(page => @at(page.record)) }
+
+spec fn Orders.are_counted(self, pages: [PageEntry]) -> Bool {
+  every page in pages { @at(page.record).size == page.line_count }
+}
+
+spec fn lines_in(pages: [PageEntry]) -> Int { pages.sum(page => page.line_count) }
+
+// What an axis means: the identity of the line at each position.
+pub spec fn Axis.order(self, orders: Orders) -> [Int] { orders.of(@pages) }
+
+spec fn Axis.is_counted(self, orders: Orders) -> Bool {
+  orders.are_counted(@pages) and @order(orders).size == @size
+}
+
+// The index agrees with the pages, and each line has its own identity, which has been given out.
+pub spec fn Axis.is_sound(self, orders: Orders) -> Bool {
+  @is_counted(orders)
+    and runs.are_distinct(@order(orders))
+    and every id in @order(orders) { 0 <= id < @next_id }
+}
+
 // A page splits when it would have more than `capacity` runs.
-pub fn Axis.new(capacity: Capacity) -> Axis { Axis { capacity } }
+pub fn Axis.new(capacity: Capacity) -> Axis {
+  claim result.size == 0 and every orders: Orders { result.is_sound(orders) }
+
+  Axis { capacity }
+}
 
 pub fn Axis.positions(self) -> Span { Span { start: 0, end: @size } }
 
 // Returns the identities of the lines at these positions, in order.
 pub fn Axis.ids_at(self, store: Store, positions: Span) -> List<Span> {
   require positions.end <= @size
+  claim every orders: Orders {
+    if succeeds and orders.are_stored() and @is_counted(orders) {
+      runs.ids(result) == @order(orders)[positions.start..positions.end]
+    }
+  }
+
+  claim if succeeds {
+    every run in result { not run.is_empty() }
+  }
 
   range = @pages_holding(positions)
+  proof splits_at_pages(@pages, range.first, range.past)
 
   // allow(slow-guard): it only adds up the pages that were just read.
   runs.slice(read_runs(store, @pages[range.first..range.past]), range.relative(positions))
@@ -55,9 +108,21 @@ pub fn Axis.ids_at(self, store: Store, positions: Span) -> List<Span> {
 
 // Returns the identities on either side of the gap before `position`, or none at either end.
 pub fn Axis.neighbors(self, store: Store, position: Index) -> (Index, Index)? {
+  claim every orders: Orders {
+    if succeeds and orders.are_stored() and @is_counted(orders) {
+      order = @order(orders)
+      match result {
+        some((before, after)) =>
+          0 < position < @size and before == order[position - 1] and after == order[position]
+        none => not 0 < position < @size
+      }
+    }
+  }
+
   if not 0 < position < @size { return none }
 
   pair = @ids_at(store, Span { start: position - 1, end: position + 1 })
+  proof runs.ids_ends(pair)
   (pair[0].start, pair[pair.size - 1].end - 1)
 }
 
@@ -109,6 +174,16 @@ pub fn Axis.insert(edit self, edit store: Store, positions: Span) -> Span {
     every run in added { run.start >= old @next_id }
   }
 
+  claim every orders: Orders {
+    if succeeds and orders.are_stored() and (old self).is_sound(orders) {
+      was = (old self).order(orders)
+      @is_sound(orders)
+        and result.size() == positions.size()
+        and @order(orders)
+          == was[..positions.start] + range_list(result.start, result.end) + was[positions.start..]
+    }
+  }
+
   fresh = Span.sized(@next_id, positions.size()) else fail OutOfIds {}
   @next_id = fresh.end
   @splice(edit store, Span { start: positions.start, end: positions.start }, [fresh])
@@ -117,11 +192,30 @@ pub fn Axis.insert(edit self, edit store: Store, positions: Span) -> Span {
 
 // Adds lines at the end until there are at least `size`.
 pub fn Axis.grow_to(edit self, edit store: Store, size: Index) {
+  claim every orders: Orders {
+    if succeeds and orders.are_stored() and (old self).is_sound(orders) {
+      @is_sound(orders)
+        and @size == max(size, old @size)
+        and @order(orders) == (old self).order(orders) + range_list(old @next_id, @next_id)
+    }
+  }
+
   if size > @size { _ = @insert(edit store, Span { start: @size, end: size }) }
 }
 
 // Takes these lines out of the order, and returns their identities.
 pub fn Axis.remove(edit self, edit store: Store, positions: Span) -> List<Span> {
+  require positions.end <= @size
+  claim @next_id == old @next_id
+  claim every orders: Orders {
+    if succeeds and orders.are_stored() and (old self).is_sound(orders) {
+      was = (old self).order(orders)
+      @is_sound(orders)
+        and runs.ids(result) == was[positions.start..positions.end]
+        and @order(orders) == was[..positions.start] + was[positions.end..]
+    }
+  }
+
   removed = @ids_at(store, positions)
   @splice(edit store, positions, [])
   removed
@@ -129,7 +223,16 @@ pub fn Axis.remove(edit self, edit store: Store, positions: Span) -> List<Span> 
 
 // Moves these lines so that the first of them ends up at position `to`.
 pub fn Axis.move(edit self, edit store: Store, positions: Span, to: Index) {
-  require to + positions.size() <= @size
+  require positions.end <= @size and to + positions.size() <= @size
+  claim @next_id == old @next_id
+  claim every orders: Orders {
+    if succeeds and orders.are_stored() and (old self).is_sound(orders) {
+      was = (old self).order(orders)
+      rest = was[..positions.start] + was[positions.end..]
+      @is_sound(orders)
+        and @order(orders) == rest[..to] + was[positions.start..positions.end] + rest[to..]
+    }
+  }
 
   moved = @remove(edit store, positions)
   @splice(edit store, Span { start: to, end: to }, moved)
@@ -157,7 +260,18 @@ pub fn Axis.survey(self, store: Store) -> SpanSet {
 
 // Puts `added` in place of the lines at these positions.
 fn Axis.splice(edit self, edit store: Store, positions: Span, added: [Span]) {
+  require positions.end <= @size
+  claim @next_id == old @next_id
+  claim every orders: Orders {
+    if succeeds and orders.are_stored() and (old self).is_counted(orders) {
+      was = (old self).order(orders)
+      @is_counted(orders)
+        and @order(orders) == was[..positions.start] + runs.ids(added) + was[positions.end..]
+    }
+  }
+
   var range = @pages_holding(positions)
+  proof splits_at_pages(@pages, range.first, range.past)
   old_runs = read_runs(store, @pages[range.first..range.past])
 
   // allow(slow-guard): it only adds up the pages that were just read.
@@ -169,6 +283,7 @@ fn Axis.splice(edit self, edit store: Store, positions: Span, added: [Span]) {
     range.past += 1
   }
 
+  proof splits_at_pages(@pages, range.first, range.past)
   for page in @pages[range.first..range.past] { store.release(page.record) }
   written = write_pages(edit store, new_runs, @capacity)
   @pages = @pages[..range.first] + written + @pages[range.past..]
@@ -177,6 +292,10 @@ fn Axis.splice(edit self, edit store: Store, positions: Span, added: [Span]) {
 
 // For an empty span, this returns the page where a line at that position would go, if there is one.
 fn Axis.pages_holding(self, positions: Span) -> PageRange {
+  claim result.first <= result.past <= @pages.size
+  claim result.position == lines_in(@pages[..result.first]) and result.position <= positions.start
+  claim min(positions.end, lines_in(@pages)) <= lines_in(@pages[..result.past])
+
   var first = 0, position = 0
   while first + 1 < @pages.size and position + @pages[first].line_count <= positions.start {
     position += @pages[first].line_count
@@ -197,6 +316,10 @@ fn PageRange.relative(self, positions: Span) -> Span {
 }
 
 fn read_runs(store: Store, pages: [PageEntry]) -> List<Span> {
+  claim every orders: Orders {
+    if succeeds and orders.are_stored() { runs.ids(result) == orders.of(pages) }
+  }
+
   var all = List<Span>()
   for page in pages { all.append(store.read<OrderPage>(page.record).runs) }
   all
@@ -204,10 +327,25 @@ fn read_runs(store: Store, pages: [PageEntry]) -> List<Span> {
 
 // Shares the runs evenly among as few pages as will hold them.
 fn write_pages(edit store: Store, all: [Span], capacity: Capacity) -> List<PageEntry> {
+  claim every orders: Orders {
+    if orders.are_stored() {
+      orders.of(result) == runs.ids(all) and orders.are_counted(result)
+    }
+  }
+
   page_count = all.size.ceil_div(capacity)
   var pages = List<PageEntry>()
   for page in 0..page_count {
+    invariant every orders: Orders {
+      done = if page == 0 { 0 } else { all.size * page / page_count }
+      0 <= done <= all.size
+        and if orders.are_stored() {
+          orders.of(pages) == runs.ids(all[..done]) and orders.are_counted(pages)
+        }
+    }
+
     share = all[all.size * page / page_count..all.size * (page + 1) / page_count]
+    proof runs.ids_join(all[..all.size * page / page_count], share)
     record = store.write(OrderPage { runs: copy share })
     pages.push(PageEntry { record, line_count: runs.length(share) })
   }

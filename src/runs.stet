@@ -8,6 +8,22 @@ pub spec fn ids(runs: [Span]) -> [Int] {
   ids(runs[..runs.size - 1]) + range_list(last.start, last.end)
 }
 
+pub proof fn ids_join(front: [Span], back: [Span]) {
+  claim ids(front + back) == ids(front) + ids(back)
+}
+
+pub proof fn ids_ends(runs: [Span]) {
+  require every run in runs { not run.is_empty() }
+  claim ids(runs).first() == runs.first()?.start
+  claim if runs.last() is some(last) { ids(runs).last() == last.end - 1 }
+}
+
+pub spec fn are_distinct(numbers: [Int]) -> Bool {
+  every j in 0..numbers.size {
+    every i in 0..j { numbers[i] != numbers[j] }
+  }
+}
+
 pub fn length(runs: [Span]) -> Index {
   claim result == ids(runs).size
 
@@ -20,6 +36,7 @@ pub fn length(runs: [Span]) -> Index {
 // Adds a run at the end, as part of the last one if it carries straight on from it.
 fn push(edit runs: List<Span>, run: Span) {
   claim ids(runs) == ids(old runs) + range_list(run.start, run.end)
+  claim if (old runs).all(each => not each.is_empty()) { runs.all(each => not each.is_empty()) }
 
   if runs.last() is some(last) and last.end == run.start {
     runs[runs.size - 1] = Span { start: last.start, end: run.end }
@@ -38,6 +55,7 @@ fn extend(edit runs: List<Span>, more: [Span]) {
 fn split(runs: [Span], count: Index) -> (List<Span>, List<Span>) {
   claim ids(result.0) + ids(result.1) == ids(runs)
   claim ids(result.0).size == min(count, ids(runs).size)
+  claim every run in result.1 { not run.is_empty() }
 
   var front = List<Span>(), back = List<Span>(), left = count
   for run in runs {
@@ -57,6 +75,7 @@ fn split(runs: [Span], count: Index) -> (List<Span>, List<Span>) {
 pub fn slice(runs: [Span], positions: Span) -> List<Span> {
   require positions.end <= length(runs)
   claim ids(result) == ids(runs)[positions.start..positions.end]
+  claim every run in result { not run.is_empty() }
 
   (front, _) = split(runs, positions.end)
   split(front, positions.start).1
