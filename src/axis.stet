@@ -40,6 +40,14 @@ pub type Placement { runs: List<PlacedRun> }
 
 data PlacedRun { ids: Span, position: Index }
 
+spec fn PlacedRun.has(self, id: Int, position: Int) -> Bool {
+  @ids.start <= id < @ids.end and position == @position + (id - @ids.start)
+}
+
+pub spec fn Placement.has(self, id: Int, position: Int) -> Bool {
+  any run in @runs { run.has(id, position) }
+}
+
 // All `max_index` identities have been used.
 pub data OutOfIds {}
 
@@ -128,10 +136,37 @@ pub fn Axis.neighbors(self, store: Store, position: Index) -> (Index, Index)? {
 
 // Finds the lines at these positions. A position past the end has none.
 pub fn Axis.place(self, store: Store, positions: SpanSet) -> Placement {
+  claim every orders: Orders {
+    if succeeds and orders.are_stored() and @is_counted(orders) {
+      every id: Int {
+        every position: Int {
+          result.has(id, position)
+            == (positions.holds(position) and @order(orders).get(position) == id)
+        }
+      }
+    }
+  }
+
   var placed = List<PlacedRun>()
-  for span in positions.within(@positions()) {
+  wanted = positions.within(@positions())
+  for done, span in wanted {
+    invariant every orders: Orders {
+      if orders.are_stored() and @is_counted(orders) {
+        places(placed, @order(orders), wanted[..done], 0, 0)
+      }
+    }
+
     var position = span.start
-    for ids in @ids_at(store, span) {
+    found = @ids_at(store, span)
+    for at, ids in found {
+      invariant position == span.start + runs.ids(found[..at]).size
+      invariant every orders: Orders {
+        if orders.are_stored() and @is_counted(orders) {
+          places(placed, @order(orders), wanted[..done], span.start, position)
+        }
+      }
+
+      proof runs.ids_of_run(found, at)
       placed.push(PlacedRun { ids, position })
       position += ids.size()
     }
@@ -141,9 +176,21 @@ pub fn Axis.place(self, store: Store, positions: SpanSet) -> Placement {
   Placement { runs: placed }
 }
 
-pub fn Placement.ids(self) -> SpanSet { SpanSet.of(@runs.map(run => run.ids)) }
+pub fn Placement.ids(self) -> SpanSet {
+  claim every id: Int {
+    result.holds(id) == any position: Int { @has(id, position) }
+  }
+
+  prove every run in @runs {
+    every id in run.ids.start..run.ids.end { @has(id, run.position + (id - run.ids.start)) }
+  }
+
+  SpanSet.of(@runs.map(run => run.ids))
+}
 
 pub fn Placement.position_of(self, id: Index) -> Index {
+  claim @has(id, result)
+
   run = @runs[@runs.partition_point(each => each.ids.end <= id)]
   if not run.ids.has(id) { panic("only a line that was placed is asked for") }
   run.position + (id - run.ids.start)
@@ -151,9 +198,34 @@ pub fn Placement.position_of(self, id: Index) -> Index {
 
 // Returns where these lines are now. Those that have been deleted are left out.
 pub fn Axis.positions_of(self, store: Store, ids: SpanSet) -> SpanSet {
+  claim every orders: Orders {
+    if succeeds and orders.are_stored() {
+      every position: Int {
+        result.holds(position) == (@order(orders).get(position) is some(id) and ids.holds(id))
+      }
+    }
+  }
+
   var found = SpanSet(), position = 0
-  for run in read_runs(store, @pages) {
-    for part in ids.within(run) {
+  all = read_runs(store, @pages)
+  for at, run in all {
+    invariant position == runs.ids(all[..at]).size
+    invariant every place: Int {
+      found.holds(place)
+        == (place < position and runs.ids(all).get(place) is some(id) and ids.holds(id))
+    }
+
+    proof runs.ids_of_run(all, at)
+    spec before = found
+    parts = ids.within(run)
+    for done, part in parts {
+      invariant every place: Int {
+        found.holds(place)
+          == (before.holds(place) or any each in parts[..done] {
+            each.start <= run.start + (place - position) < each.end
+          })
+      }
+
       start = position + (part.start - run.start)
       found.add(Span { start, end: start + part.size() })
     }

@@ -12,6 +12,16 @@ pub proof fn ids_join(front: [Span], back: [Span]) {
   claim ids(front + back) == ids(front) + ids(back)
 }
 
+pub proof fn ids_of_run(runs: [Span], at: Int) {
+  require 0 <= at < runs.size
+
+  spec start = ids(runs[..at]).size
+  claim ids(runs[..at + 1]).size == start + runs[at].size() <= ids(runs).size
+  claim every i in start..start + runs[at].size() { ids(runs)[i] == runs[at].start + (i - start) }
+
+  ids_join(runs[..at + 1], runs[at + 1..])
+}
+
 pub proof fn ids_ends(runs: [Span]) {
   require every run in runs { not run.is_empty() }
   claim ids(runs).first() == runs.first()?.start

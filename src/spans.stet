@@ -42,6 +42,10 @@ pub SpanSet is Bytes
 pub fn SpanSet.new() -> SpanSet { SpanSet {} }
 
 pub fn SpanSet.of(spans: [Span]) -> SpanSet {
+  claim every number: Int {
+    result.holds(number) == any span in spans { span.has(number) }
+  }
+
   var set = SpanSet()
   for span in spans.sorted_by(each => each.start) { set.add(span) }
   set
@@ -68,6 +72,12 @@ pub fn SpanSet.has(self, number: Int) -> Bool {
 }
 
 pub fn SpanSet.overlaps(self, other: Span) -> Bool {
+  claim result == any number in other.start..other.end { @holds(number) }
+
+  prove every span in @spans {
+    if span.overlap(other) is some(both) { other.has(both.start) and @holds(both.start) }
+  }
+
   @spans.get(@first_reaching(other.start)) is some(span) and span.overlap(other) is not none
 }
 
@@ -78,6 +88,11 @@ pub fn SpanSet.covers(self, other: Span) -> Bool {
 
 // Returns the parts of the set that are inside `bounds`, in order.
 pub fn SpanSet.within(self, bounds: Span) -> List<Span> {
+  claim every part in result { bounds.start <= part.start and part.end <= bounds.end }
+  claim every number: Int {
+    (any part in result { part.has(number) }) == (@holds(number) and bounds.has(number))
+  }
+
   var parts = List<Span>()
   for span in @spans[@first_reaching(bounds.start)..] {
     parts.push(span.overlap(bounds) else break)

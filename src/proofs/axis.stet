@@ -33,3 +33,13 @@ proof fn splits_at_pages(pages: [PageEntry], first: Int, past: Int) {
 proof fn has_counted_size(orders: Orders, pages: [PageEntry]) {
   claim if orders.are_counted(pages) { orders.of(pages).size == lines_in(pages) }
 }
+
+// The runs place just the lines that are in `spans`, or at the positions `from..to`.
+spec fn places(placed: [PlacedRun], order: [Int], spans: [Span], from: Int, to: Int) -> Bool {
+  every id: Int {
+    every position: Int {
+      is_wanted = from <= position < to or any span in spans { span.has(position) }
+      (any run in placed { run.has(id, position) }) == (is_wanted and order.get(position) == id)
+    }
+  }
+}
