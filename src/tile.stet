@@ -33,7 +33,7 @@ pub fn Tile.form(self) -> Form {
 }
 
 // What a tile means: the text of each cell, which is "" if it's empty.
-spec fn Tile.text(self, key: Key) -> Text {
+pub spec fn Tile.text(self, key: Key) -> Text {
   match self {
     :sparse(cells) => text_at(cells, key)
     :dense(grid) => grid.text(key)
@@ -103,7 +103,7 @@ fn grid_of(cells: Cells, area: Area) -> Grid {
   Grid { top, left, rows }
 }
 
-fn text_at(cells: Cells, key: Key) -> Text { copy cells.get(key) else "" }
+pub fn text_at(cells: Cells, key: Key) -> Text { copy cells.get(key) else "" }
 
 pub fn unpack(take tile: Tile) -> Cells {
   claim every key: Key { text_at(result, key) == (old tile).text(key) }

@@ -1,11 +1,13 @@
 // All of a sheet's cells, in a quadtree over row and column identities. Its leaves are tiles.
 //
 // Nothing here knows where a line is shown, so rearranging lines has no reason to come here.
+//
+// The claims say what text each key has. They suppose that the store gives back what it was given.
 import bytes { Bytes }
 import ./journal { Damage }
-import ./spans { Index, Span, SpanSet }
+import ./spans { Index, Span, SpanSet, max_index }
 import ./store { Record, Store }
-import ./tile { Area, Cells, Form, Key, Tile, Value }
+import ./tile { Area, Cells, Form, Key, Tile, Value, text_at }
 
 pub type Capacity = Int where 1 <= it <= 1 << 20
 
@@ -28,6 +30,7 @@ data Branch { quarters: [Node?; 4] }
 Branch is Bytes { is_saved = true }
 
 data Square { top: Index, left: Index, level: Level }
+  where top + (1 << level) <= max_index and left + (1 << level) <= max_index
 
 pub data Cell { key: Key, value: Value }
 
@@ -39,11 +42,75 @@ pub data TileSummary { record: Record, form: Form, cell_count: Size, area: Area 
 
 pub data Survey { tiles: List<TileSummary> = [], branches: List<Record> = [] }
 
+// For proofs: the tile's cells, or the branch, that each pointer leads to (see `axis.Orders`).
+pub spec data Nodes { tiles: SpecMap<Record, Cells>, branches: SpecMap<Record, Branch> }
+
+spec fn Nodes.cells(self, record: Record) -> Cells { @tiles.get(record) else Cells() }
+
+spec fn Nodes.branch(self, record: Record) -> Branch {
+  @branches.get(record) else Branch { quarters: [none; 4] }
+}
+
+spec fn has_cells(saved: Tile, cells: Cells) -> Bool {
+  every key: Key { saved.text(key) == text_at(cells, key) }
+}
+
+// Each tile and branch that the call reads or writes is as this table has it.
+pub spec fn Nodes.are_stored(self) -> Bool {
+  (every Store.read<Tile>(_, record) returned saved { has_cells(saved, @cells(record)) })
+    and (every Store.write<Tile>(_, saved) returned record { has_cells(saved, @cells(record)) })
+    and (every Store.read<Branch>(_, record) returned branch { branch == @branch(record) })
+    and every Store.write<Branch>(_, branch) returned record { branch == @branch(record) }
+}
+
+// What a node means: the text of each cell, which is "" if it's empty.
+spec fn Nodes.text(self, at: Node?, square: Square, key: Key) -> Text {
+  decreases square.level
+
+  node = at else return ""
+  if not square.has(key) { return "" }
+  if node.kind is :tile { return text_at(@cells(node.record), key) }
+  if square.level == 0 { return "" }
+
+  which = square.quarter_of(key)
+  @text(@branch(node.record).quarters[which], square.quarter(which), key)
+}
+
+// Each tile has only cells of its own square, and each node counts the cells under it.
+spec fn Nodes.is_sound(self, at: Node?, square: Square) -> Bool {
+  decreases square.level
+
+  node = at else return true
+  if node.kind is :tile {
+    cells = @cells(node.record)
+    return node.cell_count == cells.size and every key, _ in cells { square.has(key) }
+  }
+
+  branch = @branch(node.record)
+  square.level > 0
+    and node.cell_count == branch.total()
+    and every which in 0..4 { @is_sound(branch.quarters[which], square.quarter(which)) }
+}
+
+spec fn count_in(at: Node?) -> Int { at?.cell_count else 0 }
+
+spec fn Branch.total(self) -> Int {
+  count_in(@quarters[0]) + count_in(@quarters[1]) + count_in(@quarters[2]) + count_in(@quarters[3])
+}
+
+pub spec fn TileTree.text(self, nodes: Nodes, key: Key) -> Text {
+  nodes.text(@root, @square(), key)
+}
+
+pub spec fn TileTree.is_sound(self, nodes: Nodes) -> Bool { nodes.is_sound(@root, @square()) }
+
 pub fn Selection.has(self, key: Key) -> Bool { @rows.has(key.0) and @columns.has(key.1) }
 
 fn Selection.overlaps(self, area: Area) -> Bool {
   @rows.overlaps(area.rows) and @columns.overlaps(area.columns)
 }
+
+spec fn Square.has(self, key: Key) -> Bool { @area().has(key) }
 
 fn Square.area(self) -> Area {
   side = 1 << @level
@@ -54,11 +121,20 @@ fn Square.area(self) -> Area {
 }
 
 fn Square.quarter(self, which: Size) -> Square {
+  require @level > 0 and which < 4
+  claim result.level == @level - 1
+
+  // The quarters share out the square's cells, as `quarter_of` says.
+  claim every key: Key { result.has(key) == (@has(key) and @quarter_of(key) == which) }
+
   half = 1 << (@level - 1)
   Square { top: @top + which / 2 * half, left: @left + which % 2 * half, level: @level - 1 }
 }
 
 fn Square.quarter_of(self, key: Key) -> Size {
+  require @level > 0
+  claim result < 4
+
   half = 1 << (@level - 1)
   2 * Int(key.0 >= @top + half) + Int(key.1 >= @left + half)
 }
@@ -72,22 +148,55 @@ pub fn TileTree.cell_count(self) -> Size { @root?.cell_count else 0 }
 
 // Returns the selection's cells that aren't empty, in no particular order.
 pub fn TileTree.read(self, store: Store, selection: Selection) -> List<Cell> {
+  claim every nodes: Nodes {
+    if succeeds and nodes.are_stored() and @is_sound(nodes) {
+      every cell: Cell {
+        result.count_of(cell)
+          == Int(selection.has(cell.key) and @text(nodes, cell.key) == cell.value)
+      }
+    }
+  }
+
   var found = List<Cell>()
   collect(store, @root, @square(), selection, edit found)
   found
 }
 
 fn collect(store: Store, at: Node?, square: Square, selection: Selection, edit found: List<Cell>) {
+  claim every nodes: Nodes {
+    if succeeds and nodes.are_stored() and nodes.is_sound(at, square) {
+      every cell: Cell {
+        is_found = selection.has(cell.key) and nodes.text(at, square, cell.key) == cell.value
+        found.count_of(cell) == (old found).count_of(cell) + Int(is_found)
+      }
+    }
+  }
+
   node = at else return
   if not selection.overlaps(square.area()) { return }
 
   match node.kind {
-    :tile => for key, value in read_tile(store, node) {
-      if selection.has(key) { found.push(Cell { key, value }) }
-    }
+    :tile => collect_from(read_tile(store, node), selection, edit found)
     :branch => for which, quarter in store.read<Branch>(node.record).quarters {
       collect(store, quarter, square.quarter(which), selection, edit found)
     }
+  }
+}
+
+fn collect_from(cells: Cells, selection: Selection, edit found: List<Cell>) {
+  claim every cell: Cell {
+    is_found = selection.has(cell.key) and cells.get(cell.key) == cell.value
+    found.count_of(cell) == (old found).count_of(cell) + Int(is_found)
+  }
+
+  for key, value in cells {
+    invariant every cell: Cell {
+      is_found =
+        selection.has(cell.key) and cells.get(cell.key) == cell.value and not _rest.has(cell.key)
+      found.count_of(cell) == (old found).count_of(cell) + Int(is_found)
+    }
+
+    if selection.has(key) { found.push(Cell { key, value }) }
   }
 }
 
@@ -251,17 +360,35 @@ fn Branch.cell_count(self) -> Size { @quarters.sum(quarter => quarter?.cell_coun
 
 fn read_tile(store: Store, node: Node) -> Cells {
   require node.kind is :tile
+  claim every nodes: Nodes {
+    if succeeds and nodes.are_stored() { result == nodes.cells(node.record) }
+  }
 
   tile.unpack(store.read<Tile>(node.record))
 }
 
 // This is the only function that writes a tile.
 fn write_tile(edit store: Store, take cells: Cells) -> Node? {
+  claim count_in(result) == (old cells).size
+  claim every nodes: Nodes {
+    if nodes.are_stored() {
+      match result {
+        some(node) => node.kind is :tile and nodes.cells(node.record) == old cells
+        none => (old cells).is_empty()
+      }
+    }
+  }
+
   if cells.is_empty() { return none }
   cell_count = cells.size
   Node { kind: :tile, record: store.write(tile.pack(cells)), cell_count }
 }
 
 fn write_branch(edit store: Store, branch: Branch) -> Node {
+  claim result.kind is :branch and result.cell_count == branch.total()
+  claim every nodes: Nodes {
+    if nodes.are_stored() { nodes.branch(result.record) == branch }
+  }
+
   Node { kind: :branch, record: store.write(branch), cell_count: branch.cell_count() }
 }
