@@ -104,6 +104,17 @@ pub spec fn TileTree.text(self, nodes: Nodes, key: Key) -> Text {
 
 pub spec fn TileTree.is_sound(self, nodes: Nodes) -> Bool { nodes.is_sound(@root, @square()) }
 
+// The text of the last of these cells that has the key.
+pub spec fn text_among(cells: [Cell], key: Key) -> Text? {
+  claim (result is none) == every cell in cells { cell.key != key }
+  claim if result is some(text) {
+    any cell in cells { cell.key == key and cell.value == text }
+  }
+
+  last = try cells.last()
+  if last.key == key { last.value } else { text_among(cells[..cells.size - 1], key) }
+}
+
 pub fn Selection.has(self, key: Key) -> Bool { @rows.has(key.0) and @columns.has(key.1) }
 
 fn Selection.overlaps(self, area: Area) -> Bool {
@@ -202,18 +213,55 @@ fn collect_from(cells: Cells, selection: Selection, edit found: List<Cell>) {
 
 // Stores the cells, whose keys have to differ, in place of any that had those keys.
 pub fn TileTree.put(edit self, edit store: Store, take cells: List<Cell>) {
-  for cell in cells {
-    while not @square().area().has(cell.key) { @double(edit store) }
+  claim every nodes: Nodes {
+    if succeeds and nodes.are_stored() and (old self).is_sound(nodes) {
+      @is_sound(nodes) and every key: Key {
+        @text(nodes, key) == (text_among(old cells, key) else (old self).text(nodes, key))
+      }
+    }
+  }
+
+  for done, cell in cells {
+    invariant every each in cells[..done] { @square().has(each.key) }
+    invariant every nodes: Nodes {
+      if nodes.are_stored() { @is_like(old self, nodes) }
+    }
+
+    while not @square().area().has(cell.key) {
+      invariant every each in cells[..done] { @square().has(each.key) }
+      invariant every nodes: Nodes {
+        if nodes.are_stored() { @is_like(old self, nodes) }
+      }
+
+      @double(edit store)
+    }
   }
 
   @root = @put_in(edit store, @root, @square(), cells)
 }
 
+spec fn TileTree.is_like(self, before: TileTree, nodes: Nodes) -> Bool {
+  not before.is_sound(nodes)
+    or (@is_sound(nodes) and every key: Key { @text(nodes, key) == before.text(nodes, key) })
+}
+
 fn TileTree.double(edit self, edit store: Store) {
+  claim every key: Key {
+    if (old self).square().has(key) { @square().has(key) }
+  }
+
+  claim every nodes: Nodes {
+    if nodes.are_stored() { @is_like(old self, nodes) }
+  }
+
   @level += 1
   if @root is some(node) and node.kind is :branch {
     @root = write_branch(edit store, Branch { quarters: [node, none, none, none] })
   }
+}
+
+spec fn are_within(cells: [Cell], square: Square) -> Bool {
+  every key: Key { text_among(cells, key) is none or square.has(key) }
 }
 
 // Returns the node that takes the place of `at`.
@@ -224,6 +272,18 @@ fn TileTree.put_in(
   square: Square,
   take cells: List<Cell>,
 ) -> Node? {
+  claim every nodes: Nodes {
+    if succeeds
+        and nodes.are_stored()
+        and nodes.is_sound(at, square)
+        and are_within(old cells, square) {
+      nodes.is_sound(result, square) and every key: Key {
+        nodes.text(result, square, key)
+          == (text_among(old cells, key) else nodes.text(at, square, key))
+      }
+    }
+  }
+
   if cells.is_empty() { return at }
 
   var branch = Branch { quarters: [none; 4] }
@@ -236,13 +296,41 @@ fn TileTree.put_in(
     store.release(node.record)
   }
 
+  prove every nodes: Nodes {
+    if nodes.are_stored() and nodes.is_sound(at, square) and are_within(old cells, square) {
+      are_within(cells, square) and every key: Key {
+        below = if at?.kind is some(:branch) { nodes.text(at, square, key) } else { "" }
+        (text_among(cells, key) else below)
+          == (text_among(old cells, key) else nodes.text(at, square, key))
+      }
+    }
+  }
+
   if at?.kind is not some(:branch) and cells.size <= @capacity {
     return write_tile(edit store, by_key(cells))
   }
 
-  var parts: [List<Cell>; 4] = [[], [], [], []]
-  for cell in take cells { parts[square.quarter_of(cell.key)].push(cell) }
+  spec before = branch
+  var parts = by_quarter(cells, square)
+  spec shares = parts
   for which in 0..4 {
+    invariant every rest in which..4 {
+      parts[rest] == shares[rest] and branch.quarters[rest] == before.quarters[rest]
+    }
+
+    invariant every nodes: Nodes {
+      if nodes.are_stored() and nodes.is_sound(at, square) and are_within(old cells, square) {
+        every done in 0..which {
+          quarter = square.quarter(done)
+          nodes.is_sound(branch.quarters[done], quarter) and every key: Key {
+            nodes.text(branch.quarters[done], quarter, key)
+              == (text_among(shares[done], key)
+                else nodes.text(before.quarters[done], quarter, key))
+          }
+        }
+      }
+    }
+
     part = replace(edit parts[which], [])
     branch.quarters[which] =
       @put_in(edit store, branch.quarters[which], square.quarter(which), part)
@@ -251,14 +339,52 @@ fn TileTree.put_in(
   write_branch(edit store, branch)
 }
 
+fn by_quarter(take cells: List<Cell>, square: Square) -> [List<Cell>; 4] {
+  require square.level > 0
+  claim every which in 0..4 {
+    every key: Key {
+      text_among(result[which], key)
+        == if square.quarter_of(key) == which { text_among(old cells, key) } else { none }
+    }
+  }
+
+  var parts: [List<Cell>; 4] = [[], [], [], []]
+  for cell in take cells { parts[square.quarter_of(cell.key)].push(cell) }
+  parts
+}
+
 // Returns the new cells, along with the old ones that they don't replace.
 fn overlay(take old_cells: Cells, take new_cells: List<Cell>) -> List<Cell> {
-  for cell in new_cells { _ = old_cells.swap_remove(cell.key) }
-  for key, value in old_cells { new_cells.push(Cell { key, value }) }
+  claim every key: Key {
+    (text_among(result, key) else "")
+      == (text_among(old new_cells, key) else text_at(old old_cells, key))
+  }
+
+  for done, cell in new_cells {
+    invariant every key: Key {
+      old_cells.get(key)
+        == if text_among(new_cells[..done], key) is none { (old old_cells).get(key) } else { none }
+    }
+
+    _ = old_cells.swap_remove(cell.key)
+  }
+
+  for key, value in old_cells {
+    invariant every each: Key {
+      is_done = old_cells.has(each) and not _rest.has(each)
+      text_among(new_cells, each)
+        == if is_done { old_cells.get(each) } else { text_among(old new_cells, each) }
+    }
+
+    new_cells.push(Cell { key, value })
+  }
+
   new_cells
 }
 
 fn by_key(take cells: List<Cell>) -> Cells {
+  claim every key: Key { text_at(result, key) == (text_among(old cells, key) else "") }
+
   var keyed = Cells()
   for cell in take cells { keyed[cell.key] = take cell.value }
   keyed
