@@ -83,12 +83,18 @@ spec fn Nodes.is_sound(self, at: Node?, square: Square) -> Bool {
   node = at else return true
   if node.kind is :tile {
     cells = @cells(node.record)
-    return node.cell_count == cells.size and every key, _ in cells { square.has(key) }
+    return node.cell_count == cells.size
+      and every key: Key { square.has(key) or text_at(cells, key) == "" }
   }
 
   branch = @branch(node.record)
   square.level > 0
     and node.cell_count == branch.total()
+    and every which in 0..4 { @is_sound(branch.quarters[which], square.quarter(which)) }
+}
+
+spec fn Nodes.are_sound(self, branch: Branch, square: Square) -> Bool {
+  square.level > 0
     and every which in 0..4 { @is_sound(branch.quarters[which], square.quarter(which)) }
 }
 
@@ -392,7 +398,30 @@ fn by_key(take cells: List<Cell>) -> Cells {
 
 // Empties the selection. A tile with no cells in it isn't rewritten, unless it's merged.
 pub fn TileTree.erase(edit self, edit store: Store, selection: Selection) {
+  claim every nodes: Nodes {
+    if succeeds and nodes.are_stored() and (old self).is_sound(nodes) {
+      @is_sound(nodes) and every key: Key {
+        @text(nodes, key) == if selection.has(key) { "" } else { (old self).text(nodes, key) }
+      }
+    }
+  }
+
   @root = @erase_in(edit store, @root, @square(), selection)
+}
+
+// `after` is `before` without the selection. If it has as many cells, it's the very same node.
+spec fn Nodes.is_erased(
+  self,
+  before: Node?,
+  after: Node?,
+  square: Square,
+  selection: Selection,
+) -> Bool {
+  @is_sound(after, square)
+    and (count_in(after) < count_in(before) or after == before)
+    and every key: Key {
+      @text(after, square, key) == if selection.has(key) { "" } else { @text(before, square, key) }
+    }
 }
 
 // Returns the node that takes the place of `at`.
@@ -403,19 +432,39 @@ fn TileTree.erase_in(
   square: Square,
   selection: Selection,
 ) -> Node? {
+  claim every nodes: Nodes {
+    if succeeds and nodes.are_stored() and nodes.is_sound(at, square) {
+      nodes.is_erased(at, result, square, selection)
+    }
+  }
+
   node = try at
   if not selection.overlaps(square.area()) { return node }
 
   if node.kind is :tile {
-    var cells = read_tile(store, node)
-    cells.retain((key, _) => not selection.has(key))
+    cells = without(read_tile(store, node), selection)
     if cells.size == node.cell_count { return node }
     store.release(node.record)
     return write_tile(edit store, cells)
   }
 
   var branch = store.read<Branch>(node.record)
+  spec before = branch
   for which in 0..4 {
+    invariant every rest in which..4 { branch.quarters[rest] == before.quarters[rest] }
+    invariant every nodes: Nodes {
+      if nodes.are_stored() and nodes.is_sound(at, square) {
+        every done in 0..which {
+          nodes.is_erased(
+            before.quarters[done],
+            branch.quarters[done],
+            square.quarter(done),
+            selection,
+          )
+        }
+      }
+    }
+
     quarter = square.quarter(which)
     branch.quarters[which] = @erase_in(edit store, branch.quarters[which], quarter, selection)
   }
@@ -428,16 +477,62 @@ fn TileTree.erase_in(
   merge(edit store, branch)
 }
 
+fn without(take cells: Cells, selection: Selection) -> Cells {
+  claim every key: Key {
+    text_at(result, key) == if selection.has(key) { "" } else { text_at(old cells, key) }
+  }
+
+  claim result.size < (old cells).size or result == old cells
+
+  cells.retain((key, _) => not selection.has(key))
+  cells
+}
+
 // Replaces a branch's quarters by one tile. They are tiles, as each has even fewer cells.
 fn merge(edit store: Store, branch: Branch) -> Node? {
+  claim every nodes: Nodes {
+    every square: Square {
+      if succeeds and nodes.are_stored() and nodes.are_sound(branch, square) {
+        nodes.is_sound(result, square) and count_in(result) <= branch.total() and every key: Key {
+          which = square.quarter_of(key)
+          nodes.text(result, square, key)
+            == nodes.text(branch.quarters[which], square.quarter(which), key)
+        }
+      }
+    }
+  }
+
   var cells = Cells()
-  for quarter in branch.quarters {
+  for done, quarter in branch.quarters {
+    invariant every nodes: Nodes {
+      every square: Square {
+        if nodes.are_stored() and nodes.are_sound(branch, square) {
+          cells.size <= branch.quarters[..done].sum(each => count_in(each)) and every key: Key {
+            which = square.quarter_of(key)
+            text_at(cells, key)
+              == if which < done {
+                nodes.text(branch.quarters[which], square.quarter(which), key)
+              } else {
+                ""
+              }
+          }
+        }
+      }
+    }
+
     node = quarter else continue
-    for key, value in read_tile(store, node) { cells[key] = value }
+    add_cells(edit cells, read_tile(store, node))
     store.release(node.record)
   }
 
   write_tile(edit store, cells)
+}
+
+fn add_cells(edit cells: Cells, more: Cells) {
+  claim cells.size <= (old cells).size + more.size
+  claim every key: Key { cells.get(key) == (more.get(key) else (old cells).get(key)) }
+
+  for key, value in more { cells[key] = value }
 }
 
 // Reads the whole tree, and fails unless it's well formed and has only cells that are `live`.
