@@ -288,7 +288,18 @@ pub fn Axis.remove(edit self, edit store: Store, positions: Span) -> List<Span> 
     }
   }
 
+  // The lines that are left are those that weren't returned.
+  claim every orders: Orders {
+    if succeeds and orders.are_stored() and (old self).is_sound(orders) {
+      every id: Int {
+        @order(orders).has(id)
+          == ((old self).order(orders).has(id) and not any run in result { run.has(id) })
+      }
+    }
+  }
+
   removed = @ids_at(store, positions)
+  proof runs.ids_members(removed)
   @splice(edit store, positions, [])
   removed
 }
@@ -303,6 +314,13 @@ pub fn Axis.move(edit self, edit store: Store, positions: Span, to: Index) {
       rest = was[..positions.start] + was[positions.end..]
       @is_sound(orders)
         and @order(orders) == rest[..to] + was[positions.start..positions.end] + rest[to..]
+    }
+  }
+
+  // No line is lost.
+  claim every orders: Orders {
+    if succeeds and orders.are_stored() and (old self).is_sound(orders) {
+      is_permutation(@order(orders), (old self).order(orders))
     }
   }
 

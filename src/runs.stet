@@ -22,6 +22,19 @@ pub proof fn ids_of_run(runs: [Span], at: Int) {
   ids_join(runs[..at + 1], runs[at + 1..])
 }
 
+pub proof fn ids_members(runs: [Span]) {
+  claim every id: Int {
+    ids(runs).has(id) == any run in runs { run.has(id) }
+  }
+
+  if runs.last() is some(last) {
+    ids_members(runs[..runs.size - 1])
+    prove every id in last.start..last.end {
+      ids(runs)[ids(runs[..runs.size - 1]).size + (id - last.start)] == id
+    }
+  }
+}
+
 pub proof fn ids_ends(runs: [Span]) {
   require every run in runs { not run.is_empty() }
   claim ids(runs).first() == runs.first()?.start

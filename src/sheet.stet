@@ -1,17 +1,26 @@
 // A sheet as its user sees it, by position. The two axes turn positions into identities, and the
 // tiles hold the cells by identity.
+//
+// The claims compare it with a plain grid. They suppose that the store gives back what it was
+// given.
 import bytes { Bytes }
 import io
 import ./address { Direction, Lines, Name, Position, Rectangle, Target }
 import ./axis { Axis }
 import ./journal { Access, Damage, Outcome }
+import ./runs
 import ./spans { Index, Span, SpanSet, max_index }
 import ./store { Store }
-import ./tile { Id, Value }
+import ./tile { Id, Key, Value }
 import ./tile_tree { Selection, TileSummary, TileTree }
 
 // One transaction on a sheet. Nothing is changed on the disk until `save`.
 pub type Sheet { store: Store, catalog: Catalog }
+  claim every method {
+    every records: Records {
+      if succeeds and records.describe(old self) { @is_sound(records) }
+    }
+  }
 
 // A named range is kept by identity, so moving or deleting lines doesn't have to update it.
 data Catalog { rows: Axis, columns: Axis, tiles: TileTree, names: Map<Text, Selection> = Map() }
@@ -31,11 +40,87 @@ pub type Refusal =
   | unknown_name(Name)
   | range_deleted(Name)
 
+// For proofs: what each pointer to a record leads to.
+pub spec data Records { orders: axis.Orders, nodes: tile_tree.Nodes }
+
+// The call began with a sound sheet, and each record that it reads or writes is as these have it.
+spec fn Records.describe(self, sheet: Sheet) -> Bool {
+  @orders.are_stored() and @nodes.are_stored() and sheet.is_sound(self)
+}
+
+// The identity of each row, or of each column.
+spec fn Sheet.order(self, records: Records, direction: Direction) -> [Int] {
+  if direction is :rows {
+    @catalog.rows.order(records.orders)
+  } else {
+    @catalog.columns.order(records.orders)
+  }
+}
+
+spec fn Sheet.key_at(self, records: Records, row: Int, column: Int) -> Key? {
+  row_id = try @order(records, :rows).get(row)
+  column_id = try @order(records, :columns).get(column)
+  if 0 <= row_id < max_index and 0 <= column_id < max_index { (row_id, column_id) } else { none }
+}
+
+// What a sheet means: the text at each position, which is "" if it's empty or past the edge.
+spec fn Sheet.text(self, records: Records, row: Int, column: Int) -> Text {
+  key = @key_at(records, row, column) else return ""
+  @catalog.tiles.text(records.nodes, key)
+}
+
+// The same for the cell that's `along` one row or one column.
+spec fn Sheet.text_on(self, records: Records, direction: Direction, line: Int, along: Int) -> Text {
+  if direction is :rows { @text(records, line, along) } else { @text(records, along, line) }
+}
+
+// A new sheet is sound, and each method keeps it so.
+spec fn Sheet.is_sound(self, records: Records) -> Bool {
+  @catalog.rows.is_sound(records.orders)
+    and @catalog.columns.is_sound(records.orders)
+    and @catalog.tiles.is_sound(records.nodes)
+    and @has_no_stray_cells(records)
+}
+
+// No tile has a cell of a line that was deleted, or of one that's yet to be made.
+spec fn Sheet.has_no_stray_cells(self, records: Records) -> Bool {
+  every key: Key {
+    @catalog.tiles.text(records.nodes, key) == ""
+      or (@order(records, :rows).has(key.0) and @order(records, :columns).has(key.1))
+  }
+}
+
+// The line that's now at `line` has the cells of the one that was at `source`.
+spec fn Sheet.has_line(
+  self,
+  records: Records,
+  direction: Direction,
+  line: Int,
+  before: Sheet,
+  source: Int,
+) -> Bool {
+  every along: Int {
+    @text_on(records, direction, line, along) == before.text_on(records, direction, source, along)
+  }
+}
+
+spec fn Window.has(self, row: Int, column: Int) -> Bool {
+  @rows.holds(row) and @columns.holds(column)
+}
+
 pub fn Window.of(rectangle: Rectangle) -> Window {
   Window { rows: SpanSet.of([rectangle.rows]), columns: SpanSet.of([rectangle.columns]) }
 }
 
 pub fn create(folder: Path, tile_cells: tile_tree.Capacity, page_runs: axis.Capacity) -> Sheet {
+  claim every records: Records {
+    if succeeds {
+      result.is_sound(records)
+        and result.catalog.rows.size == 0
+        and result.catalog.columns.size == 0
+    }
+  }
+
   (opened, saved) = store.open(folder, :create)
   if saved is not none { fail Refusal.already_exists }
 
@@ -121,6 +206,23 @@ pub fn Sheet.read(self, window: Window) -> List<Entry> {
 // Replaces a rectangle of cells, with its top left at `corner`. The rest of a row that's shorter
 // than `width` is emptied. The sheet grows to fit.
 pub fn Sheet.paste(edit self, corner: address.Cell, width: Index, take rows: List<List<Text>>) {
+  claim every records: Records {
+    if succeeds and records.describe(old self) {
+      every row: Int {
+        every column: Int {
+          down = row - corner.row
+          across = column - corner.column
+          @text(records, row, column)
+            == if 0 <= down < (old rows).size and 0 <= across < width {
+              (old rows)[down].get(across) else ""
+            } else {
+              (old self).text(records, row, column)
+            }
+        }
+      }
+    }
+  }
+
   area = Rectangle {
     rows: Span.sized(corner.row, rows.size) else fail Refusal.too_far,
     columns: Span.sized(corner.column, width) else fail Refusal.too_far,
@@ -131,6 +233,20 @@ pub fn Sheet.paste(edit self, corner: address.Cell, width: Index, take rows: Lis
 
   row_ids = each_id(@catalog.rows.ids_at(@store, area.rows))
   column_ids = each_id(@catalog.columns.ids_at(@store, area.columns))
+  @catalog.tiles.put(edit @store, keyed(rows, row_ids, column_ids))
+}
+
+// Returns a block's cells that aren't empty, each with the identities of its row and column.
+fn keyed(take rows: List<List<Text>>, row_ids: [Id], column_ids: [Id]) -> List<tile_tree.Cell> {
+  claim every cell in result { is_from(cell, old rows, row_ids, column_ids) }
+  claim every down, row in old rows {
+    every across, value in row {
+      value == "" or any cell in result {
+        row_ids.get(down) == cell.key.0 and column_ids.get(across) == cell.key.1
+      }
+    }
+  }
+
   var cells = List<tile_tree.Cell>()
   for down, row in take rows {
     for across, value in take row {
@@ -140,15 +256,51 @@ pub fn Sheet.paste(edit self, corner: address.Cell, width: Index, take rows: Lis
     }
   }
 
-  @catalog.tiles.put(edit @store, cells)
+  cells
 }
 
-pub fn Sheet.clear(edit self, window: Window) { @catalog.tiles.erase(edit @store, @select(window)) }
+spec fn is_from(cell: tile_tree.Cell, rows: [List<Text>], row_ids: [Id], column_ids: [Id]) -> Bool {
+  any down, row in rows {
+    any across, value in row {
+      value == cell.value
+        and row_ids.get(down) == cell.key.0
+        and column_ids.get(across) == cell.key.1
+    }
+  }
+}
+
+pub fn Sheet.clear(edit self, window: Window) {
+  claim identical(@catalog, Catalog { ..old @catalog, tiles: @catalog.tiles })
+  claim every records: Records {
+    if succeeds and records.describe(old self) {
+      every row: Int {
+        every column: Int {
+          @text(records, row, column)
+            == if window.has(row, column) { "" } else { (old self).text(records, row, column) }
+        }
+      }
+    }
+  }
+
+  @catalog.tiles.erase(edit @store, @select(window))
+}
 
 // Makes empty lines at these positions. The lines that were there move down or to the right.
 pub fn Sheet.insert(edit self, lines: Lines) {
   claim identical(@catalog.tiles, old @catalog.tiles)
   claim tile_tree.write_tile never called
+  claim every records: Records {
+    if succeeds and records.describe(old self) {
+      every line: Int {
+        if lines.positions.has(line) {
+          every along: Int { @text_on(records, lines.direction, line, along) == "" }
+        } else {
+          source = if line < lines.positions.start { line } else { line - lines.positions.size() }
+          @has_line(records, lines.direction, line, old self, source)
+        }
+      }
+    }
+  }
 
   @check_reach(lines.direction, lines.positions.start)
   neighbors = @catalog.axis(lines.direction).neighbors(@store, lines.positions.start)
@@ -162,10 +314,24 @@ pub fn Sheet.insert(edit self, lines: Lines) {
   }
 }
 
+// Where the line that's at `line` was, before those in `moved` were taken out and put back at `to`.
+spec fn moved_from(moved: Span, to: Int, line: Int) -> Int {
+  if to <= line < to + moved.size() { return moved.start + (line - to) }
+  among_rest = if line < to { line } else { line - moved.size() }
+  if among_rest < moved.start { among_rest } else { among_rest + moved.size() }
+}
+
 // Moves lines so that the first of them ends up at position `to`.
 pub fn Sheet.move(edit self, lines: Lines, to: Position) {
   claim identical(@catalog.tiles, old @catalog.tiles)
   claim tile_tree.write_tile never called
+  claim every records: Records {
+    if succeeds and records.describe(old self) {
+      every line: Int {
+        @has_line(records, lines.direction, line, old self, moved_from(lines.positions, to, line))
+      }
+    }
+  }
 
   @check_reach(lines.direction, max(lines.positions.end, to + lines.positions.size()))
   @catalog.axis(lines.direction).move(edit @store, lines.positions, to)
@@ -174,6 +340,15 @@ pub fn Sheet.move(edit self, lines: Lines, to: Position) {
 // No line gets these identities again, so their cells could never be seen. They're erased to free
 // their space, and so that they don't count towards how full a tile is.
 pub fn Sheet.delete(edit self, lines: Lines) {
+  claim every records: Records {
+    if succeeds and records.describe(old self) {
+      every line: Int {
+        source = if line < lines.positions.start { line } else { line + lines.positions.size() }
+        @has_line(records, lines.direction, line, old self, source)
+      }
+    }
+  }
+
   @check_reach(lines.direction, lines.positions.end)
   ids = SpanSet.of(@catalog.axis(lines.direction).remove(edit @store, lines.positions))
   every_id = SpanSet.of([Span { start: 0, end: max_index }])
@@ -206,7 +381,20 @@ fn Catalog.axis(self, direction: Direction) -> edit Axis {
   }
 }
 
+spec fn are_ids_at(ids: SpanSet, positions: SpanSet, order: [Int]) -> Bool {
+  every id: Int {
+    ids.holds(id) == any at, each in order { each == id and positions.holds(at) }
+  }
+}
+
 fn Sheet.select(self, window: Window) -> Selection {
+  claim every records: Records {
+    if succeeds and records.describe(self) {
+      are_ids_at(result.rows, window.rows, @order(records, :rows))
+        and are_ids_at(result.columns, window.columns, @order(records, :columns))
+    }
+  }
+
   Selection {
     rows: @catalog.rows.place(@store, window.rows).ids(),
     columns: @catalog.columns.place(@store, window.columns).ids(),
@@ -214,13 +402,23 @@ fn Sheet.select(self, window: Window) -> Selection {
 }
 
 fn Sheet.grow_to_hold(edit self, area: Rectangle) {
+  claim every records: Records {
+    if succeeds and records.describe(old self) {
+      @catalog.rows.size == max(old @catalog.rows.size, area.rows.end)
+        and @catalog.columns.size == max(old @catalog.columns.size, area.columns.end)
+        and every row: Int { @has_line(records, :rows, row, old self, row) }
+    }
+  }
+
   @catalog.rows.grow_to(edit @store, area.rows.end)
   @catalog.columns.grow_to(edit @store, area.columns.end)
 }
 
-fn each_id(runs: [Span]) -> List<Id> {
+fn each_id(spans: [Span]) -> List<Id> {
+  claim result == runs.ids(spans)
+
   var ids = List<Id>()
-  for run in runs {
+  for run in spans {
     for id in run.start..run.end { ids.push(id) }
   }
 
