@@ -186,12 +186,43 @@ pub fn Sheet.unname(edit self, name: Name) {
 
 // Returns the window's cells that aren't empty, in reading order.
 pub fn Sheet.read(self, window: Window) -> List<Entry> {
+  claim every records: Records {
+    if succeeds and records.describe(self) {
+      every entry: Entry {
+        is_shown = window.has(entry.row, entry.column)
+          and @text(records, entry.row, entry.column) == entry.value
+        result.count_of(entry) == Int(is_shown)
+      }
+    }
+  }
+
+  claim if succeeds {
+    every at in 1..result.size {
+      (result[at - 1].row, result[at - 1].column) <= (result[at].row, result[at].column)
+    }
+  }
+
   rows = @catalog.rows.place(@store, window.rows)
   columns = @catalog.columns.place(@store, window.columns)
   cells = @catalog.tiles.read(@store, Selection { rows: rows.ids(), columns: columns.ids() })
 
   var entries = List<Entry>()
-  for cell in take cells {
+  spec found = cells
+  for done, cell in take cells {
+    invariant every records: Records {
+      if records.describe(self) {
+        every entry: Entry {
+          entries.count_of(entry)
+            == if window.has(entry.row, entry.column)
+                and @key_at(records, entry.row, entry.column) is some(key) {
+                  found[..done].count_of(tile_tree.Cell { key, value: entry.value })
+                } else {
+                  0
+                }
+        }
+      }
+    }
+
     entries.push(Entry {
       row: rows.position_of(cell.key.0),
       column: columns.position_of(cell.key.1),
