@@ -21,6 +21,13 @@ pub type Sheet { store: Store, catalog: Catalog }
       if succeeds and records.describe(old self) { @is_sound(records) }
     }
   }
+  claim every method except [insert, move, delete, name, unname] {
+    every records: Records {
+      if succeeds and records.describe(old self) {
+        every name: Text { @keeps_range(records, name, old self) }
+      }
+    }
+  }
 
 // A named range is kept by identity, so moving or deleting lines doesn't have to update it.
 data Catalog { rows: Axis, columns: Axis, tiles: TileTree, names: Map<Text, Selection> = Map() }
@@ -46,6 +53,10 @@ pub spec data Records { orders: axis.Orders, nodes: tile_tree.Nodes }
 // The call began with a sound sheet, and each record that it reads or writes is as these have it.
 spec fn Records.describe(self, sheet: Sheet) -> Bool {
   @orders.are_stored() and @nodes.are_stored() and sheet.is_sound(self)
+}
+
+spec fn Sheet.line_count(self, direction: Direction) -> Int {
+  if direction is :rows { @catalog.rows.size } else { @catalog.columns.size }
 }
 
 // The identity of each row, or of each column.
@@ -74,12 +85,60 @@ spec fn Sheet.text_on(self, records: Records, direction: Direction, line: Int, a
   if direction is :rows { @text(records, line, along) } else { @text(records, along, line) }
 }
 
+// Whether the cell at this position is in the range that has this name.
+spec fn Sheet.is_in(self, records: Records, name: Text, row: Int, column: Int) -> Bool {
+  @catalog.names.get(name) is some(range) and @selects(records, range, row, column)
+}
+
+spec fn Sheet.is_in_on(
+  self,
+  records: Records,
+  name: Text,
+  direction: Direction,
+  line: Int,
+  along: Int,
+) -> Bool {
+  if direction is :rows {
+    @is_in(records, name, line, along)
+  } else {
+    @is_in(records, name, along, line)
+  }
+}
+
+spec fn Sheet.selects(self, records: Records, range: Selection, row: Int, column: Int) -> Bool {
+  @key_at(records, row, column) is some(key) and range.has(key)
+}
+
+spec fn Sheet.keeps_range(self, records: Records, name: Text, before: Sheet) -> Bool {
+  every row: Int {
+    every column: Int {
+      @is_in(records, name, row, column) == before.is_in(records, name, row, column)
+    }
+  }
+}
+
+spec fn Sheet.keeps_cells(self, records: Records, before: Sheet) -> Bool {
+  every row: Int {
+    every column: Int {
+      @text(records, row, column) == before.text(records, row, column)
+    }
+  }
+}
+
 // A new sheet is sound, and each method keeps it so.
 spec fn Sheet.is_sound(self, records: Records) -> Bool {
   @catalog.rows.is_sound(records.orders)
     and @catalog.columns.is_sound(records.orders)
     and @catalog.tiles.is_sound(records.nodes)
     and @has_no_stray_cells(records)
+    and every _, range in @catalog.names {
+      is_below(range.rows, @catalog.rows.next_id)
+        and is_below(range.columns, @catalog.columns.next_id)
+    }
+}
+
+spec fn is_below(ids: SpanSet, limit: Int) -> Bool {
+  every id: Int { id < limit or not ids.holds(id) }
 }
 
 // No tile has a cell of a line that was deleted, or of one that's yet to be made.
@@ -90,7 +149,7 @@ spec fn Sheet.has_no_stray_cells(self, records: Records) -> Bool {
   }
 }
 
-// The line that's now at `line` has the cells of the one that was at `source`.
+// The line that's now at `line` has the cells of the one that was at `source`, in the same ranges.
 spec fn Sheet.has_line(
   self,
   records: Records,
@@ -101,6 +160,10 @@ spec fn Sheet.has_line(
 ) -> Bool {
   every along: Int {
     @text_on(records, direction, line, along) == before.text_on(records, direction, source, along)
+      and every name: Text {
+        @is_in_on(records, name, direction, line, along)
+          == before.is_in_on(records, name, direction, source, along)
+      }
   }
 }
 
@@ -109,6 +172,11 @@ spec fn Window.has(self, row: Int, column: Int) -> Bool {
 }
 
 pub fn Window.of(rectangle: Rectangle) -> Window {
+  claim every row: Int { result.rows.holds(row) == rectangle.rows.has(row) }
+  claim every column: Int {
+    result.columns.holds(column) == rectangle.columns.has(column)
+  }
+
   Window { rows: SpanSet.of([rectangle.rows]), columns: SpanSet.of([rectangle.columns]) }
 }
 
@@ -146,6 +214,23 @@ pub fn Sheet.extent(self) -> Rectangle {
 
 // Whole rows or columns reach as far as the sheet does.
 pub fn Sheet.window(self, target: Target) -> Window {
+  claim every records: Records {
+    if succeeds and records.describe(self) {
+      every row: Int {
+        every column: Int {
+          result.has(row, column) == match target {
+            :cells(rectangle) => rectangle.rows.has(row) and rectangle.columns.has(column)
+            :lines(lines) => match lines.direction {
+              :rows => lines.positions.has(row) and 0 <= column < @catalog.columns.size
+              :columns => lines.positions.has(column) and 0 <= row < @catalog.rows.size
+            }
+            :named(name) => @is_in(records, name, row, column)
+          }
+        }
+      }
+    }
+  }
+
   match target {
     :cells(rectangle) => Window.of(rectangle)
     :lines(lines) => match lines.direction {
@@ -161,6 +246,17 @@ pub fn Sheet.window(self, target: Target) -> Window {
 
 // Returns none if none of the range's cells are left.
 fn Sheet.locate(self, range: Selection) -> Window? {
+  claim every records: Records {
+    if succeeds and records.describe(self) {
+      every row: Int {
+        every column: Int {
+          @selects(records, range, row, column)
+            == (result is some(window) and window.has(row, column))
+        }
+      }
+    }
+  }
+
   rows = @catalog.rows.positions_of(@store, range.rows)
   columns = @catalog.columns.positions_of(@store, range.columns)
   if rows.is_empty() or columns.is_empty() { none } else { Window { rows, columns } }
@@ -168,6 +264,23 @@ fn Sheet.locate(self, range: Selection) -> Window? {
 
 // Returns each name, in order, with where its cells are now, if any are left.
 pub fn Sheet.names(self) -> List<(Text, Window?)> {
+  claim if succeeds {
+    is_permutation(result.map(named => named.0), @catalog.names.keys())
+  }
+
+  claim every records: Records {
+    if succeeds and records.describe(self) {
+      every named in result {
+        every row: Int {
+          every column: Int {
+            @is_in(records, named.0, row, column)
+              == (named.1 is some(window) and window.has(row, column))
+          }
+        }
+      }
+    }
+  }
+
   var names = List<(Text, Window?)>()
   for name, range in @catalog.names { names.push((name, @locate(range))) }
   names.sort_by(named => named.0[..])
@@ -176,11 +289,38 @@ pub fn Sheet.names(self) -> List<(Text, Window?)> {
 
 // Replaces any range that has this name. The sheet grows to fit.
 pub fn Sheet.name(edit self, name: Name, cells: Rectangle) {
+  claim every records: Records {
+    if succeeds and records.describe(old self) {
+      @keeps_cells(records, old self)
+        and (every other: Text { other == name or @keeps_range(records, other, old self) })
+        and every row: Int {
+          every column: Int {
+            @is_in(records, name, row, column)
+              == (cells.rows.has(row) and cells.columns.has(column))
+          }
+        }
+    }
+  }
+
   @grow_to_hold(cells)
   @catalog.names[name] = @select(Window.of(cells))
 }
 
 pub fn Sheet.unname(edit self, name: Name) {
+  claim fails == not (old @catalog.names).has(name)
+  claim identical(self, Sheet {
+    ..old self,
+    catalog: Catalog { ..old @catalog, names: @catalog.names },
+  })
+
+  claim every other: Text {
+    if other == name {
+      not @catalog.names.has(other)
+    } else {
+      @catalog.names.get(other) == (old @catalog.names).get(other)
+    }
+  }
+
   if @catalog.names.swap_remove(name) is none { fail Refusal.unknown_name(name) }
 }
 
@@ -234,6 +374,10 @@ pub fn Sheet.read(self, window: Window) -> List<Entry> {
   entries
 }
 
+spec fn block_text(rows: [List<Text>], down: Int, across: Int) -> Text {
+  if 0 <= down < rows.size and 0 <= across < rows[down].size { rows[down][across] } else { "" }
+}
+
 // Replaces a rectangle of cells, with its top left at `corner`. The rest of a row that's shorter
 // than `width` is emptied. The sheet grows to fit.
 pub fn Sheet.paste(edit self, corner: address.Cell, width: Index, take rows: List<List<Text>>) {
@@ -245,7 +389,7 @@ pub fn Sheet.paste(edit self, corner: address.Cell, width: Index, take rows: Lis
           across = column - corner.column
           @text(records, row, column)
             == if 0 <= down < (old rows).size and 0 <= across < width {
-              (old rows)[down].get(across) else ""
+              block_text(old rows, down, across)
             } else {
               (old self).text(records, row, column)
             }
@@ -261,6 +405,24 @@ pub fn Sheet.paste(edit self, corner: address.Cell, width: Index, take rows: Lis
 
   @grow_to_hold(area)
   @clear(Window.of(area))
+  @fill(area, rows)
+}
+
+// Stores those of the block's values that aren't empty.
+fn Sheet.fill(edit self, area: Rectangle, take rows: List<List<Text>>) {
+  claim identical(@catalog, Catalog { ..old @catalog, tiles: @catalog.tiles })
+  claim every records: Records {
+    if succeeds and records.describe(old self) {
+      every row: Int {
+        every column: Int {
+          value = block_text(old rows, row - area.rows.start, column - area.columns.start)
+          is_stored = area.rows.has(row) and area.columns.has(column) and value != ""
+          @text(records, row, column)
+            == if is_stored { value } else { (old self).text(records, row, column) }
+        }
+      }
+    }
+  }
 
   row_ids = each_id(@catalog.rows.ids_at(@store, area.rows))
   column_ids = each_id(@catalog.columns.ids_at(@store, area.columns))
@@ -316,15 +478,34 @@ pub fn Sheet.clear(edit self, window: Window) {
   @catalog.tiles.erase(edit @store, @select(window))
 }
 
+// The line is empty, and is in just the ranges that had the lines on both sides of `gap`.
+spec fn Sheet.is_new_line(
+  self,
+  records: Records,
+  direction: Direction,
+  line: Int,
+  before: Sheet,
+  gap: Int,
+) -> Bool {
+  every along: Int {
+    @text_on(records, direction, line, along) == "" and every name: Text {
+      @is_in_on(records, name, direction, line, along)
+        == (before.is_in_on(records, name, direction, gap - 1, along)
+          and before.is_in_on(records, name, direction, gap, along))
+    }
+  }
+}
+
 // Makes empty lines at these positions. The lines that were there move down or to the right.
 pub fn Sheet.insert(edit self, lines: Lines) {
+  claim (fails Refusal) == (lines.positions.start > (old self).line_count(lines.direction))
   claim identical(@catalog.tiles, old @catalog.tiles)
   claim tile_tree.write_tile never called
   claim every records: Records {
     if succeeds and records.describe(old self) {
       every line: Int {
         if lines.positions.has(line) {
-          every along: Int { @text_on(records, lines.direction, line, along) == "" }
+          @is_new_line(records, lines.direction, line, old self, lines.positions.start)
         } else {
           source = if line < lines.positions.start { line } else { line - lines.positions.size() }
           @has_line(records, lines.direction, line, old self, source)
@@ -337,11 +518,45 @@ pub fn Sheet.insert(edit self, lines: Lines) {
   neighbors = @catalog.axis(lines.direction).neighbors(@store, lines.positions.start)
   fresh = @catalog.axis(lines.direction).insert(edit @store, lines.positions)
 
-  // The new lines join each named range that has the lines on both sides of them.
-  (before, after) = neighbors else return
-  for _, edit range in @catalog.names {
-    edit members = if lines.direction is :rows { range.rows } else { range.columns }
+  if neighbors is some((before, after)) {
+    widen_ranges(edit @catalog.names, lines.direction, before, after, fresh)
+  }
+}
+
+// Adds new lines to each range that has the lines on both sides of them.
+fn widen_ranges(
+  edit names: Map<Text, Selection>,
+  direction: Direction,
+  before: Index,
+  after: Index,
+  fresh: Span,
+) {
+  claim every name: Text {
+    match (old names).get(name) {
+      some(was) =>
+        names.get(name) is some(now) and is_widened(was, now, direction, before, after, fresh)
+      none => not names.has(name)
+    }
+  }
+
+  for _, edit range in names {
+    edit members = if direction is :rows { range.rows } else { range.columns }
     if members.has(before) and members.has(after) { members.add(fresh) }
+  }
+}
+
+spec fn is_widened(
+  was: Selection,
+  now: Selection,
+  direction: Direction,
+  before: Int,
+  after: Int,
+  fresh: Span,
+) -> Bool {
+  (had, has) = if direction is :rows { (was.rows, now.rows) } else { (was.columns, now.columns) }
+  is_rest_same = if direction is :rows { now.columns == was.columns } else { now.rows == was.rows }
+  is_rest_same and every id: Int {
+    has.holds(id) == (had.holds(id) or (fresh.has(id) and had.holds(before) and had.holds(after)))
   }
 }
 
@@ -354,6 +569,9 @@ spec fn moved_from(moved: Span, to: Int, line: Int) -> Int {
 
 // Moves lines so that the first of them ends up at position `to`.
 pub fn Sheet.move(edit self, lines: Lines, to: Position) {
+  claim (fails Refusal)
+    == (max(lines.positions.start, to) + lines.positions.size()
+      > (old self).line_count(lines.direction))
   claim identical(@catalog.tiles, old @catalog.tiles)
   claim tile_tree.write_tile never called
   claim every records: Records {
@@ -371,6 +589,7 @@ pub fn Sheet.move(edit self, lines: Lines, to: Position) {
 // No line gets these identities again, so their cells could never be seen. They're erased to free
 // their space, and so that they don't count towards how full a tile is.
 pub fn Sheet.delete(edit self, lines: Lines) {
+  claim (fails Refusal) == (lines.positions.end > (old self).line_count(lines.direction))
   claim every records: Records {
     if succeeds and records.describe(old self) {
       every line: Int {
@@ -433,11 +652,12 @@ fn Sheet.select(self, window: Window) -> Selection {
 }
 
 fn Sheet.grow_to_hold(edit self, area: Rectangle) {
+  claim identical(@catalog.names, old @catalog.names)
   claim every records: Records {
     if succeeds and records.describe(old self) {
       @catalog.rows.size == max(old @catalog.rows.size, area.rows.end)
         and @catalog.columns.size == max(old @catalog.columns.size, area.columns.end)
-        and every row: Int { @has_line(records, :rows, row, old self, row) }
+        and @keeps_cells(records, old self)
     }
   }
 
