@@ -85,6 +85,20 @@ pub spec fn Axis.is_sound(self, orders: Orders) -> Bool {
     and every id in @order(orders) { 0 <= id < @next_id }
 }
 
+spec fn uses_in(pages: [PageEntry], page: Int) -> Int {
+  pages.sum(entry => entry.record.uses(page))
+}
+
+// How many of the order's records have this page of the file.
+pub spec fn Axis.uses(self, page: Int) -> Int { uses_in(@pages, page) }
+
+// An edit used no pages of the file but its own and free ones, and lost none.
+spec fn Axis.keeps_to_own_pages(self, store: Store, before: Axis, store_before: Store) -> Bool {
+  every page: Int {
+    store.has_traded(store_before, page, before.uses(page), @uses(page))
+  }
+}
+
 // A page splits when it would have more than `capacity` runs.
 pub fn Axis.new(capacity: Capacity) -> Axis {
   claim result.size == 0 and every orders: Orders { result.is_sound(orders) }
@@ -239,6 +253,7 @@ pub fn Axis.positions_of(self, store: Store, ids: SpanSet) -> SpanSet {
 // Makes new lines at these positions, and returns their identities.
 pub fn Axis.insert(edit self, edit store: Store, positions: Span) -> Span {
   require positions.start <= @size
+  claim if succeeds { @keeps_to_own_pages(store, old self, old store) }
 
   // No identity is given out twice.
   claim if succeeds { result.start == old @next_id and result.end == @next_id }
@@ -264,6 +279,7 @@ pub fn Axis.insert(edit self, edit store: Store, positions: Span) -> Span {
 
 // Adds lines at the end until there are at least `size`.
 pub fn Axis.grow_to(edit self, edit store: Store, size: Index) {
+  claim if succeeds { @keeps_to_own_pages(store, old self, old store) }
   claim every orders: Orders {
     if succeeds and orders.are_stored() and (old self).is_sound(orders) {
       @is_sound(orders)
@@ -279,6 +295,7 @@ pub fn Axis.grow_to(edit self, edit store: Store, size: Index) {
 pub fn Axis.remove(edit self, edit store: Store, positions: Span) -> List<Span> {
   require positions.end <= @size
   claim @next_id == old @next_id
+  claim if succeeds { @keeps_to_own_pages(store, old self, old store) }
   claim every orders: Orders {
     if succeeds and orders.are_stored() and (old self).is_sound(orders) {
       was = (old self).order(orders)
@@ -308,6 +325,7 @@ pub fn Axis.remove(edit self, edit store: Store, positions: Span) -> List<Span> 
 pub fn Axis.move(edit self, edit store: Store, positions: Span, to: Index) {
   require positions.end <= @size and to + positions.size() <= @size
   claim @next_id == old @next_id
+  claim if succeeds { @keeps_to_own_pages(store, old self, old store) }
   claim every orders: Orders {
     if succeeds and orders.are_stored() and (old self).is_sound(orders) {
       was = (old self).order(orders)
@@ -352,6 +370,7 @@ pub fn Axis.survey(self, store: Store) -> SpanSet {
 fn Axis.splice(edit self, edit store: Store, positions: Span, added: [Span]) {
   require positions.end <= @size
   claim @next_id == old @next_id
+  claim if succeeds { @keeps_to_own_pages(store, old self, old store) }
   claim every orders: Orders {
     if succeeds and orders.are_stored() and (old self).is_counted(orders) {
       was = (old self).order(orders)
@@ -374,7 +393,7 @@ fn Axis.splice(edit self, edit store: Store, positions: Span, added: [Span]) {
   }
 
   proof splits_at_pages(@pages, range.first, range.past)
-  for page in @pages[range.first..range.past] { store.release(page.record) }
+  release_pages(edit store, @pages[range.first..range.past])
   written = write_pages(edit store, new_runs, @capacity)
   @pages = @pages[..range.first] + written + @pages[range.past..]
   @size = @size - positions.size() + runs.length(added)
@@ -415,8 +434,15 @@ fn read_runs(store: Store, pages: [PageEntry]) -> List<Span> {
   all
 }
 
+fn release_pages(edit store: Store, pages: [PageEntry]) {
+  claim every page: Int { store.has_traded(old store, page, uses_in(pages, page), 0) }
+
+  for page in pages { store.release(page.record) }
+}
+
 // Shares the runs evenly among as few pages as will hold them.
 fn write_pages(edit store: Store, all: [Span], capacity: Capacity) -> List<PageEntry> {
+  claim every page: Int { store.has_traded(old store, page, 0, uses_in(result, page)) }
   claim every orders: Orders {
     if orders.are_stored() {
       orders.of(result) == runs.ids(all) and orders.are_counted(result)

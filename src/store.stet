@@ -26,6 +26,23 @@ pub type Store { file: PageFile, free: SpanSet, writes: Map<Page, List<u8>> = Ma
 
 pub fn Record.pages(self) -> Span { Span { start: @page, end: @page + pages_for(@size) } }
 
+// These count a page as 1 or 0, so that a claim can add up all of its uses.
+pub spec fn Record.uses(self, page: Int) -> Int { Int(@page <= page < @page + pages_for(@size)) }
+
+pub spec fn Store.frees(self, page: Int) -> Int { Int(@free.holds(page)) }
+
+// Whether the commit will write one of this transaction's records to the page.
+pub spec fn Store.overwrites(self, page: Int) -> Bool {
+  any start, body in @writes { start <= page < start + pages_for(body.size) }
+}
+
+// A structure that `had` the page now `has` it, by trading only with the free list. The page has
+// only been written if it was free, or was that structure's own.
+pub spec fn Store.has_traded(self, before: Store, page: Int, had: Int, has: Int) -> Bool {
+  @frees(page) + has == before.frees(page) + had
+    and (before.overwrites(page) or before.frees(page) + had > 0 or not @overwrites(page))
+}
+
 fn all_record_pages() -> SpanSet { SpanSet.of([Span { start: 1, end: max_page }]) }
 
 // Returns the store and its catalog, which is none if nothing has been committed yet.
@@ -67,6 +84,8 @@ pub fn Store.read<T: Bytes<bytes.Anywhere> + Owned>(self, record: Record) -> T {
 }
 
 pub fn Store.write<T: Bytes<bytes.Anywhere>>(edit self, value: T) -> Record {
+  claim every page: Int { @has_traded(old self, page, 0, result.uses(page)) }
+
   body = bytes.encode(value)
   pages = allocate(edit @free, pages_for(body.size))
   record = Record { page: pages.start, size: body.size, checksum: journal.checksum(body) }
@@ -79,7 +98,11 @@ fn allocate(edit free: SpanSet, count: Size) -> Span {
   // Only free pages are given out, and then they're no longer free.
   claim result.size() == count
   claim every page: Int {
-    if result.has(page) { (old free).holds(page) and not free.holds(page) }
+    if result.has(page) {
+      (old free).holds(page) and not free.holds(page)
+    } else {
+      free.holds(page) == (old free).holds(page)
+    }
   }
 
   start = free.spans.first_where(span => span.size() >= count)?.start
@@ -91,6 +114,8 @@ fn allocate(edit free: SpanSet, count: Size) -> Span {
 
 // The record's pages can be used again at once, because nothing is overwritten before the commit.
 pub fn Store.release(edit self, record: Record) {
+  claim every page: Int { @has_traded(old self, page, record.uses(page), 0) }
+
   if @free.overlaps(record.pages()) { panic("a record is only released once") }
 
   _ = @writes.swap_remove(record.page)
