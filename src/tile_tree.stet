@@ -9,6 +9,8 @@ import ./spans { Index, Span, SpanSet, max_index }
 import ./store { Record, Store }
 import ./tile { Area, Cells, Form, Key, Tile, Value, text_at }
 
+part proofs/tile_tree
+
 pub type Capacity = Int where 1 <= it <= 1 << 20
 
 // A square's side is 2 to the power of its level.
@@ -98,6 +100,12 @@ spec fn Nodes.are_sound(self, branch: Branch, square: Square) -> Bool {
     and every which in 0..4 { @is_sound(branch.quarters[which], square.quarter(which)) }
 }
 
+spec fn Nodes.text_under(self, branch: Branch, square: Square, key: Key) -> Text {
+  if square.level == 0 { return "" }
+  which = square.quarter_of(key)
+  @text(branch.quarters[which], square.quarter(which), key)
+}
+
 spec fn count_in(at: Node?) -> Int { at?.cell_count else 0 }
 
 spec fn Branch.total(self) -> Int {
@@ -109,6 +117,56 @@ pub spec fn TileTree.text(self, nodes: Nodes, key: Key) -> Text {
 }
 
 pub spec fn TileTree.is_sound(self, nodes: Nodes) -> Bool { nodes.is_sound(@root, @square()) }
+
+// How many of the tiles and branches under a node have this page of the file.
+spec fn Nodes.uses(self, at: Node?, level: Level, page: Int) -> Int {
+  decreases (level, 1)
+  claim result >= 0
+
+  node = at else return 0
+  below = if node.kind is :tile { 0 } else { @quarters_use(@branch(node.record), level, page) }
+  node.record.uses(page) + below
+}
+
+spec fn Nodes.quarters_use(self, branch: Branch, level: Level, page: Int) -> Int {
+  decreases (level, 0)
+  claim result >= 0
+
+  if level == 0 { return 0 }
+  @uses(branch.quarters[0], level - 1, page)
+    + @uses(branch.quarters[1], level - 1, page)
+    + @uses(branch.quarters[2], level - 1, page)
+    + @uses(branch.quarters[3], level - 1, page)
+}
+
+pub spec fn TileTree.uses(self, nodes: Nodes, page: Int) -> Int { nodes.uses(@root, @level, page) }
+
+// An edit used no pages of the file but its own and free ones, and lost none.
+spec fn TileTree.keeps_to_own_pages(
+  self,
+  nodes: Nodes,
+  store: Store,
+  before: TileTree,
+  store_before: Store,
+) -> Bool {
+  every page: Int {
+    store.has_traded(store_before, page, before.uses(nodes, page), @uses(nodes, page))
+  }
+}
+
+// The same for one node, which `after` has replaced.
+spec fn Nodes.trade(
+  self,
+  before: Node?,
+  after: Node?,
+  level: Level,
+  store_before: Store,
+  store: Store,
+) -> Bool {
+  every page: Int {
+    store.has_traded(store_before, page, @uses(before, level, page), @uses(after, level, page))
+  }
+}
 
 // The text of the last of these cells that has the key.
 pub spec fn text_among(cells: [Cell], key: Key) -> Text? {
@@ -221,22 +279,28 @@ fn collect_from(cells: Cells, selection: Selection, edit found: List<Cell>) {
 pub fn TileTree.put(edit self, edit store: Store, take cells: List<Cell>) {
   claim every nodes: Nodes {
     if succeeds and nodes.are_stored() and (old self).is_sound(nodes) {
-      @is_sound(nodes) and every key: Key {
-        @text(nodes, key) == (text_among(old cells, key) else (old self).text(nodes, key))
-      }
+      @is_sound(nodes)
+        and @keeps_to_own_pages(nodes, store, old self, old store)
+        and every key: Key {
+          @text(nodes, key) == (text_among(old cells, key) else (old self).text(nodes, key))
+        }
     }
   }
 
   for done, cell in cells {
     invariant every each in cells[..done] { @square().has(each.key) }
     invariant every nodes: Nodes {
-      if nodes.are_stored() { @is_like(old self, nodes) }
+      if nodes.are_stored() {
+        @is_like(old self, nodes) and @keeps_to_own_pages(nodes, store, old self, old store)
+      }
     }
 
     while not @square().area().has(cell.key) {
       invariant every each in cells[..done] { @square().has(each.key) }
       invariant every nodes: Nodes {
-        if nodes.are_stored() { @is_like(old self, nodes) }
+        if nodes.are_stored() {
+          @is_like(old self, nodes) and @keeps_to_own_pages(nodes, store, old self, old store)
+        }
       }
 
       @double(edit store)
@@ -257,7 +321,9 @@ fn TileTree.double(edit self, edit store: Store) {
   }
 
   claim every nodes: Nodes {
-    if nodes.are_stored() { @is_like(old self, nodes) }
+    if nodes.are_stored() {
+      @is_like(old self, nodes) and @keeps_to_own_pages(nodes, store, old self, old store)
+    }
   }
 
   @level += 1
@@ -283,10 +349,12 @@ fn TileTree.put_in(
         and nodes.are_stored()
         and nodes.is_sound(at, square)
         and are_within(old cells, square) {
-      nodes.is_sound(result, square) and every key: Key {
-        nodes.text(result, square, key)
-          == (text_among(old cells, key) else nodes.text(at, square, key))
-      }
+      nodes.is_sound(result, square)
+        and nodes.trade(at, result, square.level, old store, store)
+        and every key: Key {
+          nodes.text(result, square, key)
+            == (text_among(old cells, key) else nodes.text(at, square, key))
+        }
     }
   }
 
@@ -326,14 +394,8 @@ fn TileTree.put_in(
 
     invariant every nodes: Nodes {
       if nodes.are_stored() and nodes.is_sound(at, square) and are_within(old cells, square) {
-        every done in 0..which {
-          quarter = square.quarter(done)
-          nodes.is_sound(branch.quarters[done], quarter) and every key: Key {
-            nodes.text(branch.quarters[done], quarter, key)
-              == (text_among(shares[done], key)
-                else nodes.text(before.quarters[done], quarter, key))
-          }
-        }
+        nodes.are_put_in(before, branch, which, square, shares)
+          and nodes.is_opened(at, branch, square.level, old store, store)
       }
     }
 
@@ -400,9 +462,11 @@ fn by_key(take cells: List<Cell>) -> Cells {
 pub fn TileTree.erase(edit self, edit store: Store, selection: Selection) {
   claim every nodes: Nodes {
     if succeeds and nodes.are_stored() and (old self).is_sound(nodes) {
-      @is_sound(nodes) and every key: Key {
-        @text(nodes, key) == if selection.has(key) { "" } else { (old self).text(nodes, key) }
-      }
+      @is_sound(nodes)
+        and @keeps_to_own_pages(nodes, store, old self, old store)
+        and every key: Key {
+          @text(nodes, key) == if selection.has(key) { "" } else { (old self).text(nodes, key) }
+        }
     }
   }
 
@@ -435,6 +499,7 @@ fn TileTree.erase_in(
   claim every nodes: Nodes {
     if succeeds and nodes.are_stored() and nodes.is_sound(at, square) {
       nodes.is_erased(at, result, square, selection)
+        and nodes.trade(at, result, square.level, old store, store)
     }
   }
 
@@ -454,19 +519,19 @@ fn TileTree.erase_in(
     invariant every rest in which..4 { branch.quarters[rest] == before.quarters[rest] }
     invariant every nodes: Nodes {
       if nodes.are_stored() and nodes.is_sound(at, square) {
-        every done in 0..which {
-          nodes.is_erased(
-            before.quarters[done],
-            branch.quarters[done],
-            square.quarter(done),
-            selection,
-          )
-        }
+        nodes.are_erased(before, branch, which, square, selection)
+          and nodes.trade_quarters(before, branch, square.level, old store, store)
       }
     }
 
     quarter = square.quarter(which)
     branch.quarters[which] = @erase_in(edit store, branch.quarters[which], quarter, selection)
+  }
+
+  prove every nodes: Nodes {
+    if nodes.are_stored() and nodes.is_sound(at, square) {
+      nodes.are_sound(branch, square) and (branch.total() < node.cell_count or branch == before)
+    }
   }
 
   if branch.cell_count() == node.cell_count { return node }
@@ -493,11 +558,15 @@ fn merge(edit store: Store, branch: Branch) -> Node? {
   claim every nodes: Nodes {
     every square: Square {
       if succeeds and nodes.are_stored() and nodes.are_sound(branch, square) {
-        nodes.is_sound(result, square) and count_in(result) <= branch.total() and every key: Key {
-          which = square.quarter_of(key)
-          nodes.text(result, square, key)
-            == nodes.text(branch.quarters[which], square.quarter(which), key)
-        }
+        nodes.is_sound(result, square)
+          and count_in(result) <= branch.total()
+          and (every key: Key {
+            nodes.text(result, square, key) == nodes.text_under(branch, square, key)
+          })
+          and every page: Int {
+            had = nodes.quarters_use(branch, square.level, page)
+            store.has_traded(old store, page, had, nodes.uses(result, square.level, page))
+          }
       }
     }
   }
@@ -507,15 +576,7 @@ fn merge(edit store: Store, branch: Branch) -> Node? {
     invariant every nodes: Nodes {
       every square: Square {
         if nodes.are_stored() and nodes.are_sound(branch, square) {
-          cells.size <= branch.quarters[..done].sum(each => count_in(each)) and every key: Key {
-            which = square.quarter_of(key)
-            text_at(cells, key)
-              == if which < done {
-                nodes.text(branch.quarters[which], square.quarter(which), key)
-              } else {
-                ""
-              }
-          }
+          nodes.are_gathered(branch, done, square, cells)
         }
       }
     }
@@ -590,6 +651,11 @@ fn read_tile(store: Store, node: Node) -> Cells {
 
 // This is the only function that writes a tile.
 fn write_tile(edit store: Store, take cells: Cells) -> Node? {
+  claim result is none or result?.kind is some(:tile)
+  claim every page: Int {
+    store.has_traded(old store, page, 0, result?.record.uses(page) else 0)
+  }
+
   claim count_in(result) == (old cells).size
   claim every nodes: Nodes {
     if nodes.are_stored() {
@@ -606,6 +672,10 @@ fn write_tile(edit store: Store, take cells: Cells) -> Node? {
 }
 
 fn write_branch(edit store: Store, branch: Branch) -> Node {
+  claim every page: Int {
+    store.has_traded(old store, page, 0, result.record.uses(page))
+  }
+
   claim result.kind is :branch and result.cell_count == branch.total()
   claim every nodes: Nodes {
     if nodes.are_stored() { nodes.branch(result.record) == branch }
