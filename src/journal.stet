@@ -24,6 +24,12 @@ pub data Change { writes: Map<Page, List<u8>>, page_count: Page, size_before: Si
 
 Change is Bytes { is_saved = true }
 
+// Whether the change writes over the page, or cuts it off.
+pub spec fn Change.touches(self, page: Int) -> Bool {
+  page >= @page_count
+    or any start, written in @writes { start <= page < start + pages_for(written.size) }
+}
+
 // The files don't hold what this program wrote. `part` says where, in a few words.
 pub data Damage { part: Text }
 
@@ -90,6 +96,12 @@ pub fn PageFile.commit(self, take change: Change) -> Outcome {
   claim before PageFile.apply(_, _) { io.save returned _ }
   claim if succeeds { io.save returned _ }
 
+  claim before PageFile.apply(_, applied) {
+    applied.writes == (old change).writes
+      and applied.page_count == (old change).page_count
+      and any io.File.size returned size { applied.size_before == size }
+  }
+
   change.size_before = @file.size()
   io.save(journal_path(@folder), with_checksum(bytes.encode(change))) catch cause {
     may_be_saved = io.exists(journal_path(@folder)) catch _ { true }
@@ -105,6 +117,16 @@ pub fn PageFile.commit(self, take change: Change) -> Outcome {
 fn PageFile.apply(self, change: Change) {
   // The journal stays until the page file has been synced.
   claim before io.remove(_, _) { io.File.sync returned _ }
+
+  // Of what was in the file, only the pages that the change touches are written or cut off.
+  claim before io.File.write_at(_, at, written) {
+    (at % page_bytes == 0 and change.writes.get(at / page_bytes) == written)
+      or (change.size_before is some(before) and at >= before)
+  }
+
+  claim before io.File.resize(_, size) {
+    size == change.page_count * page_bytes or size == change.size_before
+  }
 
   // If an earlier try's sync failed, the space that it added stays lost, even if it's written and
   // synced again, until it has been cut off.
@@ -123,6 +145,10 @@ fn PageFile.apply(self, change: Change) {
 // Returns the pages that a change adds to the file but doesn't write. Left as holes, they'd be new
 // space to a later change, in a place where it couldn't be cut off.
 fn Change.gaps(self) -> SpanSet {
+  claim every gap in result.spans {
+    @size_before is some(before) and gap.start * page_bytes >= before
+  }
+
   before = @size_before else return SpanSet()
   var gaps = SpanSet.of([Span { start: min(pages_for(before), @page_count), end: @page_count }])
   for page, written in @writes {

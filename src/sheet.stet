@@ -7,7 +7,7 @@ import bytes { Bytes }
 import io
 import ./address { Direction, Lines, Name, Position, Rectangle, Target }
 import ./axis { Axis }
-import ./journal { Access, Damage, Outcome }
+import ./journal { Access, Damage, Outcome, max_page }
 import ./runs
 import ./spans { Index, Span, SpanSet, max_index }
 import ./store { Store }
@@ -19,6 +19,13 @@ pub type Sheet { store: Store, catalog: Catalog }
   claim every method {
     every records: Records {
       if succeeds and records.describe(old self) { @is_sound(records) }
+    }
+  }
+  claim every method {
+    every records: Records {
+      if succeeds and records.describe(old self) and (old self).shares_no_page(records) {
+        @shares_no_page(records)
+      }
     }
   }
   claim every method except [insert, move, delete, name, unname] {
@@ -137,6 +144,24 @@ spec fn Sheet.is_sound(self, records: Records) -> Bool {
     }
 }
 
+// Each page after the header is either free or in just one record. A new sheet's are all free.
+spec fn Sheet.shares_no_page(self, records: Records) -> Bool {
+  every page: Int {
+    order_uses = @catalog.rows.uses(page) + @catalog.columns.uses(page)
+    tile_uses = @catalog.tiles.uses(records.nodes, page)
+    @store.frees(page) + order_uses + tile_uses == Int(1 <= page < max_page)
+  }
+}
+
+// The commit won't touch a page of any tile or branch, unless it was already going to.
+spec fn Sheet.spares_tiles(self, records: Records, before: Sheet) -> Bool {
+  every page: Int {
+    before.catalog.tiles.uses(records.nodes, page) == 0
+      or before.store.overwrites(page)
+      or not @store.may_touch(page)
+  }
+}
+
 spec fn is_below(ids: SpanSet, limit: Int) -> Bool {
   every id: Int { id < limit or not ids.holds(id) }
 }
@@ -184,6 +209,7 @@ pub fn create(folder: Path, tile_cells: tile_tree.Capacity, page_runs: axis.Capa
   claim every records: Records {
     if succeeds {
       result.is_sound(records)
+        and result.shares_no_page(records)
         and result.catalog.rows.size == 0
         and result.catalog.columns.size == 0
     }
@@ -502,6 +528,10 @@ pub fn Sheet.insert(edit self, lines: Lines) {
   claim identical(@catalog.tiles, old @catalog.tiles)
   claim tile_tree.write_tile never called
   claim every records: Records {
+    if succeeds and (old self).shares_no_page(records) { @spares_tiles(records, old self) }
+  }
+
+  claim every records: Records {
     if succeeds and records.describe(old self) {
       every line: Int {
         if lines.positions.has(line) {
@@ -574,6 +604,10 @@ pub fn Sheet.move(edit self, lines: Lines, to: Position) {
       > (old self).line_count(lines.direction))
   claim identical(@catalog.tiles, old @catalog.tiles)
   claim tile_tree.write_tile never called
+  claim every records: Records {
+    if succeeds and (old self).shares_no_page(records) { @spares_tiles(records, old self) }
+  }
+
   claim every records: Records {
     if succeeds and records.describe(old self) {
       every line: Int {

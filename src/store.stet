@@ -36,6 +36,11 @@ pub spec fn Store.overwrites(self, page: Int) -> Bool {
   any start, body in @writes { start <= page < start + pages_for(body.size) }
 }
 
+// The commit also writes the header, puts the root in free pages, and cuts free ones off the end.
+pub spec fn Store.may_touch(self, page: Int) -> Bool {
+  page == 0 or page >= max_page or @free.holds(page) or @overwrites(page)
+}
+
 // A structure that `had` the page now `has` it, by trading only with the free list. The page has
 // only been written if it was free, or was that structure's own.
 pub spec fn Store.has_traded(self, before: Store, page: Int, had: Int, has: Int) -> Bool {
@@ -47,6 +52,19 @@ fn all_record_pages() -> SpanSet { SpanSet.of([Span { start: 1, end: max_page }]
 
 // Returns the store and its catalog, which is none if nothing has been committed yet.
 pub fn open(folder: Path, access: Access) -> (Store, List<u8>?) {
+  claim if succeeds {
+    every page: Int { not result.0.overwrites(page) }
+  }
+
+  claim if succeeds {
+    match result.1 {
+      some(catalog) => any Store.read<Root>(_, _) returned root {
+        root.catalog == catalog and root.free == result.0.free
+      }
+      none => every page: Int { result.0.frees(page) == Int(1 <= page < max_page) }
+    }
+  }
+
   var store = Store { file: journal.open(folder, access), free: all_record_pages() }
   if store.file.is_blank() { return (store, none) }
 
@@ -58,7 +76,10 @@ pub fn open(folder: Path, access: Access) -> (Store, List<u8>?) {
 }
 
 fn encode_header(root: Record) -> List<u8> {
+  claim result.size == page_bytes
+
   var header = concat([magic, bytes.encode(root)])
+  if header.size > page_bytes - checksum_bytes { panic("one pointer fits in a page") }
   header.grow_to(page_bytes - checksum_bytes, 0)
   journal.with_checksum(header)
 }
@@ -123,10 +144,21 @@ pub fn Store.release(edit self, record: Record) {
 }
 
 pub fn Store.commit(take self, take catalog: List<u8>) -> Outcome {
+  claim before Store.write<Root>(_, root) {
+    root.free == (old self).free and root.catalog == old catalog
+  }
+
+  claim before PageFile.commit(_, change) {
+    every page: Int { (old self).may_touch(page) or not change.touches(page) }
+  }
+
+  claim if succeeds { PageFile.commit returned _ }
+
   root = @write(Root { free: @free, catalog })
   @writes[0] = encode_header(root)
-  page_count = @free.spans.last()?.start else panic("no disk has max_page pages")
-  @file.commit(journal.Change { writes: take @writes, page_count })
+  past_the_end = @free.spans.last() else panic("no disk has max_page pages")
+  if past_the_end.end != max_page { panic("no disk has max_page pages") }
+  @file.commit(journal.Change { writes: take @writes, page_count: past_the_end.start })
 }
 
 // Fails unless every page is either free or in exactly one of these records.
