@@ -32,6 +32,8 @@ data OrderPage { runs: List<Span> }
 
 OrderPage is Bytes { is_saved = true }
 
+claim every page: OrderPage { bytes.try_decode<OrderPage>(bytes.encode(page)) == page }
+
 // Neighboring pages, by their places in the index, and the position of their first line.
 data PageRange { first: Size, past: Size, position: Index }
 

@@ -24,6 +24,8 @@ pub data Change { writes: Map<Page, List<u8>>, page_count: Page, size_before: Si
 
 Change is Bytes { is_saved = true }
 
+claim every change: Change { bytes.try_decode<Change>(bytes.encode(change)) == change }
+
 // Whether the change writes over the page, or cuts it off.
 pub spec fn Change.touches(self, page: Int) -> Bool {
   page >= @page_count
@@ -74,6 +76,14 @@ pub fn open(folder: Path, access: Access) -> PageFile {
 }
 
 fn read_journal(folder: Path) -> Change? {
+  // A journal is only believed if it has its checksum, and only passed over if it isn't there.
+  claim if succeeds {
+    match result {
+      some(_) => any io.read(_, _) returned saved { has_checksum(saved) }
+      none => any io.read(_, _) failed error { error.reason is :missing }
+    }
+  }
+
   saved = io.read(journal_path(folder)) catch io.Error { reason: :missing, .. } { return none }
   body = without_checksum(saved) else fail Damage { part: "the journal" }
   change = bytes.try_decode<Change>(body) else fail Damage { part: "the journal" }
@@ -162,13 +172,22 @@ pub fn pages_for(size: Size) -> Size { size.ceil_div(page_bytes) }
 
 pub fn checksum(body: [u8]) -> u32 { crc.crc32c(0, body) }
 
+pub spec fn has_checksum(saved: [u8]) -> Bool {
+  saved.size >= 4 and saved.le32(saved.size - 4) == checksum(saved[..saved.size - 4])
+}
+
 pub fn with_checksum(take body: List<u8>) -> List<u8> {
+  claim has_checksum(result) and result[..result.size - 4] == old body
+
   body.put_le32(checksum(body))
   body
 }
 
 // Returns none if the bytes don't end in their own checksum.
 pub fn without_checksum(saved: [u8]) -> [u8]? {
+  claim (result is not none) == has_checksum(saved)
+  claim if result is some(body) { body == saved[..saved.size - 4] }
+
   expected = try saved.le32(saved.size - 4)
   body = saved[..saved.size - 4]
   if checksum(body) == expected { body } else { none }

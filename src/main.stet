@@ -11,6 +11,7 @@ import ./blocks
 import ./journal
 import ./printing
 import ./sheet { Sheet }
+import ./store
 import ./tile
 import ./tile_tree
 
@@ -20,6 +21,13 @@ claim never uses io.File.write_at except [journal.PageFile.apply]
 claim never uses io.File.resize except [journal.PageFile.apply]
 claim never uses io.remove except [journal.PageFile.apply]
 claim never uses journal.PageFile.apply except [journal.open, journal.PageFile.commit]
+
+// The page file's bytes are only read by the functions that compare them with a checksum.
+claim never uses io.File.read_exact except [journal.PageFile.read]
+claim never uses journal.PageFile.read except [store.Store.read_body, store.open]
+
+// A run saves at most one change, so it can't be half made.
+claim before journal.PageFile.commit(_, _) { journal.PageFile.commit never called }
 
 // Keeps a sheet of measurements in a folder.
 data Options { folder: cli.File, command: Command }
@@ -63,6 +71,11 @@ const file_trouble = 3
 
 fn run(folder: Path, command: Command) {
   claim if command is :insert(_) | :move(_, _) { tile_tree.write_tile never called }
+  claim if command is :names | :show(_, _) | :tiles | :check {
+    journal.PageFile.commit never called
+  } else {
+    fails or journal.PageFile.commit returned _
+  }
 
   match command {
     :init(tuning) => save(sheet.create(folder, tuning.tile_cells, tuning.page_runs))

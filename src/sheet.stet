@@ -41,6 +41,8 @@ data Catalog { rows: Axis, columns: Axis, tiles: TileTree, names: Map<Text, Sele
 
 Catalog is Bytes { is_saved = true }
 
+claim every catalog: Catalog { bytes.try_decode<Catalog>(bytes.encode(catalog)) == catalog }
+
 // The cells where these rows cross these columns, by position. It may reach past the sheet's edge.
 pub data Window { rows: SpanSet, columns: SpanSet }
 
@@ -223,6 +225,12 @@ pub fn create(folder: Path, tile_cells: tile_tree.Capacity, page_runs: axis.Capa
 }
 
 pub fn open(folder: Path, access: Access) -> Sheet {
+  claim if succeeds {
+    any store.open(_, _) returned (opened, some(encoded)) {
+      identical(result.store, opened) and bytes.try_decode<Catalog>(encoded) == result.catalog
+    }
+  }
+
   (opened, saved) = store.open(folder, access) catch io.Error { reason: :missing, .. } {
     fail Refusal.no_sheet
   }
@@ -232,7 +240,12 @@ pub fn open(folder: Path, access: Access) -> Sheet {
   Sheet { store: opened, catalog }
 }
 
-pub fn Sheet.save(take self) -> Outcome { (take @store).commit(bytes.encode(@catalog)) }
+pub fn Sheet.save(take self) -> Outcome {
+  claim before Store.commit(_, encoded) { encoded == bytes.encode((old self).catalog) }
+  claim if succeeds { Store.commit returned _ }
+
+  (take @store).commit(bytes.encode(@catalog))
+}
 
 pub fn Sheet.extent(self) -> Rectangle {
   Rectangle { rows: @catalog.rows.positions(), columns: @catalog.columns.positions() }

@@ -20,6 +20,8 @@ data Root { free: SpanSet, catalog: List<u8> }
 
 Root is Bytes { is_saved = true }
 
+claim every root: Root { bytes.try_decode<Root>(bytes.encode(root)) == root }
+
 // One transaction. Its writes stay in memory until `commit`, so dropping it changes nothing.
 // The last span of `free` is all the pages past the end of the file.
 pub type Store { file: PageFile, free: SpanSet, writes: Map<Page, List<u8>> = Map() }
@@ -85,24 +87,33 @@ fn encode_header(root: Record) -> List<u8> {
 }
 
 fn decode_header(header: [u8]) -> Record? {
+  claim result is none or journal.has_checksum(header)
+
   body = try (try journal.without_checksum(header)).strip_prefix(magic)
   var at = 0
   bytes.try_decode_at<Record>(body, edit at)
 }
 
 pub fn Store.read<T: Bytes<bytes.Anywhere> + Owned>(self, record: Record) -> T {
+  bytes.try_decode<T>(@read_body(record)) else fail record.damage()
+}
+
+fn Store.read_body(self, record: Record) -> List<u8> {
+  // Only bytes that have the pointer's checksum get past here.
+  claim if succeeds { journal.checksum(result) == record.checksum }
+
   saved = if @writes.get(record.page) is some(written) {
     some(copy written)
   } else {
     @file.read(record.page, record.size)
   }
 
-  if saved is some(body) and journal.checksum(body) == record.checksum {
-    if bytes.try_decode<T>(body) is some(value) { return value }
-  }
-
-  fail Damage { part: "the record at page {record.page}" }
+  body = saved else fail record.damage()
+  if journal.checksum(body) != record.checksum { fail record.damage() }
+  body
 }
+
+fn Record.damage(self) -> Damage { Damage { part: "the record at page {@page}" } }
 
 pub fn Store.write<T: Bytes<bytes.Anywhere>>(edit self, value: T) -> Record {
   claim every page: Int { @has_traded(old self, page, 0, result.uses(page)) }

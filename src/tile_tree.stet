@@ -31,6 +31,8 @@ data Branch { quarters: [Node?; 4] }
 
 Branch is Bytes { is_saved = true }
 
+claim every branch: Branch { bytes.try_decode<Branch>(bytes.encode(branch)) == branch }
+
 data Square { top: Index, left: Index, level: Level }
   where top + (1 << level) <= max_index and left + (1 << level) <= max_index
 
