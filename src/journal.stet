@@ -125,8 +125,13 @@ pub fn PageFile.commit(self, take change: Change) -> Outcome {
 
 // Copies a journaled change into the page file. It's safe to repeat after any part of it.
 fn PageFile.apply(self, change: Change) {
-  // The journal stays until the page file has been synced.
+  // The journal stays until the page file has been synced, and nothing is written after that.
   claim before io.remove(_, _) { io.File.sync returned _ }
+  claim before io.File.write_at(_, _, _) { io.File.sync never called }
+  claim before io.File.resize(_, _) { io.File.sync never called }
+  claim if succeeds {
+    io.File.write_at never failed and io.File.resize never failed
+  }
 
   // Of what was in the file, only the pages that the change touches are written or cut off.
   claim before io.File.write_at(_, at, written) {

@@ -22,6 +22,11 @@ claim never uses io.File.resize except [journal.PageFile.apply]
 claim never uses io.remove except [journal.PageFile.apply]
 claim never uses journal.PageFile.apply except [journal.open, journal.PageFile.commit]
 
+// No tile is saved in a form that `pack` didn't choose.
+claim before store.Store.write<tile.Tile>(_, saved) {
+  last tile.pack returned packed and identical(packed, saved)
+}
+
 // The page file's bytes are only read by the functions that compare them with a checksum.
 claim never uses io.File.read_exact except [journal.PageFile.read]
 claim never uses journal.PageFile.read except [store.Store.read_body, store.open]
