@@ -7,8 +7,17 @@ with Fs, Disk, FileInfo, FileControl = FakeDisk.new()
 data Note is Bytes { text: Text }
 
 type Length = Int where 0 <= it <= 2000
-type Step = write(Length) | release(u8) | commit
+type Step = write(Length) | release(u8) | commit(Ending)
 
+// Whether a commit is copied to the page file, or how it's left in the journal.
+type Ending = applied | resize_fails | sync_fails
+
+fn expect_stored(kept: [(Record, Note)]) {
+  (reader, _) = open("s", :read)
+  for (record, note) in kept { expect reader.read<Note>(record) == note }
+}
+
+// The proofs about cells suppose this of the store.
 test "records keep their contents as others come and go" (steps: List<Step>) {
   var store = test_store(), kept = List<(Record, Note)>()
   for number, step in steps {
@@ -20,8 +29,18 @@ test "records keep their contents as others come and go" (steps: List<Step>) {
       :release(choice) => if not kept.is_empty() {
         store.release(kept.remove(Int(choice) % kept.size).0)
       }
-      :commit => {
-        _ = store.commit([])
+      :commit(ending) => {
+        match ending {
+          :applied => {}
+          :resize_fails => Disk.resize.answer_next(:failed(:full))
+          :sync_fails => Disk.syncs_before_failure = 2  // The first two are the journal's.
+        }
+
+        expect (store.commit([]) is :applied) == (ending is :applied)
+        Disk.syncs_before_failure = none
+        expect_stored(kept)
+        _ = test_store()
+        Disk.restart(0)
         store = test_store()
       }
     }
