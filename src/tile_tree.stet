@@ -120,6 +120,8 @@ pub spec fn TileTree.text(self, nodes: Nodes, key: Key) -> Text {
 
 pub spec fn TileTree.is_sound(self, nodes: Nodes) -> Bool { nodes.is_sound(@root, @square()) }
 
+spec fn own_use(at: Node?, page: Int) -> Int { at?.record.uses(page) else 0 }
+
 // How many of the tiles and branches under a node have this page of the file.
 spec fn Nodes.uses(self, at: Node?, level: Level, page: Int) -> Int {
   decreases (level, 1)
@@ -573,6 +575,27 @@ fn merge(edit store: Store, branch: Branch) -> Node? {
     }
   }
 
+  cells = gather(store, branch)
+  release_quarters(edit store, branch)
+  write_tile(edit store, cells)
+}
+
+fn gather(store: Store, branch: Branch) -> Cells {
+  claim if succeeds {
+    branch.quarters.all(quarter => quarter?.kind is not some(:branch))
+  }
+
+  claim every nodes: Nodes {
+    every square: Square {
+      if succeeds and nodes.are_stored() and nodes.are_sound(branch, square) {
+        result.size <= branch.total() and every key: Key {
+          text_at(result, key) == nodes.text_under(branch, square, key)
+            and (square.has(key) or text_at(result, key) == "")
+        }
+      }
+    }
+  }
+
   var cells = Cells()
   for done, quarter in branch.quarters {
     invariant every nodes: Nodes {
@@ -583,12 +606,24 @@ fn merge(edit store: Store, branch: Branch) -> Node? {
       }
     }
 
-    node = quarter else continue
-    add_cells(edit cells, read_tile(store, node))
-    store.release(node.record)
+    if quarter is some(node) { add_cells(edit cells, read_tile(store, node)) }
   }
 
-  write_tile(edit store, cells)
+  cells
+}
+
+fn release_quarters(edit store: Store, branch: Branch) {
+  claim every page: Int {
+    had = own_use(branch.quarters[0], page)
+      + own_use(branch.quarters[1], page)
+      + own_use(branch.quarters[2], page)
+      + own_use(branch.quarters[3], page)
+    store.has_traded(old store, page, had, 0)
+  }
+
+  for quarter in branch.quarters {
+    if quarter is some(node) { store.release(node.record) }
+  }
 }
 
 fn add_cells(edit cells: Cells, more: Cells) {
@@ -654,9 +689,7 @@ fn read_tile(store: Store, node: Node) -> Cells {
 // This is the only function that writes a tile.
 fn write_tile(edit store: Store, take cells: Cells) -> Node? {
   claim result is none or result?.kind is some(:tile)
-  claim every page: Int {
-    store.has_traded(old store, page, 0, result?.record.uses(page) else 0)
-  }
+  claim every page: Int { store.has_traded(old store, page, 0, own_use(result, page)) }
 
   claim count_in(result) == (old cells).size
   claim every nodes: Nodes {
