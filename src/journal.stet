@@ -173,7 +173,11 @@ fn Change.gaps(self) -> SpanSet {
   gaps
 }
 
-pub fn pages_for(size: Size) -> Size { size.ceil_div(page_bytes) }
+pub fn pages_for(size: Size) -> Size {
+  claim size <= result * page_bytes < size + page_bytes
+
+  size.ceil_div(page_bytes)
+}
 
 pub fn checksum(body: [u8]) -> u32 { crc.crc32c(0, body) }
 

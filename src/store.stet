@@ -116,6 +116,13 @@ fn Store.read_body(self, record: Record) -> List<u8> {
 fn Record.damage(self) -> Damage { Damage { part: "the record at page {@page}" } }
 
 pub fn Store.write<T: Bytes<bytes.Anywhere>>(edit self, value: T) -> Record {
+  claim @writes.get(result.page) is some(body)
+    and body.size == result.size
+    and journal.checksum(body) == result.checksum
+  claim every page: Page {
+    page == result.page or @writes.get(page) == (old @writes).get(page)
+  }
+
   claim every page: Int { @has_traded(old self, page, 0, result.uses(page)) }
 
   body = bytes.encode(value)
@@ -146,6 +153,10 @@ fn allocate(edit free: SpanSet, count: Size) -> Span {
 
 // The record's pages can be used again at once, because nothing is overwritten before the commit.
 pub fn Store.release(edit self, record: Record) {
+  claim every page: Page {
+    page == record.page or @writes.get(page) == (old @writes).get(page)
+  }
+
   claim every page: Int { @has_traded(old self, page, record.uses(page), 0) }
 
   if @free.overlaps(record.pages()) { panic("a record is only released once") }

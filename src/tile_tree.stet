@@ -183,7 +183,11 @@ pub spec fn text_among(cells: [Cell], key: Key) -> Text? {
   if last.key == key { last.value } else { text_among(cells[..cells.size - 1], key) }
 }
 
-pub fn Selection.has(self, key: Key) -> Bool { @rows.has(key.0) and @columns.has(key.1) }
+pub fn Selection.has(self, key: Key) -> Bool {
+  claim result == (@rows.holds(key.0) and @columns.holds(key.1))
+
+  @rows.has(key.0) and @columns.has(key.1)
+}
 
 fn Selection.overlaps(self, area: Area) -> Bool {
   @rows.overlaps(area.rows) and @columns.overlaps(area.columns)
