@@ -1,0 +1,144 @@
+// The words that the claims about a sheet use. None of this runs.
+part of sheet
+
+// For proofs: what each pointer to a record leads to.
+pub spec data Records { orders: axis.Orders, nodes: tile_tree.Nodes }
+
+// The call began with a sound sheet, and each record that it reads or writes is as these have it.
+spec fn Records.describe(self, sheet: Sheet) -> Bool {
+  @orders.are_stored() and @nodes.are_stored() and sheet.is_sound(self)
+}
+
+spec fn Sheet.line_count(self, direction: Direction) -> Int {
+  if direction is :rows { @catalog.rows.size } else { @catalog.columns.size }
+}
+
+// The identity of each row, or of each column.
+spec fn Sheet.order(self, records: Records, direction: Direction) -> [Int] {
+  if direction is :rows {
+    @catalog.rows.order(records.orders)
+  } else {
+    @catalog.columns.order(records.orders)
+  }
+}
+
+spec fn Sheet.key_at(self, records: Records, row: Int, column: Int) -> Key? {
+  row_id = try @order(records, :rows).get(row)
+  column_id = try @order(records, :columns).get(column)
+  if 0 <= row_id < max_index and 0 <= column_id < max_index { (row_id, column_id) } else { none }
+}
+
+// What a sheet means: the text at each position, which is "" if it's empty or past the edge.
+spec fn Sheet.text(self, records: Records, row: Int, column: Int) -> Text {
+  key = @key_at(records, row, column) else return ""
+  @catalog.tiles.text(records.nodes, key)
+}
+
+// The same for the cell that's `along` one row or one column.
+spec fn Sheet.text_on(self, records: Records, direction: Direction, line: Int, along: Int) -> Text {
+  if direction is :rows { @text(records, line, along) } else { @text(records, along, line) }
+}
+
+// Whether the cell at this position is in the range that has this name.
+spec fn Sheet.is_in(self, records: Records, name: Text, row: Int, column: Int) -> Bool {
+  @catalog.names.get(name) is some(range) and @selects(records, range, row, column)
+}
+
+spec fn Sheet.is_in_on(
+  self,
+  records: Records,
+  name: Text,
+  direction: Direction,
+  line: Int,
+  along: Int,
+) -> Bool {
+  if direction is :rows {
+    @is_in(records, name, line, along)
+  } else {
+    @is_in(records, name, along, line)
+  }
+}
+
+spec fn Sheet.selects(self, records: Records, range: Selection, row: Int, column: Int) -> Bool {
+  @key_at(records, row, column) is some(key) and range.has(key)
+}
+
+spec fn Sheet.keeps_range(self, records: Records, name: Text, before: Sheet) -> Bool {
+  every row: Int {
+    every column: Int {
+      @is_in(records, name, row, column) == before.is_in(records, name, row, column)
+    }
+  }
+}
+
+spec fn Sheet.keeps_cells(self, records: Records, before: Sheet) -> Bool {
+  every row: Int {
+    every column: Int {
+      @text(records, row, column) == before.text(records, row, column)
+    }
+  }
+}
+
+// A new sheet is sound, and each method keeps it so.
+spec fn Sheet.is_sound(self, records: Records) -> Bool {
+  @catalog.rows.is_sound(records.orders)
+    and @catalog.columns.is_sound(records.orders)
+    and @catalog.tiles.is_sound(records.nodes)
+    and @has_no_stray_cells(records)
+    and every _, range in @catalog.names {
+      is_below(range.rows, @catalog.rows.next_id)
+        and is_below(range.columns, @catalog.columns.next_id)
+    }
+}
+
+// Each page after the header is either free or in just one record. A new sheet's are all free.
+spec fn Sheet.shares_no_page(self, records: Records) -> Bool {
+  every page: Int {
+    order_uses = @catalog.rows.uses(page) + @catalog.columns.uses(page)
+    tile_uses = @catalog.tiles.uses(records.nodes, page)
+    @store.frees(page) + order_uses + tile_uses == Int(1 <= page < max_page)
+  }
+}
+
+// The commit won't touch a page of any tile or branch, unless it was already going to.
+spec fn Sheet.spares_tiles(self, records: Records, before: Sheet) -> Bool {
+  every page: Int {
+    before.catalog.tiles.uses(records.nodes, page) == 0
+      or before.store.overwrites(page)
+      or not @store.may_touch(page)
+  }
+}
+
+spec fn is_below(ids: SpanSet, limit: Int) -> Bool {
+  every id: Int { id < limit or not ids.holds(id) }
+}
+
+// No tile has a cell of a line that was deleted, or of one that's yet to be made.
+spec fn Sheet.has_no_stray_cells(self, records: Records) -> Bool {
+  every key: Key {
+    @catalog.tiles.text(records.nodes, key) == ""
+      or (@order(records, :rows).has(key.0) and @order(records, :columns).has(key.1))
+  }
+}
+
+// The line that's now at `line` has the cells of the one that was at `source`, in the same ranges.
+spec fn Sheet.has_line(
+  self,
+  records: Records,
+  direction: Direction,
+  line: Int,
+  before: Sheet,
+  source: Int,
+) -> Bool {
+  every along: Int {
+    @text_on(records, direction, line, along) == before.text_on(records, direction, source, along)
+      and every name: Text {
+        @is_in_on(records, name, direction, line, along)
+          == before.is_in_on(records, name, direction, source, along)
+      }
+  }
+}
+
+spec fn Window.has(self, row: Int, column: Int) -> Bool {
+  @rows.holds(row) and @columns.holds(column)
+}
