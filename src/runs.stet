@@ -18,8 +18,6 @@ pub proof fn ids_of_run(runs: [Span], at: Int) {
   spec start = ids(runs[..at]).size
   claim ids(runs[..at + 1]).size == start + runs[at].size() <= ids(runs).size
   claim every i in start..start + runs[at].size() { ids(runs)[i] == runs[at].start + (i - start) }
-
-  ids_join(runs[..at + 1], runs[at + 1..])
 }
 
 pub proof fn ids_members(runs: [Span]) {
@@ -83,7 +81,6 @@ fn split(runs: [Span], count: Index) -> (List<Span>, List<Span>) {
   var front = List<Span>(), back = List<Span>(), left = count
   for run in runs {
     invariant ids(front).size + left == count
-    invariant left == 0 or ids(back).size == 0
 
     taken = min(left, run.size())
     push(edit front, Span { start: run.start, end: run.start + taken })

@@ -159,7 +159,6 @@ pub fn TileTree.put(edit self, edit store: Store, take cells: List<Cell>) {
   }
 
   for done, cell in cells {
-    invariant every each in cells[..done] { @square().has(each.key) }
     invariant every nodes: Nodes {
       if nodes.are_stored() {
         @is_like(old self, nodes) and @keeps_to_own_pages(nodes, store, old self, old store)
@@ -168,11 +167,6 @@ pub fn TileTree.put(edit self, edit store: Store, take cells: List<Cell>) {
 
     while not @square().area().has(cell.key) {
       invariant every each in cells[..done] { @square().has(each.key) }
-      invariant every nodes: Nodes {
-        if nodes.are_stored() {
-          @is_like(old self, nodes) and @keeps_to_own_pages(nodes, store, old self, old store)
-        }
-      }
 
       @double(edit store)
     }

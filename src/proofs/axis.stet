@@ -25,8 +25,6 @@ proof fn splits_at_pages(pages: [PageEntry], first: Int, past: Int) {
     }
   } by {
     has_counted_size(orders, pages)
-    has_counted_size(orders, pages[..first])
-    has_counted_size(orders, pages[..past])
   }
 }
 
