@@ -35,5 +35,10 @@ wait
 sheet show K --format csv | cmp - numbers
 expect_exit 0 sheet check
 
+# A page file that has lost everything is damaged, and `init` doesn't cover that up.
+: > plants/sheet.pages
+expect_exit 3 sheet check
+expect_exit 3 sheet init
+
 expect_exit 0 "$PROGRAM" --help
 grep -q usage out
