@@ -64,24 +64,29 @@ With a million rows of ten columns (59 MB of CSV), a paste took 4 s and 220 MB o
 all took 1 to 2 s, and deleting a column 0.5 s. An insert, a move or a small window took 2 ms.
 
 ## What's proved, and what's tested
-Proved:
-- `insert` and `move` never call the code that writes a tile, and leave the tile tree's root as it
-  was. The allocator gives out only pages that are listed as free. That the list never has a tile's
-  pages is only tested.
-- A tile is dense exactly when it's at least half full, and packing, encoding and unpacking it in
-  either form gives back the same cells and values.
-- New lines take their identities from a counter that no edit turns back, and that then moves past
-  them. That a deleted line's cells stay out of sight from one run to the next is only tested.
-- Slicing and splicing runs of identities gives what it would on a plain list. Finding the pages to
-  splice is only tested.
-- The page file is written in place only after a journal has been saved or found, and the journal is
-  removed only after the page file has been synced.
+The rules are numbered as in NOTES.md. The words that the claims use are defined in src/meaning.
 
-Only tested:
-- Cells and a named range match a plain grid through random pastes, clears, inserts, moves and
-  deletes, with tiny tiles and pages.
-- Each command happens completely or not at all under a kill, a power cut or a failing disk, and two
-  commands at once act as if one ran after the other. These run on a simulated disk.
-- Inserts and moves write no byte of any tile, and CSV and TSV values read back exactly.
+**The proofs of rules 1, 2, 4 and 5 suppose that the store gives back each record as it was written,**
+in that run or a later one. That's only tested, with reused pages, unfinished journals, failed syncs
+and power cuts. They also need the sheet to be well formed, which a new one is proved to be and every
+edit to leave it. They cover edits that succeed, and don't rule out a panic.
 
-Checked at run time: every record is compared with its checksum whenever it's read.
+| Rule | Proved | Only tested |
+|-|-|-|
+| 1. Cells | A paste, clear, insert, move or delete does to the cells what it would on a plain grid, down through the order's pages and the tiles. Reading a window gives each of its values once, in order. An insert, move or delete is refused as past the edge exactly when it is. | Reading the command line, addresses and CSV, pasting in batches, the sheet's size, and printing. The whole program is compared with a plain grid. |
+| 2. No tile is rewritten | No page of a tile, a branch or the order is shared, or is listed as free. An insert or a move writes no tile, and its commit neither overwrites nor cuts off a page of one. It may first finish an earlier command's journal, which can. | A test also watches the disk's writes. |
+| 3. A tile's form | Every tile is saved dense exactly when it's at least half full. Packing, encoding and unpacking it in either form gives back the same cells and values. | When tiles split and merge. |
+| 4. Deleted cells | A new line is empty, and takes its identity from a counter that no edit turns back. No tile keeps a cell of a deleted line. | |
+| 5. Named ranges | A name covers just the cells that it was given. Every edit keeps the remaining cells in it, and adds only lines that are inserted between two of its own. Every name is listed, and a name's window is where its cells are now. | The text of `names`, and printing a range that's in pieces. |
+| 6. All or nothing | A run commits at most one change, and has done so if a command that changes the sheet succeeds. The page file is written in place only after a journal has been saved or found. The journal is removed only once the page file has been synced, and no write comes after that sync. | That this is enough. A simulated disk tries kills, power cuts and failures in each command, and in the run that finishes an earlier journal. Two commands at once act as if one ran after the other. |
+| 7. Damage | The functions that read a record, the header and the journal accept none that fails its checksum. That check runs on every read. | That damage fails it and is reported. The tests change, zero, misplace and cut off pages, down to an empty file, and damage the journal. They run the commands that change the sheet, too. |
+
+Checked at run time, besides the checksums: a record isn't freed twice, and `check` confirms that the
+order, the tiles and the free pages agree.
+
+Some damage can't be noticed:
+- A checksum has 32 bits, so about one in four billion random changes passes it.
+- An older copy of the page file looks like a good sheet, and so may one whose journal was deleted
+  after a crash. A folder that has lost both files has no sheet.
+- A command checks only what it reads, so use `check` for the whole sheet. A long `show` may print
+  some good rows before it reports damage.
