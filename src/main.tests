@@ -476,7 +476,10 @@ type Step =
   | delete(Way, Place, Count)
 
 fn line_name(way: Way, place: Int) -> Text {
-  if way is :down { "{place + 1}" } else { "{Char(u8('A' + place))}" }
+  if way is :down { return "{place + 1}" }
+
+  letter = "{Char(u8('A' + place % 26))}"
+  if place < 26 { letter } else { line_name(way, place / 26 - 1) + letter }
 }
 
 fn lines_name(way: Way, first: Place, count: Count) -> Text {
@@ -667,8 +670,7 @@ fn Model.compare(self) {
 // Each step runs the program up to six times, so a longer list would take too long.
 type Steps = List<Step> where it.size <= 30
 
-test "the program agrees with a plain grid" (steps: Steps) with scenarios {
-  set_time_limit(5m)
+fn compare_with_model(steps: Steps) {
   start = [
     Step.paste(Patch { top: 0, left: 0, height: 4, width: 4 }, 0),
     Step.name(:elm, Patch { top: 1, left: 1, height: 4, width: 4 }),
@@ -683,4 +685,13 @@ test "the program agrees with a plain grid" (steps: Steps) with scenarios {
 
     expect output("check").starts_with("ok")
   })
+}
+
+test "the program agrees with a plain grid" (steps: Steps) with scenarios {
+  set_time_limit(5m)
+  compare_with_model(steps)
+}
+
+test "it agrees when ranges are pushed past column Z" with scenarios {
+  compare_with_model([1, 2, 2, 4, 2, 4, 2, 4].map(count => Step.insert(:across, 0, count)))
 }
