@@ -230,6 +230,20 @@ test "a journal that has lost its page file is reported, and is kept" with scena
   })
 }
 
+test "a backup that's put back beside a later journal isn't overwritten" with scenarios {
+  with_sheet(() => {
+    ok("paste A1", "a,b,c\nd,e,f\n")
+    backup = page_file()
+    ok("paste A1", "1,2,3\n4,5,6\n")
+    leave_in_journal("s insert B")
+    write_file("s/sheet.pages", backup)
+    _ = run_command("s {each("init", "insert A")}")
+
+    remove_file("s/sheet.journal")
+    expect values() == "a,b,c\nd,e,f\n"
+  })
+}
+
 test "a long window repeats its labels" with scenarios {
   with_sheet(() => {
     ok("set A256 x")
