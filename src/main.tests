@@ -393,6 +393,52 @@ test "every command reports a damaged journal, and leaves both files alone" with
   })
 }
 
+type History = List<TestCommand> where it.size <= 3
+type PartOfPage = Int where 0 <= it < journal.page_bytes
+
+// Runs the commands, and returns a backup from before and after each, with what it shows.
+fn backups_through(history: History) -> List<(List<u8>, List<CommandResult>)> {
+  var backups: List<(List<u8>, List<CommandResult>)> = [(page_file(), read_state())]
+  for command in history {
+    _ = run_command(command.arguments)
+    backups.push((page_file(), read_state()))
+  }
+
+  backups
+}
+
+test "a journal is only used with the sheet as it was just before or after its change" (
+  earlier: History,
+  later: History,
+  cut: PartOfPage,
+  next: TestCommand,
+) with scenarios {
+  set_time_limit(5m)
+  with_filled_sheet(() => {
+    older = backups_through(earlier)
+    interrupt("s set A1 journaled", :all_copied)
+    saved = read_file_bytes("s/sheet.journal") else panic("no journal")
+    newer = backups_through(later)
+    own = [older[older.size - 1], newer[0]]
+
+    headless: List<(List<u8>, List<CommandResult>)> = [([], []), (copy newer[0].0[..cut], [])]
+    for (pages, shown) in older + newer + headless {
+      write_file("s/sheet.pages", pages)
+      write_file("s/sheet.journal", saved)
+      seen = read_state()
+      result = run_command(next.arguments)
+      if is_damage_report(result) {
+        expect not own.any(backup => backup.0 == pages)
+        expect seen.all(each => is_damage_report(each))
+        expect page_file() == pages and read_file_bytes("s/sheet.journal") == saved
+      } else {
+        expect own.any(backup => backup.1 == shown)
+        expect seen == newer[0].1
+      }
+    }
+  })
+}
+
 test "whatever fails, a command happens completely or not at all" with scenarios {
   set_time_limit(5m)
   command = each(TestCommand.all.filter(which => which is not :show))
@@ -400,7 +446,7 @@ test "whatever fails, a command happens completely or not at all" with scenarios
 }
 
 // How far an earlier run got with copying its journal into the page file.
-type Progress = not_begun | half_copied | all_copied
+type Progress = not_begun | half_copied | header_torn | all_copied
 
 // Leaves the journal of a change that the user was told is saved.
 fn interrupt(command: Str, progress: Progress) {
@@ -415,6 +461,8 @@ fn interrupt(command: Str, progress: Progress) {
   write_file("s/sheet.pages", match progress {
     :not_begun => before
     :half_copied => concat([after[..after.size / 2], before[min(after.size / 2, before.size)..]])
+    :header_torn =>
+      concat([after[..100], before[100..journal.page_bytes], after[journal.page_bytes..]])
     :all_copied => after
   })
 }
