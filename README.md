@@ -59,6 +59,9 @@ sheet or a failing disk. NOTES.md has the finer rules.
 - **Files** (`store`, `journal`). All of these are checksummed records in the 512-byte pages of
   `sheet.pages`. A change is saved whole as `sheet.journal` before any page is overwritten. If you
   find that file after a crash, leave it there: the next change finishes its work.
+- **Backups.** Copy the whole folder while no command is running, and restore it to an empty one. If a
+  journal is left beside some other copy of `sheet.pages`, every command reports damage and changes
+  neither file. To go on with that copy, move the journal away.
 
 With a million rows of ten columns (59 MB of CSV), a paste took 4 s and 220 MB of memory, printing it
 all took 1 to 2 s, and deleting a column 0.5 s. An insert, a move or a small window took 2 ms.

@@ -3,6 +3,9 @@
 // A change is first saved whole as the journal, and counts as made from that moment. Then it's
 // copied into the page file, and the journal is removed. If a run finds a journal, the run before
 // it was cut short. A writer finishes the copy, and a reader just looks in the journal first.
+//
+// The first page stands for the whole file: it ends in its own checksum, and differs whenever the
+// sheet does. That's how a journal is matched with its page file.
 import bytes { Bytes }
 import crc
 import io
@@ -19,8 +22,14 @@ pub const max_page = 1 << 50
 pub type Page = Int where 0 <= it <= max_page
 
 // Each write starts at the page that is its key, and may run on into the pages after it.
-// `commit` fills in `size_before`, which is the page file's size in bytes without this change.
-pub data Change { writes: Map<Page, List<u8>>, page_count: Page, size_before: Size? = none }
+// `commit` fills in the page file's size in bytes and its first page, as they are without this
+// change. A journal from an earlier build may not have them.
+pub data Change {
+  writes: Map<Page, List<u8>>,
+  page_count: Page,
+  size_before: Size? = none,
+  first_page_before: List<u8>? = none,
+}
 
 Change is Bytes { is_saved = true }
 
@@ -51,6 +60,7 @@ fn journal_path(folder: Path) -> Path { "{folder}/sheet.journal" }
 pub fn open(folder: Path, access: Access) -> PageFile {
   claim before PageFile.apply(_, _) { read_journal returned some(_) and io.sync_parent returned _ }
   claim if access is :read { PageFile.apply never called }
+  claim before PageFile.apply(_, _) { PageFile.is_foreign_to returned false }
 
   if access is :create { io.make_folders(folder) }
   lock = io.lock("{folder}/", shared: access is :read)
@@ -63,6 +73,9 @@ pub fn open(folder: Path, access: Access) -> PageFile {
   file = if access is :read { io.open(path) } else { io.open_to_write(path, access is :create) }
   var pages = PageFile { folder, lock, file, unapplied: Map() }
   change = read_journal(folder) else return pages
+  if pages.is_foreign_to(change) {
+    fail Damage { part: "the page file, which isn't the one that the journal was made for" }
+  }
 
   if access is :read {
     pages.unapplied = take change.writes
@@ -90,10 +103,21 @@ fn read_journal(folder: Path) -> Change? {
   change
 }
 
-// Returns whether no change has ever been made.
-pub fn PageFile.is_blank(self) -> Bool {
-  @unapplied.is_empty() and @file.size() == blank.size and @file.read_all() == blank.bytes
+// Returns true for a file that no try at copying the change could have left, such as a backup.
+fn PageFile.is_foreign_to(self, change: Change) -> Bool {
+  before = change.first_page_before else return false
+  first = @first_page()
+  is_torn = first.size == page_bytes and without_checksum(first) is none
+  not (first == before or change.writes.get(0) == first or is_torn)
 }
+
+// Returns as much of the first page as the file has.
+fn PageFile.first_page(self) -> List<u8> {
+  @file.read_exact(0, min(@file.size(), page_bytes)) else fail @file.error(:changed)
+}
+
+// Returns whether no change has ever been made.
+pub fn PageFile.is_blank(self) -> Bool { @unapplied.is_empty() and @first_page() == blank.bytes }
 
 // Reads back what one write began at `page`. Returns none if the file ends too soon.
 pub fn PageFile.read(self, page: Page, size: Index) -> List<u8>? {
@@ -110,9 +134,11 @@ pub fn PageFile.commit(self, take change: Change) -> Outcome {
     applied.writes == (old change).writes
       and applied.page_count == (old change).page_count
       and any io.File.size returned size { applied.size_before == size }
+      and any PageFile.first_page returned first { applied.first_page_before == first }
   }
 
   change.size_before = @file.size()
+  change.first_page_before = @first_page()
   io.save(journal_path(@folder), with_checksum(bytes.encode(change))) catch cause {
     may_be_saved = io.exists(journal_path(@folder)) catch _ { true }
     if may_be_saved { fail Unconfirmed { cause } }

@@ -27,8 +27,16 @@ claim before store.Store.write<tile.Tile>(_, saved) {
   last tile.pack returned packed and identical(packed, saved)
 }
 
-// The page file's bytes are only read by the functions that compare them with a checksum.
-claim never uses io.File.read_exact except [journal.PageFile.read]
+// The page file's bytes are only read by the functions that compare them with a checksum, apart
+// from a look at its first page to tell which file it is.
+claim never uses io.File.read_exact except [journal.PageFile.read, journal.PageFile.first_page]
+
+claim never uses journal.PageFile.first_page except [
+  journal.PageFile.is_blank,
+  journal.PageFile.is_foreign_to,
+  journal.PageFile.commit,
+]
+
 claim never uses journal.PageFile.read except [store.Store.read_body, store.open]
 
 // A run saves at most one change, so it can't be half made.

@@ -237,7 +237,10 @@ test "a backup that's put back beside a later journal isn't overwritten" with sc
     ok("paste A1", "1,2,3\n4,5,6\n")
     leave_in_journal("s insert B")
     write_file("s/sheet.pages", backup)
-    _ = run_command("s {each("init", "insert A")}")
+    expect run_command("s {each("init", "insert A")}") == failure(
+      3,
+      "the sheet is damaged, in the page file, which isn't the one that the journal was made for",
+    )
 
     remove_file("s/sheet.journal")
     expect values() == "a,b,c\nd,e,f\n"
