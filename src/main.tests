@@ -67,6 +67,16 @@ test "a block that can't be read changes nothing" with scenarios {
   })
 }
 
+test "a ditto mark and an inch mark don't put a value in the wrong column" with scenarios {
+  with_sheet(() => {
+    block = "plant\tsoil\tpot\tmass\np2\t\"\t5\" pot\t2.25\n"
+    pasted = run_command("s paste A1 --format tsv", input: block)
+    expect values("C2") != "2.25\n"
+    expect pasted.exit_code == 2 and pasted.stderr.contains("closing quote, on line 2")
+    expect values() == ""
+  })
+}
+
 test "lines are inserted, moved and deleted" with scenarios {
   with_sheet(() => {
     ok("paste A1", "a,b,c\nd,e,f\n")
