@@ -38,3 +38,52 @@ test "a blank line is a row, whatever the size of a batch" {
   expect pasted("\u{feff}a,b\r\n\r\n,5\" pot", :csv, each(1..6))
     == [(0, 0, "a"), (0, 1, "b"), (2, 1, "5\" pot")]
 }
+
+// Returns what follows a field, if the text starts with that whole field.
+fn after_field(text: Str, written: Str, format: Format) -> Text? {
+  rest = try text.strip_prefix(written)
+  next = rest.get(0) else '\n'
+  if next == format.separator or next is '\r' | '\n' { rest } else { none }
+}
+
+// Walks the text, and finds each value in its own row and column. A value is either wholly in
+// quotes, or is as it's written, and then no separator or line break is part of it.
+fn expect_cells_in_place(text: Str, format: Format) {
+  entries = pasted(text, format) catch csv.ParseError(_) { return }
+  var cells = Map.of(entries, ((row, column, value)) => ((row, column), copy value))
+  var rest: Text = text.trim_prefix("\u{feff}"), row = 0, column = 0
+  while rest != "" {
+    value = cells.swap_remove((row, column)) else ""
+    if after_field(rest, "\"" + value.replace("\"", "\"\"") + "\"", format) is some(after) {
+      rest = after
+    } else {
+      expect not value.bytes.any(byte => byte == format.separator or byte is '\r' | '\n')
+      rest = after_field(rest, value, format) else panic("a value isn't where it was written")
+    }
+
+    (row, column) = if rest.get(0) == format.separator { (row, column + 1) } else { (row + 1, 0) }
+    rest = copy rest.strip_prefix("\r\n") else rest[min(1, rest.size)..]
+  }
+
+  expect cells.is_empty()
+}
+
+test "any block is refused, or has each value in its place" (pieces: List<Piece>, format: Format) {
+  expect_cells_in_place(pieces.map(piece => piece.text).join(""), format)
+}
+
+test "so is every short block" {
+  format = each(Format.all)
+  alphabet: List<Text> = ["a", "\"", "\n", "{Char(format.separator)}"]
+  var texts: List<Text> = [""]
+  for _ in 0..7 {
+    texts = texts.flat_map(text => alphabet.map(last => text + last))
+    for text in texts { expect_cells_in_place(text, format) }
+  }
+}
+
+test "stray quotes that can only be read one way are accepted" {
+  value = each(`5" pot`, `"big" leaf`, `2" x 3"`, `"a"b"c"`)
+  expect pasted("\"x,y\",{value},{value},\"x,\"\"y\"\"\"\r\n{value}", :csv)
+    == [(0, 0, "x,y"), (0, 1, value), (0, 2, value), (0, 3, `x,"y"`), (1, 0, value)]
+}
