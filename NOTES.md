@@ -28,7 +28,10 @@ SPEC.md leaves these open. Each says what the program does today.
   as far as the sheet does.
 - A pasted block is a rectangle as wide as its longest row, and replaces all of it. Empty fields,
   short rows and blank lines clear their cells. Input has to be UTF-8.
-- A quote that doesn't enclose a field, as in `5" pot`, is part of the value.
+- A quote that doesn't enclose a field, as in `5" pot`, is part of the value. A block is refused if
+  its quotes leave a doubt about where a field ends: one is never closed, comes after a field's
+  leading spaces (`a, "b"`), or closes in mid-field after a separator, a line break or a doubled quote
+  (`",5" pot`). Lines end in LF or CR LF, and a lone CR outside quotes is refused too.
 - A table shows a control character, such as a line break, as U+FFFD, and repeats its column labels
   every 256 rows. CSV and TSV output is exact, even for a value that starts with `=`.
 - A name starts with a letter, and has only letters, digits, `_`, `-` and `.`. It can't be all
