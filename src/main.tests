@@ -257,6 +257,24 @@ test "a backup that's put back beside a later journal isn't overwritten" with sc
   })
 }
 
+// Real builds saved these: a sheet with both forms of tile and a split order, and the journal of
+// `set B2 2.15` in each layout so far. Don't make them again, as they stand for the users' files.
+const saved_pages: [u8] = embed "golden/plants.pages"
+const saved_journals = embed "golden/journals/"
+
+test "the files that earlier builds saved can be read and changed" with scenarios {
+  with_sheet(() => {
+    write_file("s/sheet.pages", saved_pages)
+    expect values() == "plant,day 3,day 7,,,,µm\np2,2.05,3.90,,leaf torn,,\np1,2.10,4.20,,,,\n"
+
+    write_file("s/sheet.journal", saved_journals[each(0..saved_journals.size)].1)
+    expect values("heights") == "2.15,3.90\n2.10,4.20\n"
+    ok("insert C")
+    expect values("heights") == "2.15,,3.90\n2.10,,4.20\n"
+    expect output("check").starts_with("ok: 3 rows, 8 columns, 11 values")
+  })
+}
+
 test "a long window repeats its labels" with scenarios {
   with_sheet(() => {
     ok("set A256 x")
