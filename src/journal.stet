@@ -62,6 +62,11 @@ pub fn open(folder: Path, access: Access) -> PageFile {
   claim if access is :read { PageFile.apply never called }
   claim before PageFile.apply(_, _) { PageFile.is_foreign_to returned false }
 
+  // Nothing is looked at before the lock is taken, and only a reader shares it.
+  claim before io.exists(_) { io.lock returned _ }
+  claim before read_journal(_) { io.lock returned _ }
+  claim before io.lock(_, _, is_shared) { is_shared == (access is :read) }
+
   if access is :create { io.make_folders(folder) }
   lock = io.lock("{folder}/", shared: access is :read)
   path: Path = "{folder}/sheet.pages"
@@ -92,7 +97,9 @@ fn read_journal(folder: Path) -> Change? {
   // A journal is only believed if it has its checksum, and only passed over if it isn't there.
   claim if succeeds {
     match result {
-      some(_) => any io.read(_, _) returned saved { has_checksum(saved) }
+      some(_) => any io.read(_, _) returned saved {
+        has_checksum(saved) and bytes.try_decode<Change>(saved[..saved.size - 4]) == result
+      }
       none => any io.read(_, _) failed error { error.reason is :missing }
     }
   }
@@ -126,8 +133,14 @@ pub fn PageFile.read(self, page: Page, size: Index) -> List<u8>? {
 }
 
 pub fn PageFile.commit(self, take change: Change) -> Outcome {
-  // The page file isn't touched until the journal has been saved.
-  claim before PageFile.apply(_, _) { io.save returned _ }
+  // The page file isn't touched until that same change has been saved, in a way that lasts.
+  claim before PageFile.apply(_, applied) {
+    any io.save(_, saved, _) returned _ {
+      has_checksum(saved) and saved[..saved.size - 4] == bytes.encode(applied)
+    }
+  }
+
+  claim before io.save(_, _, is_durable) { is_durable }
   claim if succeeds { io.save returned _ }
 
   claim before PageFile.apply(_, applied) {
@@ -149,6 +162,12 @@ pub fn PageFile.commit(self, take change: Change) -> Outcome {
   :applied
 }
 
+spec fn was_written(page: Int, contents: [u8]) -> Bool {
+  any io.File.write_at(_, at, written) returned _ {
+    at == page * page_bytes and written == contents
+  }
+}
+
 // Copies a journaled change into the page file. It's safe to repeat after any part of it.
 fn PageFile.apply(self, change: Change) {
   // The journal stays until the page file has been synced, and nothing is written after that.
@@ -157,6 +176,11 @@ fn PageFile.apply(self, change: Change) {
   claim before io.File.resize(_, _) { io.File.sync never called }
   claim if succeeds {
     io.File.write_at never failed and io.File.resize never failed
+  }
+
+  // By then, none of the change has been left out.
+  claim before io.remove(_, _) {
+    every page, written in change.writes { was_written(page, written) }
   }
 
   // Of what was in the file, only the pages that the change touches are written or cut off.

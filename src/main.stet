@@ -21,6 +21,26 @@ claim never uses io.File.write_at except [journal.PageFile.apply]
 claim never uses io.File.resize except [journal.PageFile.apply]
 claim never uses io.remove except [journal.PageFile.apply]
 claim never uses journal.PageFile.apply except [journal.open, journal.PageFile.commit]
+claim never uses io.save except [journal.PageFile.commit]
+
+claim never uses files except [
+  read_block,
+  io.exists,
+  io.lock,
+  io.make_folders,
+  io.open,
+  io.open_to_write,
+  io.read,
+  io.remove,
+  io.save,
+  io.save_new,
+  io.sync_parent,
+  io.File.read_exact,
+  io.File.resize,
+  io.File.size,
+  io.File.sync,
+  io.File.write_at,
+]
 
 // No tile is saved in a form that `pack` didn't choose.
 claim before store.Store.write<tile.Tile>(_, saved) {
@@ -38,6 +58,7 @@ claim never uses journal.PageFile.first_page except [
 ]
 
 claim never uses journal.PageFile.read except [store.Store.read_body, store.open]
+claim never uses io.read except [journal.read_journal]
 
 // A run saves at most one change, so it can't be half made.
 claim before journal.PageFile.commit(_, _) { journal.PageFile.commit never called }

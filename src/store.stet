@@ -95,6 +95,9 @@ fn decode_header(header: [u8]) -> Record? {
 }
 
 pub fn Store.read<T: Bytes<bytes.Anywhere> + Owned>(self, record: Record) -> T {
+  claim before Store.read_body(_, wanted) { wanted == record }
+  claim if succeeds { Store.read_body returned _ }
+
   bytes.try_decode<T>(@read_body(record)) else fail record.damage()
 }
 
