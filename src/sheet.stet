@@ -31,6 +31,10 @@ pub type Sheet { store: Store, catalog: Catalog }
       }
     }
   }
+  claim every method {
+    @catalog.rows.next_id >= old @catalog.rows.next_id
+      and @catalog.columns.next_id >= old @catalog.columns.next_id
+  }
   claim every method except [insert, move, delete, name, unname] {
     every records: Records {
       if succeeds and records.describe(old self) {
@@ -114,6 +118,15 @@ pub fn Sheet.extent(self) -> Rectangle {
 
 // Whole rows or columns reach as far as the sheet does.
 pub fn Sheet.window(self, target: Target) -> Window {
+  // Only a name that has no cells is refused.
+  claim every records: Records {
+    if fails Refusal and records.describe(self) {
+      target is :named(name) and every row: Int {
+        every column: Int { not @is_in(records, name, row, column) }
+      }
+    }
+  }
+
   claim every records: Records {
     if succeeds and records.describe(self) {
       every row: Int {
@@ -192,6 +205,7 @@ pub fn Sheet.name(edit self, name: Name, cells: Rectangle) {
   claim every records: Records {
     if succeeds and records.describe(old self) {
       @keeps_cells(records, old self)
+        and @has_grown_to(old self, cells.rows.end, cells.columns.end)
         and (every other: Text { other == name or @keeps_range(records, other, old self) })
         and every row: Int {
           every column: Int {
@@ -281,6 +295,14 @@ spec fn block_text(rows: [List<Text>], down: Int, across: Int) -> Text {
 // Replaces a rectangle of cells, with its top left at `corner`. The rest of a row that's shorter
 // than `width` is emptied. The sheet grows to fit.
 pub fn Sheet.paste(edit self, corner: address.Cell, width: Index, take rows: List<List<Text>>) {
+  claim (fails Refusal)
+    == (corner.row + (old rows).size > max_index or corner.column + width > max_index)
+  claim every records: Records {
+    if succeeds and records.describe(old self) {
+      @has_grown_to(old self, corner.row + (old rows).size, corner.column + width)
+    }
+  }
+
   claim every records: Records {
     if succeeds and records.describe(old self) {
       every row: Int {
@@ -407,7 +429,7 @@ pub fn Sheet.insert(edit self, lines: Lines) {
 
   claim every records: Records {
     if succeeds and records.describe(old self) {
-      every line: Int {
+      @has_gained(old self, lines.direction, lines.positions.size()) and every line: Int {
         if lines.positions.has(line) {
           @is_new_line(records, lines.direction, line, old self, lines.positions.start)
         } else {
@@ -484,7 +506,7 @@ pub fn Sheet.move(edit self, lines: Lines, to: Position) {
 
   claim every records: Records {
     if succeeds and records.describe(old self) {
-      every line: Int {
+      @has_gained(old self, lines.direction, 0) and every line: Int {
         @has_line(records, lines.direction, line, old self, moved_from(lines.positions, to, line))
       }
     }
@@ -500,7 +522,7 @@ pub fn Sheet.delete(edit self, lines: Lines) {
   claim (fails Refusal) == (lines.positions.end > (old self).line_count(lines.direction))
   claim every records: Records {
     if succeeds and records.describe(old self) {
-      every line: Int {
+      @has_gained(old self, lines.direction, -lines.positions.size()) and every line: Int {
         source = if line < lines.positions.start { line } else { line + lines.positions.size() }
         @has_line(records, lines.direction, line, old self, source)
       }
@@ -563,9 +585,7 @@ fn Sheet.grow_to_hold(edit self, area: Rectangle) {
   claim identical(@catalog.names, old @catalog.names)
   claim every records: Records {
     if succeeds and records.describe(old self) {
-      @catalog.rows.size == max(old @catalog.rows.size, area.rows.end)
-        and @catalog.columns.size == max(old @catalog.columns.size, area.columns.end)
-        and @keeps_cells(records, old self)
+      @has_grown_to(old self, area.rows.end, area.columns.end) and @keeps_cells(records, old self)
     }
   }
 

@@ -13,6 +13,18 @@ spec fn Sheet.line_count(self, direction: Direction) -> Int {
   if direction is :rows { @catalog.rows.size } else { @catalog.columns.size }
 }
 
+// It has `count` more lines in this direction than it had, and as many in the other.
+spec fn Sheet.has_gained(self, before: Sheet, direction: Direction, count: Int) -> Bool {
+  every way: Direction {
+    @line_count(way) == before.line_count(way) + if way == direction { count } else { 0 }
+  }
+}
+
+spec fn Sheet.has_grown_to(self, before: Sheet, rows: Int, columns: Int) -> Bool {
+  @line_count(:rows) == max(before.line_count(:rows), rows)
+    and @line_count(:columns) == max(before.line_count(:columns), columns)
+}
+
 // The identity of each row, or of each column.
 spec fn Sheet.order(self, records: Records, direction: Direction) -> [Int] {
   if direction is :rows {
