@@ -10,6 +10,17 @@ SPEC.md leaves these open. Each says what the program does today.
   the range. One inserted at the range's edge doesn't.
 - **Are there numbers or formulas?** No. A value is text, kept exactly as it was given, so `1.50`,
   `007` and `SEPT2` stay what they are.
+- **Is a lone `"` in a pasted block a ditto mark?** No, it opens a quoted field, in TSV too. So ditto
+  marks in two rows make one cell of all that's between them, with no warning, and later rows move up.
+  TSV could ignore quotes, but then it couldn't carry a cell with a line break or a tab.
+- **Should a change wait for readers?** It does, with no limit. So a long `show` piped into a loop that
+  runs `set` never ends, and readers that keep overlapping keep a change out. A change could give up
+  after a while, or `show` could hold all of its output before it prints any.
+- **How is an empty cell printed when it's alone in its row?** As a blank line, which `paste` reads
+  back. Many CSV readers skip those, and so lose the row. Printing `""` would suit them, but not `sort`
+  or `awk`.
+- **Should deleted values be wiped from the file?** They aren't. No command shows them, but their bytes
+  stay until the pages are used again. Wiping would make a delete write as much as it frees.
 
 ## Rules that must always hold
 1. A cell shows exactly what I last put in it, wherever its row and column have moved since.
@@ -39,11 +50,11 @@ SPEC.md leaves these open. Each says what the program does today.
 - Giving a name again replaces its range. A name whose cells have all been deleted is listed as
   `(deleted)`, and can't be shown or cleared.
 - A sheet can create 2^60 rows and 2^60 columns over its life, and then refuses to make more.
-- A change waits until other commands on the sheet have finished, including a `show` whose output
-  nobody is reading yet.
+- To set a cell to `-h`, `--help` or `--`, put `--` before the value.
 - If a change reaches the journal but can't be copied to the page file, the command warns and exits
-  with 0, since the change is safe. If the disk can't confirm the journal, it exits with 3, and says
-  that the change may have been made.
+  with 0, since the change is safe. Until it can be copied, reading works and other changes exit
+  with 3. If the disk can't confirm the journal, the command exits with 3, and says that the change may
+  have been made.
 - A page file that's empty is damaged, and so is a journal with no page file. `init` refuses both.
   A folder that has neither file has no sheet, and nor does one whose `init` was cut short.
-- Freed pages are used again, but aren't wiped. The file shrinks only when its last pages are free.
+- Freed pages are used again. The file shrinks only when its last pages are free.

@@ -66,6 +66,10 @@ sheet or a failing disk. NOTES.md has the finer rules.
 With a million rows of ten columns (59 MB of CSV), a paste took 4 s and 220 MB of memory, printing it
 all took 1 to 2 s, and deleting a column 0.5 s. An insert, a move or a small window took 2 ms.
 
+Two things cost more. `show` holds 256 rows at a time, which took 1 GB with 40,000 full columns. And
+time grows with the square of the gaps in the file, so don't give a large sheet small tiles. After two
+columns were deleted, pasting those million rows again took 3 s, but 14 s with `--tile-cells 64`.
+
 ## What's proved, and what's tested
 The rules are numbered as in NOTES.md. The words that the claims use are defined in src/meaning.
 
@@ -76,13 +80,13 @@ edit to leave it. They cover edits that succeed, and don't rule out a panic.
 
 | Rule | Proved | Only tested |
 |-|-|-|
-| 1. Cells | A paste, clear, insert, move or delete does to the cells what it would on a plain grid, down through the order's pages and the tiles. Reading a window gives each of its values once, in order. An insert, move or delete is refused as past the edge exactly when it is. | Reading the command line, addresses and CSV, pasting in batches, the sheet's size, and printing. The whole program is compared with a plain grid. |
+| 1. Cells | A paste, clear, insert, move or delete does to the cells and the sheet's size what it would on a plain grid, down through the order's pages and the tiles. Reading a window gives each of its values once, in order. Unless the files fail or identities run out, an insert, move or delete is refused exactly when it's past the edge, and a paste when it's past the last line that a sheet can have. | Reading the command line, addresses and CSV, pasting in batches, that each command calls the right edit, and printing. The whole program is compared with a plain grid. |
 | 2. No tile is rewritten | No page of a tile, a branch or the order is shared, or is listed as free. An insert or a move writes no tile, and its commit neither overwrites nor cuts off a page of one. It may first finish an earlier command's journal, which can. | A test also watches the disk's writes. |
 | 3. A tile's form | Every tile is saved dense exactly when it's at least half full. Packing, encoding and unpacking it in either form gives back the same cells and values. | When tiles split and merge. |
 | 4. Deleted cells | A new line is empty, and takes its identity from a counter that no edit turns back. No tile keeps a cell of a deleted line. | |
-| 5. Named ranges | A name covers just the cells that it was given. Every edit keeps the remaining cells in it, and adds only lines that are inserted between two of its own. Every name is listed, and a name's window is where its cells are now. | The text of `names`, and printing a range that's in pieces. |
-| 6. All or nothing | A run commits at most one change, and has done so if a command that changes the sheet succeeds. The page file is written in place only after a journal has been saved or found. The journal is removed only once the page file has been synced, and no write comes after that sync. | That this is enough. A simulated disk tries kills, power cuts and failures in each command, and in the run that finishes an earlier journal. Two commands at once act as if one ran after the other. |
-| 7. Damage | The functions that read a record, the header and the journal accept none that fails its checksum. That check runs on every read. | That damage fails it and is reported. The tests change, zero, misplace and cut off pages, down to an empty file, and damage the journal. They run the commands that change the sheet, too. |
+| 5. Named ranges | A name covers just the cells that it was given. Every edit keeps the remaining cells in it, and adds only lines that are inserted between two of its own. Every name is listed, and a name's window is where its cells are now. It's only refused if it has none. | The text of `names`, and printing a range that's in pieces. |
+| 6. All or nothing | A run commits at most one change, and has done so if a command that changes the sheet succeeds. The page file is written in place only after a journal has been found, or that same change has been saved durably. The journal is removed only once all of it has been written and the page file has been synced, and no write comes after that sync. Only readers share the lock. | That this is enough, that those calls name the right files, and that the lock is held to the end. A simulated disk tries kills, power cuts and failures in each command, and in the run that finishes an earlier journal. Two commands at once act as if one ran after the other. |
+| 7. Damage | The functions that read a record, the header and the journal accept none that fails its checksum. That check runs on every read. | That damage fails it and is reported. The tests change, zero, misplace and cut off pages, down to an empty file, damage the journal, and put it beside older and newer page files. They run the commands that change the sheet, too. |
 
 Checked at run time, besides the checksums: a record isn't freed twice, and `check` confirms that the
 order, the tiles and the free pages agree.
@@ -91,5 +95,7 @@ Some damage can't be noticed:
 - A checksum has 32 bits, so about one in four billion random changes passes it.
 - An older copy of the page file looks like a good sheet, and so may one whose journal was deleted
   after a crash. A folder that has lost both files has no sheet.
+- A journal is taken to match a page file whose first page fails its checksum, as a crash can leave
+  that. One that was left by a build from before journals were matched is used with any page file.
 - A command checks only what it reads, so use `check` for the whole sheet. A long `show` may print
   some good rows before it reports damage.
