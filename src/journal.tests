@@ -59,6 +59,30 @@ test "a power cut while an earlier run's journal is being copied loses nothing" 
   expect not io.exists("s/sheet.journal")
 }
 
+test "a change is finished however much of its first page was copied" {
+  is_first_change = each(true, false)
+  _ = open("s", :create)
+  if not is_first_change { _ = open("s", :write).commit(header_change('o')) }
+
+  change = header_change('n')
+  Disk.resize.answer_next(:failed(:full))
+  expect open("s", :write).commit(change) is :journaled(_)
+  io.open_to_write("s/sheet.pages").write_at(0, change.writes[0][..each(0..=page_bytes)])
+
+  for access in Access.all {
+    expect open("s", access).read(0, page_bytes) == change.writes[0]
+  }
+
+  expect not io.exists("s/sheet.journal")
+}
+
+fn header_change(filler: u8) -> Change {
+  Change {
+    writes: Map.of_pairs([(0, with_checksum(List.filled(page_bytes - 4, filler)))]),
+    page_count: 1,
+  }
+}
+
 // Writes a word in the given page of a file that's many of the disk's blocks long.
 fn long_change(page: Page, word: Str) -> Change {
   Change { writes: Map.of_pairs([(page, copy word.bytes)]), page_count: max(page + 1, 100) }
