@@ -114,7 +114,9 @@ fn read_journal(folder: Path) -> Change? {
 fn PageFile.is_foreign_to(self, change: Change) -> Bool {
   before = change.first_page_before else return false
   first = @first_page()
-  is_torn = first.size == page_bytes and without_checksum(first) is none
+
+  // A torn write never shortens the page, but a blank file's may not have reached its full size.
+  is_torn = first.size >= before.size and without_checksum(first) is none
   not (first == before or change.writes.get(0) == first or is_torn)
 }
 
