@@ -77,6 +77,15 @@ test "a ditto mark and an inch mark don't put a value in the wrong column" with 
   })
 }
 
+test "ditto marks in two rows don't make them one row" with scenarios {
+  with_sheet(() => {
+    pasted = run_command("s paste A1", input: "p1,clay,1.5\np2,\",2.25\np3,\",3.0\n")
+    expect values("C2") != "3.0\n"
+    expect pasted.exit_code == 2
+    expect values() == ""
+  })
+}
+
 test "lines are inserted, moved and deleted" with scenarios {
   with_sheet(() => {
     ok("paste A1", "a,b,c\nd,e,f\n")
