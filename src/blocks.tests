@@ -87,3 +87,44 @@ test "stray quotes that can only be read one way are accepted" {
   expect pasted("\"x,y\",{value},{value},\"x,\"\"y\"\"\"\r\n{value}", :csv)
     == [(0, 0, "x,y"), (0, 1, value), (0, 2, value), (0, 3, `x,"y"`), (1, 0, value)]
 }
+
+// A field as someone types it, and what they mean by it. A comma stands for the separator.
+table Typed   | written: Str | meant: Str {
+  ditto       | `"`          | `"`
+  empty       | ""           | ""
+  number      | "1.5"        | "1.5"
+  inches      | `5"`         | `5"`
+  nickname    | `"big" leaf` | `"big" leaf`
+  no_text     | `""`         | ""
+  list        | `"a,b,"`     | "a,b,"
+  inner_quote | `"a,"",b"`   | `a,",b`
+  two_lines   | "\"a\nb\n\"" | "a\nb\n"
+}
+
+test "lone ditto marks never move a value, wherever they are" (
+  rows: List<List<Typed>>,
+  format: Format,
+  has_cr: Bool,
+  has_last_line_end: Bool,
+) {
+  separator = "{Char(format.separator)}"
+  line_end = if has_cr { "\r\n" } else { "\n" }
+  var text = rows.map(row => row.map(typed => typed.written).join(",")).join(line_end)
+  if has_last_line_end { text.add(line_end) }
+
+  var meant = List<(Int, Int, Text)>()
+  for row, fields in rows {
+    for column, typed in fields {
+      if typed.meant != "" {
+        meant.push((row, column, typed.meant.replace(",", separator)))
+      }
+    }
+  }
+
+  entries = pasted(text.replace(",", separator), format) catch _ {
+    expect rows.any(row => row.has(:ditto))
+    return
+  }
+
+  expect entries == meant
+}
