@@ -10,9 +10,6 @@ SPEC.md leaves these open. Each says what the program does today.
   the range. One inserted at the range's edge doesn't.
 - **Are there numbers or formulas?** No. A value is text, kept exactly as it was given, so `1.50`,
   `007` and `SEPT2` stay what they are.
-- **Is a lone `"` in a pasted block a ditto mark?** No, it opens a quoted field, in TSV too. So ditto
-  marks in two rows make one cell of all that's between them, with no warning, and later rows move up.
-  TSV could ignore quotes, but then it couldn't carry a cell with a line break or a tab.
 - **Should a change wait for readers?** It does, with no limit. So a long `show` piped into a loop that
   runs `set` never ends, and readers that keep overlapping keep a change out. A change could give up
   after a while, or `show` could hold all of its output before it prints any.
@@ -31,6 +28,7 @@ SPEC.md leaves these open. Each says what the program does today.
 6. A command happens completely or not at all, even if the power fails or another command runs at the
    same time. Once it has succeeded, it lasts.
 7. A damaged file is reported, and is never shown to me as measurements.
+8. A lone ditto mark never joins cells or rows, unless I chose `--quotes enclose`.
 
 ## Other rules
 - The sheet has a size. `set`, `paste` and `name` grow it to fit. `insert` may add lines right at the
@@ -39,10 +37,14 @@ SPEC.md leaves these open. Each says what the program does today.
   as far as the sheet does.
 - A pasted block is a rectangle as wide as its longest row, and replaces all of it. Empty fields,
   short rows and blank lines clear their cells. Input has to be UTF-8.
-- A quote that doesn't enclose a field, as in `5" pot`, is part of the value. A block is refused if
-  its quotes leave a doubt about where a field ends: one is never closed, comes after a field's
-  leading spaces (`a, "b"`), or closes in mid-field after a separator, a line break or a doubled quote
-  (`",5" pot`). Lines end in LF or CR LF, and a lone CR outside quotes is refused too.
+- Lines end in LF or CR LF, and a block with a lone CR outside quotes is refused. With
+  `--quotes plain`, nothing is inside quotes.
+- Without `--quotes`, a block is refused if a field's opening quote is directly followed by the
+  separator, a line end or the end of the block. The message gives the first such quote's line.
+- A quote that doesn't enclose a field, as in `5" pot`, is part of the value. Unless its quotes are
+  plain, a block is refused if they leave a doubt about where a field ends: one is never closed, comes
+  after a field's leading spaces (`a, "b"`), or closes in mid-field after a separator, a line break or
+  a doubled quote (`",5" pot`).
 - A table shows a control character, such as a line break, as U+FFFD, and repeats its column labels
   every 256 rows. CSV and TSV output is exact, even for a value that starts with `=`.
 - A name starts with a letter, and has only letters, digits, `_`, `-` and `.`. It can't be all

@@ -50,6 +50,16 @@ Each is `sheet FOLDER COMMAND`. Columns are written in capitals. LINES is column
 It exits with 1 if the sheet refuses a command, 2 for a bad command line or input, and 3 for a damaged
 sheet or a failing disk. NOTES.md has the finer rules.
 
+### Quotes in a pasted block
+In `p2,",2.25`, the quote may be a ditto mark, or may open a quoted field. So in both formats, `paste`
+refuses a block in which a field's opening quote is directly followed by the separator or a line end,
+until you choose:
+- `--quotes plain` takes every `"` as an ordinary character. Each separator ends a field, and each
+  line end a row.
+- `--quotes enclose` lets that quote open a field, so `", dry"` is one cell.
+
+A value that starts with the separator or a line break needs `--quotes enclose`.
+
 ## How it's stored
 - **Order** (`axis`, `runs`). Each row and column has a permanent identity. Two paged lists hold the
   visible order, as runs of consecutive identities. Named ranges are sets of identities.

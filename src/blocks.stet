@@ -16,39 +16,72 @@ const batch_cells = 1 << 18
 // A block that is known to parse. It's as wide as its longest row.
 pub type Block { text: Text, format: Format, width: Size }
 
-// A quote that doesn't enclose a cell, as in `5" pot`, is part of the value.
-pub fn parse(text: Str, format: Format) -> Block {
-  written = text.trim_prefix(byte_order_mark)
-  refuse_joined_cells(written, format)
-  strict = csv.repair(written, format.separator, csv.Leniency { quotes: :allow_stray })
+// A `plain` quote is an ordinary character. With `enclose`, so is one that doesn't enclose a field,
+// as in `5" pot`.
+pub type Quotes = plain | enclose
+
+// A quote on this line may be a ditto mark, or may open a field.
+pub data AmbiguousQuote { line: Int }
+
+// With no choice of `quotes`, they enclose fields, unless one of them could be a ditto mark.
+pub fn parse(text: Str, format: Format, quotes: Quotes?) -> Block {
+  strict: Text = if quotes == :plain {
+    // `csv.repair` steps over one mark, which mustn't be a second one that's part of a value.
+    csv.repair(text, format.separator, csv.Leniency { quotes: :off }).trim_prefix(byte_order_mark)
+  } else {
+    written = text.trim_prefix(byte_order_mark)
+    if quotes is none { refuse_ditto_marks(written, format) }
+    refuse_joined_cells(written, format)
+    csv.repair(written, format.separator, csv.Leniency { quotes: :allow_stray })
+  }
 
   var reader = csv.reader_with_blank_lines(strict, format.separator), width = 0
   while reader.next() { width = max(width, reader.row.size) }
   Block { text: strict, format, width }
 }
 
-// Where a byte is in its field. At an `edge`, which is the start or just after a closing quote, a
-// quote leads into the quoted part.
-type Spot = edge | quoted | bare
+// Where a byte is in its field. `closed` is just after a closing quote, which another would double.
+type Spot = start | quoted | closed | bare
+
+fn Spot.after(self, byte: u8, format: Format) -> Spot {
+  if self is :quoted {
+    return if byte == '"' { :closed } else { :quoted }
+  }
+
+  if byte == format.separator or byte is '\r' | '\n' { return :start }
+  if byte == '"' and self is :start | :closed { :quoted } else { :bare }
+}
+
+fn refuse_ditto_marks(text: Str, format: Format) {
+  var spot = Spot.start
+  for at, byte in text.bytes {
+    if byte == '"' and spot is :start and ends_field(text.bytes[at + 1..], format) {
+      fail AmbiguousQuote { line: 1 + text.bytes[..at].count(earlier => earlier == '\n') }
+    }
+
+    spot = spot.after(byte, format)
+  }
+}
+
+// Whether a field that isn't in quotes would end just before `rest`.
+fn ends_field(rest: [u8], format: Format) -> Bool {
+  next = rest.first() else return true
+  next == format.separator or next == '\n' or rest.starts_with("\r\n")
+}
 
 // `csv.repair` takes `",5" pot` for one cell, but it's as likely to be a ditto mark and a size. A
 // wrong guess would put the rest of the row in the wrong columns.
 fn refuse_joined_cells(text: Str, format: Format) {
-  var spot = Spot.edge, has_quoted_separator = false, line = 1
+  var spot = Spot.start, has_quoted_separator = false, line = 1
   for byte in text.bytes {
     if byte == '\n' { line += 1 }
 
-    if spot is :quoted {
-      if byte == '"' { spot = :edge }
-      if byte == format.separator { has_quoted_separator = true }
-    } else if byte == format.separator or byte is '\r' | '\n' {
-      (spot, has_quoted_separator) = (:edge, false)
-    } else if byte == '"' and spot is :edge {
-      spot = :quoted
-    } else if has_quoted_separator {
-      fail csv.ParseError { line, kind: :text_after_quote }
-    } else {
-      spot = :bare
+    spot = spot.after(byte, format)
+    match spot {
+      :start => has_quoted_separator = false
+      :quoted => if byte == format.separator { has_quoted_separator = true }
+      :closed => {}
+      :bare => if has_quoted_separator { fail csv.ParseError { line, kind: :text_after_quote } }
     }
   }
 }
@@ -69,7 +102,7 @@ pub fn Block.paste_into(self, edit sheet: Sheet, corner: Cell, batch_size: Size 
   }
 }
 
-// Returns a value as it's written in a block, so that `parse` gives it back.
+// Returns a value as it's written in a block, so that `parse` gives it back with `enclose`.
 pub fn field(value: Str, format: Format) -> Text {
   needs_quotes = value.bytes.any(byte => byte == format.separator or byte is '"' | '\r' | '\n')
     or value.starts_with(byte_order_mark)

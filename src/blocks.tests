@@ -3,9 +3,14 @@ import ./sheet { Window }
 
 with Fs, Disk, FileInfo, FileControl = FakeDisk.new()
 
-fn pasted(text: Str, format: Format, batch_size: Size = 100) -> List<(Int, Int, Text)> {
+fn pasted(
+  text: Str,
+  format: Format,
+  quotes: Quotes? = none,
+  batch_size: Size = 100,
+) -> List<(Int, Int, Text)> {
   var target = sheet.create("s", 4, 2)
-  parse(text, format).paste_into(edit target, Cell { row: 0, column: 0 }, batch_size)
+  parse(text, format, quotes).paste_into(edit target, Cell { row: 0, column: 0 }, batch_size)
   target.read(Window.of(target.extent())).map(entry => (entry.row, entry.column, entry.value))
 }
 
@@ -31,12 +36,16 @@ test "any values read back from their fields" (rows: List<[List<Piece>; 2]>, for
     }
   }
 
-  expect pasted(text, format) == expected
+  expect pasted(text, format, :enclose) == expected
 }
 
 test "a blank line is a row, whatever the size of a batch" {
-  expect pasted("\u{feff}a,b\r\n\r\n,5\" pot", :csv, each(1..6))
+  expect pasted("\u{feff}a,b\r\n\r\n,5\" pot", :csv, batch_size: each(1..6))
     == [(0, 0, "a"), (0, 1, "b"), (2, 1, "5\" pot")]
+}
+
+test "a plain quote may follow a value's own byte order mark" {
+  expect pasted("\u{feff}\u{feff}\"", :csv, :plain) == [(0, 0, "\u{feff}\"")]
 }
 
 // Returns what follows a field, if the text starts with that whole field.
@@ -49,7 +58,7 @@ fn after_field(text: Str, written: Str, format: Format) -> Text? {
 // Walks the text, and finds each value in its own row and column. A value is either wholly in
 // quotes, or is as it's written, and then no separator or line break is part of it.
 fn expect_cells_in_place(text: Str, format: Format) {
-  entries = pasted(text, format) catch csv.ParseError(_) { return }
+  entries = pasted(text, format, :enclose) catch csv.ParseError(_) { return }
   var cells = Map.of(entries, ((row, column, value)) => ((row, column), copy value))
   var rest: Text = text.trim_prefix("\u{feff}"), row = 0, column = 0
   while rest != "" {
@@ -68,18 +77,75 @@ fn expect_cells_in_place(text: Str, format: Format) {
   expect cells.is_empty()
 }
 
+// With plain quotes, a block is just cut at its line ends and separators.
+fn expect_plain_cells(text: Str, format: Format) {
+  lines = text.trim_prefix("\u{feff}").replace("\r\n", "\n")
+  if lines.has('\r') {
+    expect parse(text, format, :plain) fails csv.ParseError { kind: :bare_cr, .. }
+    return
+  }
+
+  var expected = List<(Int, Int, Text)>()
+  for row, line in lines.split('\n').list() {
+    for column, value in line.split(format.separator).list() {
+      if value != "" { expected.push((row, column, value)) }
+    }
+  }
+
+  expect pasted(text, format, :plain) == expected
+}
+
+// By default, a block reads as it does with `enclose`, unless that gives a value that starts with
+// the separator or a line end.
+fn expect_default_cells(text: Str, format: Format) {
+  entries = pasted(text, format, :enclose) catch csv.ParseError(_) {
+    expect parse(text, format, none) fails
+    return
+  }
+
+  var quoted_line_ends = 0
+  for (row, _, value) in entries {
+    if value[0] == format.separator or value.starts_with("\n") or value.starts_with("\r\n") {
+      line = 1 + row + quoted_line_ends
+      expect parse(text, format, none) fails AmbiguousQuote { line: line }
+      return
+    }
+
+    quoted_line_ends += value.count("\n")
+  }
+
+  expect pasted(text, format) == entries
+}
+
+fn expect_each_reading(text: Str, format: Format) {
+  expect_cells_in_place(text, format)
+  expect_plain_cells(text, format)
+  expect_default_cells(text, format)
+}
+
 test "any block is refused, or has each value in its place" (pieces: List<Piece>, format: Format) {
-  expect_cells_in_place(pieces.map(piece => piece.text).join(""), format)
+  expect_each_reading(pieces.map(piece => piece.text).join(""), format)
 }
 
 test "so is every short block" {
+  set_time_limit(5m)
   format = each(Format.all)
   alphabet: List<Text> = ["a", "\"", "\n", "{Char(format.separator)}"]
   var texts: List<Text> = [""]
   for _ in 0..7 {
     texts = texts.flat_map(text => alphabet.map(last => text + last))
-    for text in texts { expect_cells_in_place(text, format) }
+    for text in texts { expect_each_reading(text, format) }
   }
+}
+
+test "so is every block of four pieces, with spaces, CRs and byte order marks" {
+  format = each(Format.all)
+  var texts: List<Text> = [""]
+  for _ in 0..4 {
+    texts = texts.flat_map(text => Piece.all.map(last => text + last.text))
+  }
+
+  for text in texts { expect_each_reading(text, format) }
 }
 
 test "stray quotes that can only be read one way are accepted" {

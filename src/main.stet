@@ -81,7 +81,10 @@ type Command =
   | tiles  // list the tiles, with the form and place of each
   | check  // read the whole sheet, and report any damage
 
-data Pasting { format: blocks.Format = :csv }
+data Pasting {
+  format: blocks.Format = :csv,
+  quotes: blocks.Quotes?,  // whether a " is an ordinary character, or may enclose a field
+}
 
 data Showing {
   format: blocks.Format?,  // print just the values, in place of a table
@@ -93,7 +96,7 @@ data Tuning {
 }
 
 Options is cli.Cli { folder as "FOLDER", command as "COMMAND" }
-Pasting is cli.Cli { format as "--format" }
+Pasting is cli.Cli { format as "--format", quotes as "--quotes" }
 Showing is cli.Cli { format as "--format" }
 
 // The input can't be used. The message says why.
@@ -120,7 +123,7 @@ fn run(folder: Path, command: Command) {
     }
     :paste(corner, file, pasting) => {
       // The input is read before the sheet is locked, since it may be a `show` of the same sheet.
-      block = read_block(file?.path(), pasting.format)
+      block = read_block(file?.path(), pasting)
       change(folder, (edit opened) => block.paste_into(edit opened, corner))
     }
     :clear(target) => change(folder, (edit opened) => opened.clear(opened.window(target)))
@@ -144,13 +147,13 @@ fn run(folder: Path, command: Command) {
   }
 }
 
-fn read_block(file: Path?, format: blocks.Format) -> blocks.Block {
+fn read_block(file: Path?, pasting: Pasting) -> blocks.Block {
   input = io.reader_or_stdin(file).read_all() catch error {
     fail BadInput { message: "{error.unquoted()}" }
   }
 
   text = input.utf8() else fail BadInput { message: "the block isn't UTF-8" }
-  blocks.parse(text, format)
+  blocks.parse(text, pasting.format, pasting.quotes)
 }
 
 fn show(opened: Sheet, target: Target?, format: blocks.Format?) {
@@ -205,6 +208,11 @@ fn main() -> u8 {
         report(refused, "the sheet has no identities left for that many new lines")
       BadInput(input) => report(bad_usage, input.message)
       csv.ParseError(error) => report(bad_usage, "the block can't be read: {error}")
+      blocks.AmbiguousQuote(quote) => report(
+        bad_usage,
+        "the quote on line {quote.line} may be a ditto mark; add `--quotes plain` if every quote is "
+          + "an ordinary character, or `--quotes enclose` if it opens a field",
+      )
       journal.Damage(damage) => report(file_trouble, "the sheet is damaged, in {damage.part}")
       journal.Unconfirmed(unconfirmed) => report(
         file_trouble,

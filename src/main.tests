@@ -67,10 +67,19 @@ test "a block that can't be read changes nothing" with scenarios {
   })
 }
 
+fn ditto_refusal(line: Int) -> CommandResult {
+  failure(
+    2,
+    "the quote on line {line} may be a ditto mark; add `--quotes plain` if every quote is an "
+      + "ordinary character, or `--quotes enclose` if it opens a field",
+  )
+}
+
 test "a ditto mark and an inch mark don't put a value in the wrong column" with scenarios {
   with_sheet(() => {
     block = "plant\tsoil\tpot\tmass\np2\t\"\t5\" pot\t2.25\n"
-    pasted = run_command("s paste A1 --format tsv", input: block)
+    expect run_command("s paste A1 --format tsv", input: block) == ditto_refusal(2)
+    pasted = run_command("s paste A1 --format tsv --quotes enclose", input: block)
     expect values("C2") != "2.25\n"
     expect pasted.exit_code == 2 and pasted.stderr.contains("closing quote, on line 2")
     expect values() == ""
@@ -81,8 +90,29 @@ test "ditto marks in two rows don't make them one row" with scenarios {
   with_sheet(() => {
     pasted = run_command("s paste A1", input: "p1,clay,1.5\np2,\",2.25\np3,\",3.0\n")
     expect values("C2") != "3.0\n"
-    expect pasted.exit_code == 2
+    expect pasted == ditto_refusal(2)
     expect values() == ""
+  })
+}
+
+test "a ditto mark's line is given, even if the block has other faults" with scenarios {
+  with_sheet(() => {
+    earlier = each("a\nb\n", "\"two\r\nlines\"\r\n", "\"a,b\" c\n\n")
+    last = each(`"`, "\"\r\n", `x,",y`)
+    expect run_command("s paste A1", input: earlier + last) == ditto_refusal(3)
+  })
+}
+
+test "--quotes says how a block's quotes are read" with scenarios {
+  with_sheet(() => {
+    block = "plant\tsoil\tmass\np1\tclay\t1.5\np2\t\"\t\np3\t\"\t3.0\n"
+    ok("paste A1 --format tsv --quotes plain", block)
+    ok("paste A5 --quotes enclose", "p4,\", dry\",4.1\n")
+    expect run_command("s paste A1 --format tsv", input: "p5\t\"\t\"\n") == ditto_refusal(1)
+    expect run_command("s paste A1 --quotes {each("none", "auto", "''")}", input: "x").exit_code
+      == 2
+    expect values()
+      == "plant,soil,mass\np1,clay,1.5\np2,\"\"\"\",\np3,\"\"\"\",3.0\np4,\", dry\",4.1\n"
   })
 }
 
