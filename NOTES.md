@@ -10,9 +10,6 @@ SPEC.md leaves these open. Each says what the program does today.
   the range. One inserted at the range's edge doesn't.
 - **Are there numbers or formulas?** No. A value is text, kept exactly as it was given, so `1.50`,
   `007` and `SEPT2` stay what they are.
-- **Should a change wait for readers?** It does, with no limit. So a long `show` piped into a loop that
-  runs `set` never ends, and readers that keep overlapping keep a change out. A change could give up
-  after a while, or `show` could hold all of its output before it prints any.
 - **How is an empty cell printed when it's alone in its row?** As a blank line, which `paste` reads
   back. Many CSV readers skip those, and so lose the row. Printing `""` would suit them, but not `sort`
   or `awk`.
@@ -29,6 +26,8 @@ SPEC.md leaves these open. Each says what the program does today.
    same time. Once it has succeeded, it lasts.
 7. A damaged file is reported, and is never shown to me as measurements.
 8. A lone ditto mark never joins cells or rows, unless I chose `--quotes enclose`.
+9. What `show` prints is the sheet at one moment, and up to 16 MiB of any command's output can wait
+   unread without holding up a change.
 
 ## Other rules
 - The sheet has a size. `set`, `paste` and `name` grow it to fit. `insert` may add lines right at the

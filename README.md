@@ -60,6 +60,13 @@ until you choose:
 
 A value that starts with the separator or a line break needs `--quotes enclose`.
 
+### Commands at the same time
+A command prints the sheet as it was at one moment. Up to 16 MiB of its output can wait unread without
+holding up a change, so you can leave it in a pager, or pipe `show` into a loop that runs `set`.
+
+Longer output may keep changes waiting until it's read, and a change never gives up waiting. Such a
+loop would then never end, so save the output to a file first.
+
 ## How it's stored
 - **Order** (`axis`, `runs`). Each row and column has a permanent identity. Two paged lists hold the
   visible order, as runs of consecutive identities. Named ranges are sets of identities.

@@ -67,6 +67,9 @@ pub fn open(folder: Path, access: Access) -> PageFile {
   claim before read_journal(_) { io.lock returned _ }
   claim before io.lock(_, _, is_shared) { is_shared == (access is :read) }
 
+  // No command gives up waiting for it.
+  claim before io.lock(_, wait, _) { wait == forever }
+
   if access is :create { io.make_folders(folder) }
   lock = io.lock("{folder}/", shared: access is :read)
   path: Path = "{folder}/sheet.pages"

@@ -9,6 +9,7 @@ import ./address { Cell, Line, Lines, Name, Rectangle, Target }
 import ./axis
 import ./blocks
 import ./journal
+import ./output
 import ./printing
 import ./sheet { Sheet }
 import ./store
@@ -63,6 +64,10 @@ claim never uses io.read except [journal.read_journal]
 // A run saves at most one change, so it can't be half made.
 claim before journal.PageFile.commit(_, _) { journal.PageFile.commit never called }
 
+// A run opens the sheet at most once, and only prints in the way that doesn't wait for a reader.
+claim before journal.open(_, _) { journal.open never called }
+claim never uses Stdout except [output.print, cli.read, cli.report]
+
 // Keeps a sheet of measurements in a folder.
 data Options { folder: cli.File, command: Command }
 
@@ -105,6 +110,7 @@ data BadInput { message: Text }
 const refused = 1
 const bad_usage = 2
 const file_trouble = 3
+const closed_pipe = 141
 
 fn run(folder: Path, command: Command) {
   claim if command is :insert(_) | :move(_, _) { tile_tree.write_tile never called }
@@ -140,10 +146,11 @@ fn run(folder: Path, command: Command) {
     :delete(lines) => change(folder, (edit opened) => opened.delete(lines))
     :name(name, cells) => change(folder, (edit opened) => opened.name(name, cells))
     :unname(name) => change(folder, (edit opened) => opened.unname(name))
-    :names => print(printing.names_table(sheet.open(folder, :read)))
-    :show(target, showing) => show(sheet.open(folder, :read), target, showing.format)
-    :tiles => print(printing.tiles_table(sheet.open(folder, :read)))
-    :check => print(printing.check_report(sheet.open(folder, :read)))
+    :names => print(folder, (opened, add) => add(printing.names_table(opened)))
+    :show(target, showing) =>
+      print(folder, (opened, add) => show(opened, target, showing.format, add))
+    :tiles => print(folder, (opened, add) => add(printing.tiles_table(opened)))
+    :check => print(folder, (opened, add) => add(printing.check_report(opened)))
   }
 }
 
@@ -156,16 +163,19 @@ fn read_block(file: Path?, pasting: Pasting) -> blocks.Block {
   blocks.parse(text, pasting.format, pasting.quotes)
 }
 
-fn show(opened: Sheet, target: Target?, format: blocks.Format?) {
+fn show(opened: Sheet, target: Target?, format: blocks.Format?, add: fn([u8]) fails io.Error) {
   window = opened.window(target else :cells(opened.extent()))
-  io.with_stdout(add => if format is some(chosen) {
+  if format is some(chosen) {
     printing.print_block(opened, window, chosen, add)
   } else {
     printing.print_table(opened, window, add)
-  })
+  }
 }
 
-fn print(text: Str) { io.with_stdout(add => add(text)) }
+// The sheet is locked until its output has been made, and not until that has been read.
+fn print<E>(folder: Path, describe: fn(Sheet, fn([u8]) fails io.Error) fails E) {
+  output.print(add => describe(sheet.open(folder, :read), add))
+}
 
 // Saves all of the edit, or none of it if it fails.
 fn change<E>(folder: Path, edit_sheet: fn(edit Sheet) fails E) {
@@ -218,6 +228,7 @@ fn main() -> u8 {
         file_trouble,
         "the change may have been made, so look before you repeat it: {unconfirmed.cause.unquoted()}",
       )
+      io.Error { reason: :closed, .. } => closed_pipe
       io.Error(error) => report(file_trouble, "{error.unquoted()}")
     }
   }

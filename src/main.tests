@@ -364,6 +364,20 @@ test "a reader that goes away ends the tool with 141" with scenarios {
   })
 }
 
+test "a long window prints only whole rows before it reports damage" with scenarios {
+  with_sheet(() => {
+    rows = List.filled_by(300, row => "{row.zero_pad(100)}\n")
+    ok("paste A1", rows.join(""))
+    var pages = page_file()
+    at = pages.find_bytes(rows[299].trim()) else panic("a value is saved as it is")
+    pages[at] ^= 1
+    write_file("s/sheet.pages", pages)
+
+    shown = run_command("s show --format csv")
+    expect shown.exit_code == 3 and shown.stdout == rows[..256].join("")
+  })
+}
+
 table TestCommand | arguments: Str {
   set             | "s set B2 x"
   paste           | "s paste B2 block"

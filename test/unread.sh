@@ -10,7 +10,7 @@ promptly() {
 }
 
 seq 5000 | sed 's/.*/p&,1.50,2.25,3.75/' > block.csv
-sheet init --tile-cells 1
+sheet init
 sheet paste A1 block.csv
 
 # A loop over the rows works out a new column.
@@ -37,12 +37,15 @@ expect_no_wait() {
   cmp seen expected
 }
 
+# A pipe may grow to 1 MiB, so this sheet's tiles and names take more than that to list.
+rm -r plants
+sheet init --tile-cells 1
+sheet paste A1 block.csv
+for number in $(seq 12); do sheet name "$(printf 'long%0100000d' "$number")" A1; done
+
 # Each of these rows takes 1,024 bytes, so together they're at the limit.
 awk 'BEGIN { for (row = 1; row <= 16384; row++) printf "%01023d\n", row }' | sheet paste F1
 test "$(sheet show F --format csv | wc -c)" -eq $((16 * 1024 * 1024))
-
-# A pipe may grow to 1 MiB, so the names and the tiles have to take more than that to list.
-for number in $(seq 12); do sheet name "$(printf 'long%0100000d' "$number")" A1; done
 
 expect_no_wait check
 expect_no_wait names
