@@ -56,6 +56,14 @@ test "blocks are pasted, cleared and printed" with scenarios {
   })
 }
 
+test "a column's missing value isn't a blank line in CSV" with scenarios {
+  with_sheet(() => {
+    ok("paste A1", "plant,soil,mass\np1,clay,1.5\np2\np3,,3.0\np4,,4.1\n")
+    expect values("C") == "mass\n1.5\n\"\"\n3.0\n4.1\n"
+    expect output("show C --format tsv") == "mass\n1.5\n\n3.0\n4.1\n"
+  })
+}
+
 test "a block that can't be read changes nothing" with scenarios {
   with_sheet(() => {
     expect run_command("s paste A1", input: "a\n\"b")
