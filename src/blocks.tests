@@ -1,4 +1,5 @@
 import system { FakeDisk }
+import ./helpers { Piece }
 import ./sheet { Window }
 
 with Fs, Disk, FileInfo, FileControl = FakeDisk.new()
@@ -12,17 +13,6 @@ fn pasted(
   var target = sheet.create("s", 4, 2)
   parse(text, format, quotes).paste_into(edit target, Cell { row: 0, column: 0 }, batch_size)
   target.read(Window.of(target.extent())).map(entry => (entry.row, entry.column, entry.value))
-}
-
-table Piece       | text: Str {
-  letter          | "a"
-  comma           | ","
-  tab             | "\t"
-  quote           | "\""
-  space           | " "
-  line_feed       | "\n"
-  carriage_return | "\r"
-  mark            | "\u{feff}"
 }
 
 test "any values read back from their fields" (rows: List<[List<Piece>; 2]>, format: Format) {

@@ -5,3 +5,15 @@ pub fn test_store() -> Store {
   (opened, _) = store.open("s", :create)
   opened
 }
+
+// What the tests build awkward values and blocks from.
+pub table Piece   | text: Str {
+  letter          | "a"
+  comma           | ","
+  tab             | "\t"
+  quote           | "\""
+  space           | " "
+  line_feed       | "\n"
+  carriage_return | "\r"
+  mark            | "\u{feff}"
+}

@@ -3,6 +3,7 @@ import server/scenarios {
   CommandResult, check_all_or_nothing, check_concurrent, power_loss, read_file_bytes, remove_file,
   set_disk_fault, run_command, start_command, write_file,
 }
+import ./helpers { Piece }
 
 // The tiles and pages are tiny, so that a few cells are enough to split them.
 fn with_sheet(scene: fn()) {
@@ -61,6 +62,44 @@ test "a column's missing value isn't a blank line in CSV" with scenarios {
     ok("paste A1", "plant,soil,mass\np1,clay,1.5\np2\np3,,3.0\np4,,4.1\n")
     expect values("C") == "mass\n1.5\n\"\"\n3.0\n4.1\n"
     expect output("show C --format tsv") == "mass\n1.5\n\n3.0\n4.1\n"
+  })
+}
+
+type Spelling = List<Piece> where it.size <= 3
+
+test "any window reads back whole, in another CSV reader and in paste" (
+  spellings: [[Spelling?; 2]; 3],
+  is_one_column: Bool,
+  format: blocks.Format,
+) with scenarios {
+  set_time_limit(5m)
+  width = if is_one_column { 1 } else { 2 }
+  grid =
+    spellings.map(row => row[..width].map(cell => (cell else []).map(piece => piece.text).join("")))
+  lines = grid.map(row => row.map(value => "\"" + value.replace("\"", "\"\"") + "\"").join(","))
+  first_column = grid.map(row => copy row[..1])
+  windows: List<(Text, List<List<Text>>)> = [
+    ("", grid),
+    ("A", first_column),
+    ("2:3", copy grid[1..]),
+    ("A1", copy first_column[..1]),
+    ("A3:A4", [first_column[2], [""]]),
+    ("C", [[""], [""], [""]]),
+    ("first", first_column),
+  ]
+
+  with_sheet(() => {
+    ok("paste A1 --quotes enclose", lines.join("\n"))
+    ok("name first A1:A3")
+    for (window, cells) in windows {
+      // Like most readers, this one skips blank lines.
+      expect csv.rows(values(window), ',') == cells
+
+      ok("paste A11 --format {format} --quotes enclose", output("show {window} --format {format}"))
+      expect csv.rows(values("A11:{cell_name(9 + cells.size, cells[0].size - 1)}"), ',') == cells
+      ok("delete 4:{10 + cells.size}")
+      expect output("check").starts_with("ok: 3 rows, {width} column")
+    }
   })
 }
 
