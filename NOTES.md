@@ -10,9 +10,6 @@ SPEC.md leaves these open. Each says what the program does today.
   the range. One inserted at the range's edge doesn't.
 - **Are there numbers or formulas?** No. A value is text, kept exactly as it was given, so `1.50`,
   `007` and `SEPT2` stay what they are.
-- **How is an empty cell printed when it's alone in its row?** As a blank line, which `paste` reads
-  back. Many CSV readers skip those, and so lose the row. Printing `""` would suit them, but not `sort`
-  or `awk`.
 - **Should deleted values be wiped from the file?** They aren't. No command shows them, but their bytes
   stay until the pages are used again. Wiping would make a delete write as much as it frees.
 
@@ -28,6 +25,8 @@ SPEC.md leaves these open. Each says what the program does today.
 8. A lone ditto mark never joins cells or rows, unless I chose `--quotes enclose`.
 9. What `show` prints is the sheet at one moment, and up to 16 MiB of any command's output can wait
    unread without holding up a change.
+10. Any cells that `show` prints as CSV or TSV paste back exactly, in that format with
+    `--quotes enclose`.
 
 ## Other rules
 - The sheet has a size. `set`, `paste` and `name` grow it to fit. `insert` may add lines right at the
@@ -46,6 +45,8 @@ SPEC.md leaves these open. Each says what the program does today.
   a doubled quote (`",5" pot`).
 - A table shows a control character, such as a line break, as U+FFFD, and repeats its column labels
   every 256 rows. CSV and TSV output is exact, even for a value that starts with `=`.
+- An empty cell that's alone in its row is printed as `""` in CSV, and as a blank line in TSV. If the
+  sheet has no columns, its rows are blank lines in both.
 - A name starts with a letter, and has only letters, digits, `_`, `-` and `.`. It can't be all
   capitals and digits, as `CO2` is, since that's how cells and columns are written. Case matters.
 - Giving a name again replaces its range. A name whose cells have all been deleted is listed as

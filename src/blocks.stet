@@ -103,7 +103,10 @@ pub fn Block.paste_into(self, edit sheet: Sheet, corner: Cell, batch_size: Size 
 }
 
 // Returns a value as it's written in a block, so that `parse` gives it back with `enclose`.
-pub fn field(value: Str, format: Format) -> Text {
+pub fn field(value: Str, format: Format, is_alone_in_row: Bool) -> Text {
+  // Many CSV readers would skip a blank line.
+  if value == "" and is_alone_in_row and format is :csv { return `""` }
+
   needs_quotes = value.bytes.any(byte => byte == format.separator or byte is '"' | '\r' | '\n')
     or value.starts_with(byte_order_mark)
   if needs_quotes { "\"" + value.replace("\"", "\"\"") + "\"" } else { value }

@@ -21,7 +21,7 @@ test "any values read back from their fields" (rows: List<[List<Piece>; 2]>, for
     for column, pieces in cells {
       value = pieces.map(piece => piece.text).join("")
       if value != "" { expected.push((row, column, value)) }
-      text.add(field(value, format))
+      text.add(field(value, format, is_alone_in_row: false))
       text.push(if column == 0 { format.separator } else { '\n' })
     }
   }

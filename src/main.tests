@@ -62,6 +62,12 @@ test "a column's missing value isn't a blank line in CSV" with scenarios {
     ok("paste A1", "plant,soil,mass\np1,clay,1.5\np2\np3,,3.0\np4,,4.1\n")
     expect values("C") == "mass\n1.5\n\"\"\n3.0\n4.1\n"
     expect output("show C --format tsv") == "mass\n1.5\n\n3.0\n4.1\n"
+    expect output("show C3") == "   C\n3\n"
+    expect values("B3:C3") == ",\n"
+
+    // With no columns left, a row has no cell to print.
+    ok("delete A:C")
+    expect values("1:2") == "\n\n"
   })
 }
 
@@ -781,7 +787,7 @@ fn Model.text(self, has_row: fn(Int) -> Bool, has_column: fn(Int) -> Bool) -> Te
       if has_column(column) { shown.push(value) }
     }
 
-    text.add(shown.join(",") + "\n")
+    text.add(if shown is [""] { "\"\"\n" } else { shown.join(",") + "\n" })
   }
 
   text
@@ -797,7 +803,10 @@ fn Model.take_step(edit self, step: Step, number: Int) {
       })
 
       block = @text(row => patch.has(row, patch.left), column => patch.has(patch.top, column))
-      ok("paste {cell_name(patch.top, patch.left)}", block)
+
+      // A blank line clears a cell, just as `""` does.
+      written = if number % 2 == 0 { block.replace(`""`, "") } else { block }
+      ok("paste {cell_name(patch.top, patch.left)}", written)
     }
     :clear(patch) => {
       @fill(@range_of(patch), (_, _) => "")

@@ -23,11 +23,12 @@ pub fn print_block(
   format: blocks.Format,
   add: fn([u8]) fails io.Error,
 ) {
+  is_one_column = window.columns.spans is [columns] and columns.size() == 1
   each_band(window, band => each_row(band, sheet.read(band), (_, cells) => {
     var is_first = true
     each_text(band.columns, cells, (_, text) => {
       if not is_first { add([format.separator]) }
-      add(blocks.field(text, format))
+      add(blocks.field(text, format, is_one_column))
       is_first = false
     })
 
