@@ -48,5 +48,5 @@ sheet clear A:J
 sheet unname last
 sheet delete 1:1000000
 sheet check | grep -q '1 value in 1 tile$'
-head -n 900000 block.csv | sheet paste A1
+head -n 900000 block.csv | sheet paste A1 --quotes plain
 test "$(wc -c < large/sheet.pages)" -lt $((full_size + 100000))
