@@ -1,17 +1,11 @@
 # Notes
 
 ## Open questions
-SPEC.md leaves these open. Each says what the program does today.
-
-- **What does a named range do when one of its lines is moved away?** It keeps the line, so a range
-  can be in several pieces. A line that is moved into the middle of a range doesn't join it.
-  Most spreadsheets track only a range's corners, and would lose or gain cells.
-- **Does a line inserted in a named range join it?** Yes, if the lines on both sides of it belong to
-  the range. One inserted at the range's edge doesn't.
-- **Are there numbers or formulas?** No. A value is text, kept exactly as it was given, so `1.50`,
-  `007` and `SEPT2` stay what they are.
-- **Should deleted values be wiped from the file?** They aren't. No command shows them, but their bytes
-  stay until the pages are used again. Wiping would make a delete write as much as it frees.
+- **Should a field that ends in the separator or a line break need `--quotes enclose` too?** It
+  doesn't, since only an opening quote is taken for a possible ditto mark. So if a stray quote has
+  opened a field, as in `p2,"wet,2.25`, or a ditto mark with a space after it, a later lone mark closes
+  that field, and all that's between them is one cell. That's a gap in rule 8. Closing it would refuse
+  `"dry,"` by default as well.
 
 ## Rules that must always hold
 1. A cell shows exactly what I last put in it, wherever its row and column have moved since.
@@ -31,6 +25,7 @@ SPEC.md leaves these open. Each says what the program does today.
 ## Other rules
 - The sheet has a size. `set`, `paste` and `name` grow it to fit. `insert` may add lines right at the
   edge, but not beyond it, and `move` and `delete` refuse lines that aren't there.
+- A value is exact text, so `1.50`, `007` and `SEPT2` stay what they are. There are no formulas.
 - `show` prints cells past the edge as empty, and `clear` ignores them. Whole rows or columns reach
   as far as the sheet does.
 - A pasted block is a rectangle as wide as its longest row, and replaces all of it. Empty fields,
@@ -49,6 +44,8 @@ SPEC.md leaves these open. Each says what the program does today.
   sheet has no columns, its rows are blank lines in both.
 - A name starts with a letter, and has only letters, digits, `_`, `-` and `.`. It can't be all
   capitals and digits, as `CO2` is, since that's how cells and columns are written. Case matters.
+- A named range keeps a line that's moved away, so it can be in several pieces. It gains a line that's
+  inserted between two of its own, but not one that's inserted at its edge or moved into it.
 - Giving a name again replaces its range. A name whose cells have all been deleted is listed as
   `(deleted)`, and can't be shown or cleared.
 - A sheet can create 2^60 rows and 2^60 columns over its life, and then refuses to make more.

@@ -37,13 +37,13 @@ Each is `sheet FOLDER COMMAND`. Columns are written in capitals. LINES is column
 |-|-|
 | `init` | Creates an empty sheet. `--tile-cells` and `--page-runs` set when tiles and pages split. |
 | `set CELL VALUE` | Puts a value in one cell. An empty value clears it. |
-| `paste CELL [FILE]` | Pastes CSV from a file or standard input. Add `--format tsv` for cells copied from a spreadsheet. |
+| `paste CELL [FILE]` | Pastes CSV from a file or standard input. Add `--format tsv` for cells copied from a spreadsheet, and see below for `--quotes`. |
 | `clear WINDOW` | Empties cells. |
 | `insert LINES` | Makes empty lines at those places. |
 | `move LINES TO` | Moves lines so that the first of them ends up at TO. |
 | `delete LINES` | Deletes lines and their cells. |
 | `name NAME CELLS`, `unname NAME`, `names` | Gives, forgets and lists names. |
-| `show [WINDOW]` | Prints a table, or just the exact values with `--format csv` or `--format tsv`. |
+| `show [WINDOW]` | Prints a table, or just the exact values with `--format csv` or `--format tsv`. Those paste back exactly, in that format with `--quotes enclose`. |
 | `tiles` | Lists each tile's form, cells and place in the file. |
 | `check` | Reads the whole sheet, and reports any damage. |
 
@@ -65,7 +65,8 @@ A command prints the sheet as it was at one moment. Up to 16 MiB of its output c
 holding up a change, so you can leave it in a pager, or pipe `show` into a loop that runs `set`.
 
 Longer output may keep changes waiting until it's read, and a change never gives up waiting. Such a
-loop would then never end, so save the output to a file first.
+loop would then never end, so save the output to a file first. Readers that keep overlapping may also
+keep a change waiting.
 
 ## How it's stored
 - **Order** (`axis`, `runs`). Each row and column has a permanent identity. Two paged lists hold the
@@ -76,6 +77,8 @@ loop would then never end, so save the output to a file first.
 - **Files** (`store`, `journal`). All of these are checksummed records in the 512-byte pages of
   `sheet.pages`. A change is saved whole as `sheet.journal` before any page is overwritten. If you
   find that file after a crash, leave it there: the next change finishes its work.
+- **Deleted values** aren't wiped. No command shows them, but their bytes stay in the file until those
+  pages are used again.
 - **Backups.** Copy the whole folder while no command is running, and restore it to an empty one. If a
   journal is left beside some other copy of `sheet.pages`, every command reports damage and changes
   neither file. To go on with that copy, move the journal away.
@@ -104,6 +107,9 @@ edit to leave it. They cover edits that succeed, and don't rule out a panic.
 | 5. Named ranges | A name covers just the cells that it was given. Every edit keeps the remaining cells in it, and adds only lines that are inserted between two of its own. Every name is listed, and a name's window is where its cells are now. It's only refused if it has none. | The text of `names`, and printing a range that's in pieces. |
 | 6. All or nothing | A run commits at most one change, and has done so if a command that changes the sheet succeeds. The page file is written in place only after a journal has been found, or that same change has been saved durably. The journal is removed only once all of it has been written and the page file has been synced, and no write comes after that sync. Only readers share the lock. | That this is enough, that those calls name the right files, and that the lock is held to the end. A simulated disk tries kills, power cuts and failures in each command, and in the run that finishes an earlier journal. Two commands at once act as if one ran after the other. |
 | 7. Damage | The functions that read a record, the header and the journal accept none that fails its checksum. That check runs on every read. | That damage fails it and is reported. The tests change, zero, misplace and cut off pages, down to an empty file, damage the journal, and put it beside older and newer page files. They run the commands that change the sheet, too. |
+| 8. Ditto marks | | Drawn rows with ditto marks are refused, or keep each value in its place. Drawn blocks, and all short ones, are read by default and with each choice of `--quotes`. NOTES.md has a gap in this rule, as an open question. |
+| 9. Unread output | A run opens the sheet at most once, and sets no limit on its wait for the lock. Apart from the command line's help, all of standard output goes through src/output.stet. | That 16 MiB can wait there with the sheet unlocked, and is of one moment. A script leaves each command's output unread in a real pipe while the sheet changes. |
+| 10. Pasting back | | Drawn cells are shown through each kind of window, and read back by `paste` and by a CSV reader that skips blank lines. |
 
 Checked at run time, besides the checksums: a record isn't freed twice, and `check` confirms that the
 order, the tiles and the free pages agree.
