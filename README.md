@@ -108,7 +108,7 @@ edit to leave it. They cover edits that succeed, and don't rule out a panic.
 | 6. All or nothing | A run commits at most one change, and has done so if a command that changes the sheet succeeds. The page file is written in place only after a journal has been found, or that same change has been saved durably. The journal is removed only once all of it has been written and the page file has been synced, and no write comes after that sync. Only readers share the lock. | That this is enough, that those calls name the right files, and that the lock is held to the end. A simulated disk tries kills, power cuts and failures in each command, and in the run that finishes an earlier journal. Two commands at once act as if one ran after the other. |
 | 7. Damage | The functions that read a record, the header and the journal accept none that fails its checksum. That check runs on every read. | That damage fails it and is reported. The tests change, zero, misplace and cut off pages, down to an empty file, damage the journal, and put it beside older and newer page files. They run the commands that change the sheet, too. |
 | 8. Ditto marks | | Drawn rows with ditto marks are refused, or keep each value in its place. Drawn blocks, and all short ones, are read by default and with each choice of `--quotes`. NOTES.md has a gap in this rule, as an open question. |
-| 9. Unread output | A run opens the sheet at most once, and sets no limit on its wait for the lock. Apart from the command line's help, all of standard output goes through src/output.stet. | That 16 MiB can wait there with the sheet unlocked, and is of one moment. A script leaves each command's output unread in a real pipe while the sheet changes. |
+| 9. Unread output | A run opens the sheet at most once, and that asks for the lock with no time limit. Apart from the command line's help, all of standard output goes through src/output.stet. | That 16 MiB can wait there with the sheet unlocked, and is of one moment. A script leaves each command's output unread in a real pipe while the sheet changes. |
 | 10. Pasting back | | Drawn cells are shown through each kind of window, and read back by `paste` and by a CSV reader that skips blank lines. |
 
 Checked at run time, besides the checksums: a record isn't freed twice, and `check` confirms that the
