@@ -1,11 +1,7 @@
 # Notes
 
 ## Open questions
-- **Should a field that ends in the separator or a line break need `--quotes enclose` too?** It
-  doesn't, since only an opening quote is taken for a possible ditto mark. So if a stray quote has
-  opened a field, as in `p2,"wet,2.25`, or a ditto mark with a space after it, a later lone mark closes
-  that field, and all that's between them is one cell. That's a gap in rule 8. Closing it would refuse
-  `"dry,"` by default as well.
+None.
 
 ## Rules that must always hold
 1. A cell shows exactly what I last put in it, wherever its row and column have moved since.
@@ -16,11 +12,17 @@
 6. A command happens completely or not at all, even if the power fails or another command runs at the
    same time. Once it has succeeded, it lasts.
 7. A damaged file is reported, and is never shown to me as measurements.
-8. A lone ditto mark never joins cells or rows, unless I chose `--quotes enclose`.
+8. A lone ditto mark never joins cells or rows, unless I chose `--quotes enclose`. The limit is that
+   once a stray quote has opened a field, a later mark may close it, so hand-typed blocks are safest
+   with `--quotes plain`.
 9. What `show` prints is the sheet at one moment, and up to 16 MiB of any command's output can wait
    unread without holding up a change.
 10. Any cells that `show` prints as CSV or TSV paste back exactly, in that format with
     `--quotes enclose`.
+11. A sort only rearranges the chosen lines, each one whole. No value is lost, repeated or changed,
+    and every name keeps exactly its cells.
+12. After a sort, those lines are in the keys' order, with ties as they were.
+13. Sorting never rewrites a cell tile.
 
 ## Other rules
 - The sheet has a size. `set`, `paste` and `name` grow it to fit. `insert` may add lines right at the
@@ -48,6 +50,18 @@
   inserted between two of its own, but not one that's inserted at its edge or moved into it.
 - Giving a name again replaces its range. A name whose cells have all been deleted is listed as
   `(deleted)`, and can't be shown or cleared.
+- `sort` ignores spaces (U+0020 only, so not tabs) at either end of a value. Numbers come first, then
+  text, then empty cells, and `:desc` reverses only the order among numbers and among texts.
+- To `sort`, a number is an optional sign, then digits 0-9 with at most one `.` anywhere among them,
+  then an optional exponent: `e` or `E`, an optional sign and one to three digits. Numbers compare by
+  exact value, however long they are.
+- Texts compare piece by piece, and one that runs out first comes first. A run of digits 0-9 is one
+  piece, which compares as a whole number and comes before any other character. Those compare by
+  Unicode number, with A-Z taken as a-z.
+- `sort` exits with 2 for a missing or malformed key, keys that mix rows and columns, rows keyed by a
+  row or columns by a column, or cells as WHAT. Otherwise it exits with 1 if a line or a key isn't in
+  the sheet, as in `2:` with only one row, or if the name is unknown or deleted. A key may be given
+  twice, and `:asc` is malformed.
 - A sheet can create 2^60 rows and 2^60 columns over its life, and then refuses to make more.
 - To set a cell to `-h`, `--help` or `--`, put `--` before the value.
 - If a change reaches the journal but can't be copied to the page file, the command warns and exits

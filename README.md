@@ -58,7 +58,9 @@ until you choose:
   line end a row.
 - `--quotes enclose` lets that quote open a field, so `", dry"` is one cell.
 
-A value that starts with the separator or a line break needs `--quotes enclose`.
+A value that starts with the separator or a line break needs `--quotes enclose`, but one that ends in
+them doesn't. So once a stray quote has opened a field, as in `p2,"wet,2.25`, a later mark may close
+it, and all that's between them is one cell. Hand-typed blocks are safest with `--quotes plain`.
 
 ### Commands at the same time
 A command prints the sheet as it was at one moment. Up to 16 MiB of its output can wait unread without
@@ -107,7 +109,7 @@ edit to leave it. They cover edits that succeed, and don't rule out a panic.
 | 5. Named ranges | A name covers just the cells that it was given. Every edit keeps the remaining cells in it, and adds only lines that are inserted between two of its own. Every name is listed, and a name's window is where its cells are now. It's only refused if it has none. | The text of `names`, and printing a range that's in pieces. |
 | 6. All or nothing | A run commits at most one change, and has done so if a command that changes the sheet succeeds. The page file is written in place only after a journal has been found, or that same change has been saved durably. The journal is removed only once all of it has been written and the page file has been synced, and no write comes after that sync. Only readers share the lock. | That this is enough, that those calls name the right files, and that the lock is held to the end. A simulated disk tries kills, power cuts and failures in each command, and in the run that finishes an earlier journal. Two commands at once act as if one ran after the other. |
 | 7. Damage | The functions that read a record, the header and the journal accept none that fails its checksum. That check runs on every read. | That damage fails it and is reported. The tests change, zero, misplace and cut off pages, down to an empty file, damage the journal, and put it beside older and newer page files. They run the commands that change the sheet, too. |
-| 8. Ditto marks | | Drawn rows with ditto marks are refused, or keep each value in its place. Drawn blocks, and all short ones, are read by default and with each choice of `--quotes`. NOTES.md has a gap in this rule, as an open question. |
+| 8. Ditto marks | | Drawn rows with ditto marks are refused, or keep each value in its place. Drawn blocks, and all short ones, are read by default and with each choice of `--quotes`. |
 | 9. Unread output | A run opens the sheet at most once, and that asks for the lock with no time limit. Apart from the command line's help, all of standard output goes through src/output.stet. | That 16 MiB can wait there with the sheet unlocked, and is of one moment. A script leaves each command's output unread in a real pipe while the sheet changes. |
 | 10. Pasting back | | Drawn cells are shown through each kind of window, and read back by `paste` and by a CSV reader that skips blank lines. |
 
