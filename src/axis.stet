@@ -300,6 +300,13 @@ pub fn Axis.move(edit self, edit store: Store, positions: Span, to: Index) {
   @splice(edit store, Span { start: to, end: to }, moved)
 }
 
+// Puts the lines at these positions in a new order. `sources` lists where each of them is now.
+pub fn Axis.rearrange(edit self, edit store: Store, positions: Span, sources: [Span]) {
+  require positions.end <= @size
+
+  @splice(edit store, positions, runs.pick(@ids_at(store, positions), positions.start, sources))
+}
+
 pub fn Axis.records(self) -> List<Record> { @pages.map(page => page.record) }
 
 // Returns every line's identity, and fails unless the pages are well formed and none is repeated.

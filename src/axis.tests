@@ -6,7 +6,7 @@ with Fs, Disk, FileInfo, FileControl = FakeDisk.new()
 
 type SmallCapacity = Int where 2 <= it <= 6
 type Count = Int where 1 <= it <= 5
-type Step = insert(u8, Count) | remove(u8, Count) | move(u8, Count, u8)
+type Step = insert(u8, Count) | remove(u8, Count) | move(u8, Count, u8) | shuffle(List<u8>)
 
 fn numbers(spans: [Span]) -> List<Int> {
   var all = List<Int>()
@@ -46,6 +46,18 @@ test "an axis agrees with a plain list" (capacity: SmallCapacity, steps: List<St
         axis.move(edit store, from, to)
         rest = model[..from.start] + model[from.end..]
         model = rest[..to] + model[from.start..from.end] + rest[to..]
+      }
+      :shuffle(choices) => {
+        var chosen = List<Int>()
+        for choice in choices {
+          if not model.is_empty() { chosen.push_unique(Int(choice) % model.size) }
+        }
+
+        ordered = chosen.map(start => Span { start, end: start + 1 })
+        positions = SpanSet.of(ordered)
+        axis.rearrange(edit store, positions.bounds(), runs.deal(ordered, positions))
+        ids = chosen.map(position => model[position])
+        for at, position in chosen.sorted() { model[position] = ids[at] }
       }
     }
 

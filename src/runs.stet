@@ -1,6 +1,6 @@
 // A sequence of identities, written as runs of consecutive ones. Lines that were made together take
 // one run however many they are, until something comes between them.
-import ./spans { Index, Span }
+import ./spans { Index, Span, SpanSet }
 
 // The sequence that some runs stand for.
 pub spec fn ids(runs: [Span]) -> [Int] {
@@ -112,8 +112,67 @@ pub fn splice(runs: [Span], positions: Span, added: [Span]) -> List<Span> {
   spliced
 }
 
+// Some runs, and the position at which each ends, for taking many slices of them.
+type Indexed { runs: [Span], ends: List<Index> }
+
+fn Indexed.new(runs: [Span]) -> Indexed {
+  var ends = List<Index>(), end: Index = 0
+  for run in runs {
+    end += run.size()
+    ends.push(end)
+  }
+
+  Indexed { runs, ends }
+}
+
+// Adds the identities at these positions to the end of `copied`.
+fn Indexed.copy_slice(self, positions: Span, edit copied: List<Span>) {
+  var position = positions.start
+  while position < positions.end {
+    at = @ends.partition_point(end => end <= position)
+    start = @runs[at].end - (@ends[at] - position)
+    count = min(@ends[at], positions.end) - position
+    push(edit copied, Span { start, end: start + count })
+    position += count
+  }
+}
+
+// Returns the identities at each of these positions in turn. The runs begin at position `first`.
+pub fn pick(runs: [Span], first: Index, positions: [Span]) -> List<Span> {
+  indexed = Indexed(runs)
+  var picked = List<Span>()
+  for span in positions {
+    indexed.copy_slice(Span { start: span.start - first, end: span.end - first }, edit picked)
+  }
+
+  picked
+}
+
+// Returns a number for each one in the bounds of `places`. The places get the sequence's numbers in
+// turn, and those between them keep their own.
+pub fn deal(runs: [Span], places: SpanSet) -> List<Span> {
+  require length(runs) == length(places.spans)
+
+  indexed = Indexed(runs)
+  var dealt = List<Span>(), count = 0, next = places.bounds().start
+  for span in places.spans {
+    push(edit dealt, Span { start: next, end: span.start })
+    indexed.copy_slice(Span { start: count, end: count + span.size() }, edit dealt)
+    count += span.size()
+    next = span.end
+  }
+
+  dealt
+}
+
 const sample = [Span { start: 0, end: 3 }, Span { start: 9, end: 10 }, Span { start: 3, end: 5 }]
 
 expect length(sample) == 6
 expect slice(sample, Span { start: 2, end: 4 }) == [Span { start: 2, end: 3 }, sample[1]]
 expect splice(sample, Span { start: 3, end: 4 }, []) == [Span { start: 0, end: 5 }]
+
+expect pick(sample, 10, [Span { start: 13, end: 16 }, Span { start: 10, end: 13 }])
+  == [sample[1], sample[2], sample[0]]
+
+expect deal([Span { start: 3, end: 5 }], SpanSet.of([Span { start: 6, end: 7 }, sample[1]]))
+  == [Span { start: 3, end: 4 }, Span { start: 7, end: 9 }, Span { start: 4, end: 5 }]

@@ -53,6 +53,12 @@ pub fn SpanSet.of(spans: [Span]) -> SpanSet {
 
 pub fn SpanSet.is_empty(self) -> Bool { @spans.is_empty() }
 
+// Returns the smallest span that holds all the numbers.
+pub fn SpanSet.bounds(self) -> Span {
+  if @is_empty() { return Span { start: 0, end: 0 } }
+  Span { start: @spans[0].start, end: @spans[@spans.size - 1].end }
+}
+
 // Visits the numbers in order.
 pub fn SpanSet.each<E>(self, visit: fn(Index) fails E) {
   for span in @spans {
