@@ -27,6 +27,9 @@ pub type Name = Text
 // What a command prints or clears.
 pub type Target = cells(Rectangle) | lines(Lines) | named(Name)
 
+// A line whose values decide a sort.
+pub data SortKey { line: Line, is_descending: Bool }
+
 const capitals = ascii_set_where(c => c is 'A'..='Z')
 
 fn is_name(text: Str) -> Bool {

@@ -5,10 +5,12 @@
 // given.
 import bytes { Bytes }
 import io
-import ./address { Direction, Lines, Name, Position, Rectangle, Target }
+import ./address { Direction, Lines, Name, Position, Rectangle, SortKey, Target }
 import ./axis { Axis }
+import ./collation { Rank }
 import ./journal { Access, Damage, Outcome, max_page }
 import ./runs
+import ./sorting
 import ./spans { Index, Span, SpanSet, max_index }
 import ./store { Store }
 import ./tile { Id, Key, Value }
@@ -35,7 +37,7 @@ pub type Sheet { store: Store, catalog: Catalog }
     @catalog.rows.next_id >= old @catalog.rows.next_id
       and @catalog.columns.next_id >= old @catalog.columns.next_id
   }
-  claim every method except [insert, move, delete, name, unname] {
+  claim every method except [insert, move, sort, delete, name, unname] {
     every records: Records {
       if succeeds and records.describe(old self) {
         every name: Text { @keeps_range(records, name, old self) }
@@ -514,6 +516,38 @@ pub fn Sheet.move(edit self, lines: Lines, to: Position) {
 
   @check_reach(lines.direction, max(lines.positions.end, to + lines.positions.size()))
   @catalog.axis(lines.direction).move(edit @store, lines.positions, to)
+}
+
+// Makes these lines trade places, so that they're in the order of the keys, which cross them.
+pub fn Sheet.sort(edit self, direction: Direction, lines: SpanSet, keys: [SortKey]) {
+  require keys.all(key => key.line.direction != direction)
+
+  @check_reach(direction, lines.bounds().end)
+  for key in keys { @check_reach(key.line.direction, key.line.position + 1) }
+
+  sources = sorting.sources(lines, @ranks(direction, lines, keys))
+  @catalog.axis(direction).rearrange(edit @store, lines.bounds(), sources)
+}
+
+// Only one key's values are in memory at a time.
+fn Sheet.ranks(self, direction: Direction, lines: SpanSet, keys: [SortKey]) -> Map<Position, Rank> {
+  var ranking = sorting.Ranking()
+  for key in keys {
+    key_line = SpanSet.of([Span { start: key.line.position, end: key.line.position + 1 }])
+    entries = @read(match direction {
+      :rows => Window { rows: copy lines, columns: key_line }
+      :columns => Window { rows: key_line, columns: copy lines }
+    })
+
+    values = entries.map(entry => (entry.line(direction), entry.value[..]))
+    ranking.add_key(values, key.is_descending)
+  }
+
+  ranking.finish()
+}
+
+fn Entry.line(self, direction: Direction) -> Position {
+  if direction is :rows { @row } else { @column }
 }
 
 // No line gets these identities again, so their cells could never be seen. They're erased to free

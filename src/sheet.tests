@@ -42,15 +42,44 @@ test "a block can reach the last row, but not pass it" {
 }
 
 type Place = Int where 0 <= it <= 5
-type Rearrangement = insert(Direction, Place) | move(Direction, Place, to: Place)
+
+type Rearrangement =
+  | insert(Direction, Place)
+  | move(Direction, Place, to: Place)
+  | sort(Direction, key: Place, is_descending: Bool)
 
 fn line(direction: Direction, start: Place) -> Lines {
   Lines { direction, positions: Span { start, end: start + 1 } }
 }
 
-test "inserts and moves write no byte of any tile" (steps: List<Rearrangement>) {
+fn Sheet.sort_all(edit self, direction: Direction, position: Position, is_descending: Bool) {
+  across: Direction = if direction is :rows { :columns } else { :rows }
+  key = SortKey { line: address.Line { direction: across, position }, is_descending }
+  @sort(direction, SpanSet.of([@catalog.axis(direction).positions()]), [key])
+}
+
+test "a sort passes over empty lines, and moves cells however far out they are" {
+  var sheet = create("s", 2, 2)
+  sheet.paste(at("A2"), 2, [["b"], [" ", "spaces"], ["a"]])
+  sheet.paste(at("ZZZZZZZZZZZZ4"), 1, [["wide"]])
+  sheet.paste(at("B1000000000"), 1, [["note"]])
+  sheet.paste(at("A1152921504606846976"), 1, [["7"]])
+  sheet.sort_all(:rows, 0, false)
+  expect contents(sheet, "{sheet.extent()}")
+    == "A1=7 A2=a ZZZZZZZZZZZZ2=wide A3=b A5=  B5=spaces B1000000001=note"
+
+  sheet.sort_all(:columns, 1, true)
+  expect contents(sheet, "{sheet.extent()}")
+    == "B1=7 A2=wide B2=a B3=b B5=  C5=spaces C1000000001=note"
+}
+
+test "inserts, moves and sorts write no byte of any tile" (steps: List<Rearrangement>) {
   var filled = create("s", 4, 2)
-  filled.paste(at("A1"), 7, List.filled(7, List.filled(7, "1.5")))
+  filled.paste(
+    at("A1"),
+    7,
+    List.filled_by(7, row => List.filled_by(7, column => "1.{(row + 2) * (column + 3) % 7}")),
+  )
   filled.paste(at("Z40"), 1, [["note"]])
   filled.delete(line(:columns, 2))  // This leaves free pages among the tiles.
   tiles = filled.survey()
@@ -62,6 +91,7 @@ test "inserts and moves write no byte of any tile" (steps: List<Rearrangement>) 
     match step {
       :insert(direction, place) => sheet.insert(line(direction, place))
       :move(direction, place, to) => sheet.move(line(direction, place), to)
+      :sort(direction, key, is_descending) => sheet.sort_all(direction, key, is_descending)
     }
 
     _ = sheet.save()

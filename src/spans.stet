@@ -107,6 +107,14 @@ pub fn SpanSet.within(self, bounds: Span) -> List<Span> {
   parts
 }
 
+// Returns the numbers that aren't in `other`.
+pub fn SpanSet.without(self, other: SpanSet) -> SpanSet {
+  // Each step only changes the end of a set, so it has no spans to shift.
+  var gaps = SpanSet.of([@bounds()])
+  for span in other.spans { gaps.remove(span) }
+  SpanSet.of(gaps.spans.flat_map(gap => @within(gap)))
+}
+
 pub fn SpanSet.add(edit self, added: Span) {
   claim every number: Int {
     @holds(number) == ((old self).holds(number) or added.has(number))

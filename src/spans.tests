@@ -34,6 +34,10 @@ test "a SpanSet agrees with a plain set" (steps: List<Step>, low: Small, high: S
     expect set.overlaps(probe) == probed.any(number => model.has(number))
     expect set.covers(probe) == probed.all(number => model.has(number))
     expect numbers(set.within(probe)) == probed.filter(number => model.has(number))
+    expect numbers(SpanSet.of([probe]).without(set).spans)
+      == probed.filter(number => not model.has(number))
+    expect numbers(set.without(SpanSet.of([probe])).spans)
+      == model.keys().sorted().filter(number => not probed.has(number))
   }
 }
 
