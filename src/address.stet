@@ -12,6 +12,10 @@ pub table Direction | noun: Str {
   columns           | "column"
 }
 
+pub fn Direction.other(self) -> Direction {
+  if self is :rows { :columns } else { :rows }
+}
+
 pub data Line { direction: Direction, position: Position }
 
 pub data Lines { direction: Direction, positions: Span }
@@ -26,6 +30,9 @@ pub type Name = Text
 
 // What a command prints or clears.
 pub type Target = cells(Rectangle) | lines(Lines) | named(Name)
+
+// What `sort` rearranges. `onward` reaches from its line to the sheet's last.
+pub type SortTarget = lines(Lines) | onward(Line) | named(Name)
 
 // A line whose values decide a sort.
 pub data SortKey { line: Line, is_descending: Bool }
@@ -150,5 +157,45 @@ pub Target is Shown, FromText {
     if Rectangle.read(text) is some(rectangle) { return :cells(rectangle) }
     if Lines.read(text) is some(lines) { return :lines(lines) }
     :named(try Name.of(text))
+  }
+}
+
+// Returns none for a name, which has both rows and columns.
+pub fn SortTarget.direction(self) -> Direction? {
+  match self {
+    :lines(lines) => lines.direction
+    :onward(line) => line.direction
+    :named(_) => none
+  }
+}
+
+pub SortTarget is Shown, FromText {
+  misfit = "has to be rows such as 2:50 or 2:, columns such as C:H or C:, or a name"
+
+  fn text(self) -> Text {
+    match self {
+      :lines(lines) => "{lines}"
+      :onward(line) => "{line}:"
+      :named(name) => name
+    }
+  }
+
+  fn read(text: Str) -> SortTarget? {
+    if text.strip_suffix(":") is some(first) { return :onward(try Line.read(first)) }
+    if Lines.read(text) is some(lines) { return :lines(lines) }
+    :named(try Name.of(text))
+  }
+}
+
+pub SortKey is Shown, FromText {
+  misfit = "has to be a column such as C or C:desc, or a row such as 1 or 1:desc"
+
+  fn text(self) -> Text {
+    if @is_descending { "{@line}:desc" } else { "{@line}" }
+  }
+
+  fn read(text: Str) -> SortKey? {
+    line = try Line.read(text.trim_suffix(":desc"))
+    SortKey { line, is_descending: text.ends_with(":desc") }
   }
 }

@@ -5,7 +5,7 @@ import cli
 import csv
 import io
 import system
-import ./address { Cell, Line, Lines, Name, Rectangle, Target }
+import ./address { Cell, Direction, Line, Lines, Name, Rectangle, SortKey, SortTarget, Target }
 import ./axis
 import ./blocks
 import ./journal
@@ -78,6 +78,7 @@ type Command =
   | clear(window: Target)  // empty some cells
   | insert(lines: Lines)  // make empty rows or columns at these places
   | move(lines: Lines, to: Line)  // move rows or columns so that they begin at TO
+  | sort(what: SortTarget, key: SortKeys)  // sort rows or columns, as in `sort 2: B C:desc`
   | delete(lines: Lines)  // delete rows or columns, and what's in them
   | name(name: Name, cells: Rectangle)  // name some cells
   | unname(name: Name)  // forget a name, and keep its cells
@@ -85,6 +86,8 @@ type Command =
   | show(window: Target?, Showing)  // print some cells, or the whole sheet
   | tiles  // list the tiles, with the form and place of each
   | check  // read the whole sheet, and report any damage
+
+type SortKeys = List<SortKey> where it.size > 0
 
 data Pasting {
   format: blocks.Format = :csv,
@@ -113,7 +116,7 @@ const file_trouble = 3
 const closed_pipe = 141
 
 fn run(folder: Path, command: Command) {
-  claim if command is :insert(_) | :move(_, _) { tile_tree.write_tile never called }
+  claim if command is :insert(_) | :move(_, _) | :sort(_, _) { tile_tree.write_tile never called }
   claim if command is :names | :show(_, _) | :tiles | :check {
     journal.PageFile.commit never called
   } else {
@@ -143,6 +146,10 @@ fn run(folder: Path, command: Command) {
 
       change(folder, (edit opened) => opened.move(lines, to.position))
     }
+    :sort(target, keys) => {
+      direction = sort_direction(target, keys)
+      change(folder, (edit opened) => opened.sort(direction, opened.lines(target, direction), keys))
+    }
     :delete(lines) => change(folder, (edit opened) => opened.delete(lines))
     :name(name, cells) => change(folder, (edit opened) => opened.name(name, cells))
     :unname(name) => change(folder, (edit opened) => opened.unname(name))
@@ -152,6 +159,20 @@ fn run(folder: Path, command: Command) {
     :tiles => print(folder, (opened, add) => add(printing.tiles_table(opened)))
     :check => print(folder, (opened, add) => add(printing.check_report(opened)))
   }
+}
+
+// Returns whether it's rows or columns that move.
+fn sort_direction(target: SortTarget, keys: SortKeys) -> Direction {
+  across = keys[0].line.direction
+  if keys.any(key => key.line.direction != across) {
+    fail BadInput { message: "the keys have to be all columns or all rows" }
+  }
+
+  if target.direction() == across {
+    fail BadInput { message: "{across.name} can't be sorted by a {across.noun}" }
+  }
+
+  across.other()
 }
 
 fn read_block(file: Path?, pasting: Pasting) -> blocks.Block {

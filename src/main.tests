@@ -252,6 +252,75 @@ test "a new line joins every range that it's inside, and no other" with scenario
   })
 }
 
+test "plants are sorted by group and mass, and a name follows them" with scenarios {
+  with_sheet(() => {
+    ok(
+      "paste A1",
+      "plant,group,mass\np10,salt,3.10\np2,Ctrl,NA\np1,ctrl,9.5,torn\np3,salt,\np9,salt,3.1\n"
+        + "p4,ctrl,1.02e1\np5,salt,12\n",
+    )
+    ok("name tray1 A2:A4")
+    ok("sort 2: B C:desc")
+    expect values()
+      == "plant,group,mass,\np4,ctrl,1.02e1,\np1,ctrl,9.5,torn\np2,Ctrl,NA,\np5,salt,12,\n"
+        + "p10,salt,3.10,\np9,salt,3.1,\np3,salt,,\n"
+    expect output("names") == "tray1  columns A of rows 3:4,6\n"
+
+    ok("sort tray1 A:desc")
+    ok("sort B:D 1:desc")
+    expect values()
+      == "plant,mass,group,\np4,1.02e1,ctrl,\np10,3.10,salt,\np2,NA,Ctrl,\np5,12,salt,\n"
+        + "p1,9.5,ctrl,torn\np9,3.1,salt,\np3,,salt,\n"
+    expect values("tray1") == "p10\np2\np1\n"
+  })
+}
+
+test "a later key settles ties among empty cells too" with scenarios {
+  with_sheet(() => {
+    ok("paste A1", ",,a\n , ,b\n,1,c\n5,,d\n,,e\n ,2,f\n5.0,x,g\n")
+    ok("sort 1: A:desc B:desc A")
+    expect values("C") == "g\nd\nf\nc\na\nb\ne\n"
+  })
+}
+
+test "a sort that's refused changes nothing" with scenarios {
+  with_sheet(() => {
+    ok("paste A1", "b,2,x\na,1,y\n")
+    ok("name all A1:B2")
+    ok("name gone C1:C2")
+    ok("delete C")
+    before = page_file()
+
+    // A bad command line is reported first, even if a line, a name or the sheet is missing too.
+    bad_keys = ["", "1:", "1: a", "1: A1", "1: A:", "1: A:B", "1: A:asc", "1: A:DESC", "1: :desc"]
+    bad_pairs = ["1: A 1", "all 1 A", "absent A 1", "1:2 1", "9: 9", "A:B A", "Z: A:desc"]
+    bad_targets = ["A1:B2 A", "A1 A", "A1: A", ":2 A", ": A", "0: A", "1:2: A", "all: A"]
+    for arguments in bad_keys[..] + bad_pairs + bad_targets + ["9: Z A:desc:desc"] {
+      expect run_command("s sort {arguments}").exit_code == 2
+      expect run_command("other sort {arguments}").exit_code == 2
+    }
+
+    expect run_command("s sort 1: 1") == failure(2, "rows can't be sorted by a row")
+    expect run_command("s sort all A 1")
+      == failure(2, "the keys have to be all columns or all rows")
+
+    edge = "that's past the edge of the sheet, which has"
+    for arguments in ["1:3 A", "3: A", "4: A", "A: 3", "all 1 3:desc"] {
+      expect run_command("s sort {arguments}") == failure(1, "{edge} 2 rows")
+    }
+
+    for arguments in ["B:C 1", "C: 1", "1 C", "all A C"] {
+      expect run_command("s sort {arguments}") == failure(1, "{edge} 2 columns")
+    }
+
+    expect run_command("s sort gone {each("A", "1")}")
+      == failure(1, "all the cells of gone have been deleted")
+    expect run_command("s sort absent A")
+      == failure(1, "no range is named absent (a column's letters are capitals)")
+    expect page_file() == before
+  })
+}
+
 // Returns each tile's form and number of cells.
 fn tile_forms() -> Text {
   output("tiles").lines()[1..].map(line => line.words().list()[..2].join(" ")).join(", ")
@@ -437,6 +506,7 @@ table TestCommand | arguments: Str {
   clear           | "s clear A1:B3"
   insert          | "s insert B"
   move            | "s move 1 3"
+  sort            | "s sort 1: B:desc"
   delete          | "s delete A"
   name            | "s name mass B1:B3"
   unname          | "s unname first"

@@ -5,7 +5,7 @@
 // given.
 import bytes { Bytes }
 import io
-import ./address { Direction, Lines, Name, Position, Rectangle, SortKey, Target }
+import ./address { Direction, Lines, Name, Position, Rectangle, SortKey, SortTarget, Target }
 import ./axis { Axis }
 import ./collation { Rank }
 import ./journal { Access, Damage, Outcome, max_page }
@@ -155,6 +155,21 @@ pub fn Sheet.window(self, target: Target) -> Window {
     :named(name) => {
       range = @catalog.names.get(name) else fail Refusal.unknown_name(name)
       @locate(range) else fail Refusal.range_deleted(name)
+    }
+  }
+}
+
+// Returns the positions of the lines that a sort is asked for. A name gives those in `direction`.
+pub fn Sheet.lines(self, target: SortTarget, direction: Direction) -> SpanSet {
+  match target {
+    :lines(lines) => SpanSet.of([lines.positions])
+    :onward(first) => {
+      @check_reach(first.direction, first.position + 1)
+      SpanSet.of([Span { start: first.position, end: @catalog.axis(first.direction).size }])
+    }
+    :named(name) => {
+      window = @window(:named(name))
+      if direction is :rows { window.rows } else { window.columns }
     }
   }
 }

@@ -53,8 +53,7 @@ fn line(direction: Direction, start: Place) -> Lines {
 }
 
 fn Sheet.sort_all(edit self, direction: Direction, position: Position, is_descending: Bool) {
-  across: Direction = if direction is :rows { :columns } else { :rows }
-  key = SortKey { line: address.Line { direction: across, position }, is_descending }
+  key = SortKey { line: address.Line { direction: direction.other(), position }, is_descending }
   @sort(direction, SpanSet.of([@catalog.axis(direction).positions()]), [key])
 }
 
