@@ -4,6 +4,7 @@ import server/scenarios {
   set_disk_fault, run_command, start_command, write_file,
 }
 import ./helpers { Piece }
+import ./plain_order
 
 // The tiles and pages are tiny, so that a few cells are enough to split them.
 fn with_sheet(scene: fn()) {
@@ -743,6 +744,23 @@ type Step =
   | insert(Way, Place, Count)
   | move(Way, Place, Count, to: Place)
   | delete(Way, Place, Count)
+  | measure([[Sample; 4]; 4])
+  | sort(Way, Chosen, Keys)
+
+table Sample | text: Str {
+  empty      | ""
+  spaces     | "  "
+  three      | "3.1"
+  also_three | " 3.10"
+  ten        | "1e1"
+  plant      | "p2"
+  same_plant | "P02"
+  missing    | "NA"
+}
+
+type Chosen = lines(Place, Count) | onward(Place) | named(Word)
+type KeyPlace = Int where 0 <= it <= 4
+type Keys = List<(KeyPlace, Bool)> where 1 <= it.size <= 3
 
 fn line_name(way: Way, place: Int) -> Text {
   if way is :down { return "{place + 1}" }
@@ -910,7 +928,62 @@ fn Model.take_step(edit self, step: Step, number: Int) {
       if not is_accepted("delete {lines_name(way, at, count)}", at + count <= size) { return }
       @rearrange(way, kept(0, at) + kept(at + count, size))
     }
+    :measure(samples) => {
+      patch = Patch { top: 1, left: 1, height: 4, width: 4 }
+      @grow(patch)
+      @fill(@range_of(patch), (row, column) => samples[row - 1][column - 1].text)
+      ok("paste B2", @text(row => patch.has(row, 1), column => patch.has(1, column)))
+    }
+    :sort(way, chosen, keys) => @sort(way, chosen, keys)
   }
+}
+
+fn Model.sort(edit self, way: Way, chosen: Chosen, keys: Keys) {
+  all = List.filled_by(@size(way), line => line)
+  (what, lines, is_there) = match chosen {
+    :lines(at, count) => (
+      lines_name(way, at, count),
+      all.filter(line => at <= line < at + count),
+      at + count <= all.size,
+    )
+    :onward(at) => ("{line_name(way, at)}:", all.filter(line => at <= line), at < all.size)
+    :named(word) => {
+      range = @ranges.get(word) else Range { rows: [], columns: [] }
+      ("{word}", all.filter(line => range.flags(way).get(line) == true), range.has_cells())
+    }
+  }
+
+  key_way: Way = if way is :down { :across } else { :down }
+  var command = "sort {what}"
+  for (key, is_descending) in keys {
+    command.add(" {line_name(key_way, key)}{if is_descending { ":desc" } else { "" }}")
+  }
+
+  if not is_accepted(command, is_there and keys.all(key => key.0 < @size(key_way))) { return }
+
+  // Neighbors only swap if they're out of order, so ties stay as they were.
+  for _ in lines {
+    for at in 1..lines.size {
+      if @belongs_after(way, lines[at - 1], lines[at], keys) {
+        var sources = kept(0, all.size)
+        sources.swap(lines[at - 1], lines[at])
+        @rearrange(way, sources)
+      }
+    }
+  }
+}
+
+fn Model.belongs_after(self, way: Way, a: Int, b: Int, keys: Keys) -> Bool {
+  for (key, is_descending) in keys {
+    order = match way {
+      :down => plain_order.compare(@grid[a][key], @grid[b][key], is_descending)
+      :across => plain_order.compare(@grid[key][a], @grid[key][b], is_descending)
+    }
+
+    if order != 0 { return order > 0 }
+  }
+
+  false
 }
 
 // Runs a command that has to be refused unless it `fits`, and returns that.
@@ -962,6 +1035,21 @@ fn compare_with_model(steps: Steps) {
 test "the program agrees with a plain grid" (steps: Steps) with scenarios {
   set_time_limit(5m)
   compare_with_model(steps)
+}
+
+test "it agrees on sorts of mixed values, with ranges that are in pieces" (
+  samples: [[Sample; 4]; 4],
+  way: Way,
+  keys: [Keys; 3],
+) with scenarios {
+  set_time_limit(5m)
+  compare_with_model([
+    :measure(samples),
+    :move(way, 0, 1, 2),
+    :sort(way, :named(:elm), keys[0]),
+    :sort(way, :onward(0), keys[1]),
+    :sort(way, :named(:ash), keys[2]),
+  ])
 }
 
 test "it agrees when ranges are pushed past column Z" with scenarios {
