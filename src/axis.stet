@@ -311,21 +311,26 @@ pub fn Axis.records(self) -> List<Record> { @pages.map(page => page.record) }
 
 // Returns every line's identity, and fails unless the pages are well formed and none is repeated.
 pub fn Axis.survey(self, store: Store) -> SpanSet {
-  var live = SpanSet()
+  var all = List<(Span, Record)>()
   for page in @pages {
-    damage = Damage { part: "the order at page {page.record.page}" }
     page_runs = read_runs(store, [page])
-    if runs.length(page_runs) != page.line_count { fail damage }
+    if runs.length(page_runs) != page.line_count { fail damage_at(page.record) }
+    for run in page_runs { all.push((run, page.record)) }
+  }
 
-    for run in page_runs {
-      if live.overlaps(run) or run.end > @next_id { fail damage }
-      live.add(run)
-    }
+  // A large set is only quick to add to at its end.
+  all.sort_by_int(each => each.0.start)
+  var live = SpanSet()
+  for (run, record) in all {
+    if live.overlaps(run) or run.end > @next_id { fail damage_at(record) }
+    live.add(run)
   }
 
   if runs.length(live.spans) != @size { fail Damage { part: "the number of lines" } }
   live
 }
+
+fn damage_at(record: Record) -> Damage { Damage { part: "the order at page {record.page}" } }
 
 // Puts `added` in place of the lines at these positions.
 fn Axis.splice(edit self, edit store: Store, positions: Span, added: [Span]) {

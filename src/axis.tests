@@ -89,3 +89,11 @@ test "identities run out, and aren't used again" {
   _ = axis.remove(edit store, axis.positions())
   expect axis.grow_to(edit store, 1) fails OutOfIds {}
 }
+
+test "a survey finds a line that's repeated, or was never made" {
+  var store = test_store(), axis = Axis(2)
+  for _ in 0..6 { _ = axis.insert(edit store, Span { start: 0, end: 2 }) }
+  start = each(0, 7, 11, 12)
+  axis.splice(edit store, Span { start: 2, end: 3 }, [Span { start, end: start + 1 }])
+  expect axis.survey(store) fails Damage { .. }
+}

@@ -1,0 +1,31 @@
+#!/bin/sh
+# Sorts a million shuffled rows of ten columns with the built program, $PROGRAM, and then runs the
+# other commands on them. None may take a minute.
+set -eu
+
+sheet() { timeout 60 "$PROGRAM" sorted "$@"; }
+
+# Prints the plants numbered 0 to 999,999, in steps of $1, which has no factor of 2 or 5.
+plants() {
+  awk -v step="$1" 'BEGIN {
+    for (row = 0; row < 1000000; row++) {
+      n = row * step % 1000000
+      print "p" n ",g" n % 2 "," n ".5,4.25,5.25,6.25,7.25,8.25,9.25," n % 997
+    }
+  }'
+}
+
+plants 618033 > shuffled.csv
+plants 1 > ordered.csv
+sheet init
+sheet paste A1 shuffled.csv
+sheet set C1000000000 ' '
+sheet tiles > tiles.before
+
+sheet sort 1: A C:desc
+sheet tiles | cmp - tiles.before
+test "$(sheet show 999981:1000000 --format csv)" = "$(tail -n 20 ordered.csv)"
+test "$(sheet show C1000000000 --format csv)" = ' '
+sheet delete 1000001:1000000000
+
+sheet check | grep -q '^ok: 1,000,000 rows, 10 columns, 10,000,000 values'
