@@ -15,6 +15,8 @@ part meaning/axis, proofs/axis
 
 pub type Capacity = Int where 2 <= it <= 1 << 20
 
+const max_lookups = 1024
+
 pub type Axis {
   capacity: Capacity,
   pages: List<PageEntry> = [],
@@ -82,6 +84,14 @@ pub fn Axis.ids_at(self, store: Store, positions: Span) -> List<Span> {
   runs.slice(read_runs(store, @pages[range.first..range.past]), range.relative(positions))
 }
 
+fn Axis.ids_at_each(self, store: Store, spans: [Span]) -> List<List<Span>> {
+  require spans.all(span => span.end <= @size)
+
+  // A sort can leave a range in so many pieces that it's quicker to read the whole order once.
+  if spans.size <= min(@pages.size, max_lookups) { return spans.map(span => @ids_at(store, span)) }
+  runs.slices(read_runs(store, @pages), spans)
+}
+
 // Returns the identities on either side of the gap before `position`, or none at either end.
 pub fn Axis.neighbors(self, store: Store, position: Index) -> (Index, Index)? {
   claim every orders: Orders {
@@ -117,6 +127,7 @@ pub fn Axis.place(self, store: Store, positions: SpanSet) -> Placement {
 
   var placed = List<PlacedRun>()
   wanted = positions.within(@positions())
+  pieces = @ids_at_each(store, wanted)
   for done, span in wanted {
     invariant every orders: Orders {
       if orders.are_stored() and @is_counted(orders) {
@@ -125,7 +136,7 @@ pub fn Axis.place(self, store: Store, positions: SpanSet) -> Placement {
     }
 
     var position = span.start
-    found = @ids_at(store, span)
+    found = pieces[done]
     for at, ids in found {
       invariant position == span.start + runs.ids(found[..at]).size
       invariant every orders: Orders {
@@ -162,6 +173,22 @@ pub fn Placement.position_of(self, id: Index) -> Index {
   run = @runs[@runs.partition_point(each => each.ids.end <= id)]
   if not run.ids.has(id) { panic("only a line that was placed is asked for") }
   run.position + (id - run.ids.start)
+}
+
+// Returns where these lines are. Those that weren't placed are left out.
+pub fn Placement.positions_of(self, ids: SpanSet) -> SpanSet {
+  var found = List<Span>()
+  for span in ids.spans { @add_positions(span, edit found) }
+  SpanSet.of(found)
+}
+
+fn Placement.add_positions(self, ids: Span, edit found: List<Span>) {
+  for run in @runs[@runs.partition_point(each => each.ids.end <= ids.start)..] {
+    if run.ids.start >= ids.end { break }
+    part = run.ids.overlap(ids) else continue
+    start = run.position + (part.start - run.ids.start)
+    found.push(Span { start, end: start + part.size() })
+  }
 }
 
 // Returns where these lines are now. Those that have been deleted are left out.

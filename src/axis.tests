@@ -64,6 +64,11 @@ test "an axis agrees with a plain list" (capacity: SmallCapacity, steps: List<St
     expect numbers(axis.ids_at(store, axis.positions())) == model
     expect numbers(axis.positions_of(store, marked).spans)
       == numbers([axis.positions()]).filter(at => marked.has(model[at]))
+    expect axis.place(store, SpanSet.of([axis.positions()])).positions_of(marked).spans
+      == axis.positions_of(store, marked).spans
+    singles = List.filled_by(model.size, start => Span { start, end: start + 1 })
+    expect axis.ids_at_each(store, singles + [axis.positions()]).map(ids => numbers(ids))
+      == model.map(id => List.filled(1, id)) + [model]
     for at, page in axis.pages {
       run_count = read_runs(store, [page]).size
       expect run_count <= capacity and (run_count >= capacity / 2 or at == axis.pages.size - 1)

@@ -137,6 +137,19 @@ fn Indexed.copy_slice(self, positions: Span, edit copied: List<Span>) {
   }
 }
 
+// Returns the identities in each of these spans of positions.
+pub fn slices(runs: [Span], positions: [Span]) -> List<List<Span>> {
+  indexed = Indexed(runs)
+  var all = List<List<Span>>()
+  for span in positions {
+    var copied = List<Span>()
+    indexed.copy_slice(span, edit copied)
+    all.push(copied)
+  }
+
+  all
+}
+
 // Returns the identities at each of these positions in turn. The runs begin at position `first`.
 pub fn pick(runs: [Span], first: Index, positions: [Span]) -> List<Span> {
   indexed = Indexed(runs)

@@ -189,6 +189,10 @@ fn Sheet.locate(self, range: Selection) -> Window? {
 
   rows = @catalog.rows.positions_of(@store, range.rows)
   columns = @catalog.columns.positions_of(@store, range.columns)
+  crossing(rows, columns)
+}
+
+fn crossing(take rows: SpanSet, take columns: SpanSet) -> Window? {
   if rows.is_empty() or columns.is_empty() { none } else { Window { rows, columns } }
 }
 
@@ -211,8 +215,14 @@ pub fn Sheet.names(self) -> List<(Text, Window?)> {
     }
   }
 
+  // `locate` would read the whole order again for each name.
+  rows = @catalog.rows.place(@store, SpanSet.of([@extent().rows]))
+  columns = @catalog.columns.place(@store, SpanSet.of([@extent().columns]))
   var names = List<(Text, Window?)>()
-  for name, range in @catalog.names { names.push((name, @locate(range))) }
+  for name, range in @catalog.names {
+    names.push((name, crossing(rows.positions_of(range.rows), columns.positions_of(range.columns))))
+  }
+
   names.sort_by(named => named.0[..])
   names
 }

@@ -19,6 +19,8 @@ plants 618033 > shuffled.csv
 plants 1 > ordered.csv
 sheet init
 sheet paste A1 shuffled.csv
+sheet name half A1:J500000
+for tray in $(seq 100 399); do sheet name tray$tray A$tray; done
 sheet set C1000000000 ' '
 sheet tiles > tiles.before
 
@@ -29,3 +31,11 @@ test "$(sheet show C1000000000 --format csv)" = ' '
 sheet delete 1000001:1000000000
 
 sheet check | grep -q '^ok: 1,000,000 rows, 10 columns, 10,000,000 values'
+test "$(sheet names | tail -n 1)" = "tray399  A$((398 * 618033 % 1000000 + 1))"
+
+# This range is now in hundreds of thousands of pieces.
+sheet sort half C:desc
+last=$(head -n 500000 shuffled.csv | cut -c 2- | sort -t , -k 1,1n | tail -n 1)
+test "$(sheet show 1 --format csv)" = "p$last"
+sheet clear half
+sheet check | grep -q ' 5,000,000 values'
