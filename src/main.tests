@@ -469,6 +469,25 @@ test "a long range in pieces prints each of its rows once, in order" with scenar
   })
 }
 
+test "sorted rows print just as if they had been pasted in that order" with scenarios {
+  set_time_limit(2m)
+  count = each(256, 768, 769, 2000)
+  rows = List.filled_by(count, row => "p{row},{"x".repeat(row / 200 % 4)}\n")
+  scenarios.run(main, autostart: false, () => {
+    ok("init")
+    ok("paste A1", List.filled_by(count, row => rows[row * 77 % count]).join(""))
+    ok("set B3000 note")
+    ok("sort 1: A")
+
+    expect run_command("plain init") == CommandResult {}
+    expect run_command("plain paste A1", input: rows.join("")) == CommandResult {}
+    expect run_command("plain set B3000 note") == CommandResult {}
+    for command in ["show", "show --format csv", "show B", "show A100:C4000 --format tsv"] {
+      expect output(command) == run_command("plain {command}").stdout
+    }
+  })
+}
+
 test "a sheet has to be created, and only once" with scenarios {
   with_sheet(() => {
     no_sheet = failure(1, "there's no sheet in this folder; `init` creates one")

@@ -11,9 +11,13 @@ import ./spans { Span, SpanSet }
 const band_rows = 256
 const gutter = 2
 
+// A batch of bands aims for this share of the sheet's values, or for the minimum if that's more.
+const batches_per_sheet = 8
+const min_batch_values = 1 << 18
+
 // Each band is a table of its own, so a long window repeats its column labels.
 pub fn print_table(sheet: Sheet, window: Window, add: fn([u8]) fails io.Error) {
-  each_band(window, band => print_band_table(band, sheet.read(band), add))
+  read_bands(sheet, window, (band, edit entries) => print_band_table(band, edit entries, add))
 }
 
 // Prints only the values, exactly, in a form that `paste` reads.
@@ -24,7 +28,7 @@ pub fn print_block(
   add: fn([u8]) fails io.Error,
 ) {
   is_one_column = window.columns.spans is [columns] and columns.size() == 1
-  each_band(window, band => each_row(band, sheet.read(band), (_, cells) => {
+  read_bands(sheet, window, (band, edit entries) => each_row(band, entries, (_, cells) => {
     var is_first = true
     each_text(band.columns, cells, (_, text) => {
       if not is_first { add([format.separator]) }
@@ -78,9 +82,53 @@ fn pieces(direction: Direction, lines: SpanSet) -> Text {
   lines.spans.map(positions => "{Lines { direction, positions }}").join(",")
 }
 
-fn each_band<E>(window: Window, visit: fn(Window) fails E) {
+// Visits each band with its entries. After a sort, each row of a band may be in another tile, and
+// reading band by band would unpack every tile once for each of its rows. So while the rows are
+// scattered, they're read in batches of more and more bands.
+fn read_bands<E>(sheet: Sheet, window: Window, visit: fn(Window, edit [Entry]) fails E) {
+  var batch = SpanSet(), band_count = 0, wanted = 1
+  each_band(window.rows, rows => {
+    for span in rows.spans { batch.add(span) }
+    band_count += 1
+    if band_count == wanted {
+      value_count =
+        read_batch(sheet, Window { rows: copy batch, columns: copy window.columns }, visit)
+      wanted = if sheet.are_scattered(batch) {
+        next_band_count(sheet, wanted, value_count)
+      } else {
+        1
+      }
+
+      (batch, band_count) = (SpanSet(), 0)
+    }
+  })
+
+  if band_count > 0 {
+    _ = read_batch(sheet, Window { rows: batch, columns: window.columns }, visit)
+  }
+}
+
+fn next_band_count(sheet: Sheet, band_count: Int, value_count: Size) -> Int {
+  wanted_values = max(sheet.value_count() / batches_per_sheet, min_batch_values)
+  values_per_band = value_count / band_count + 1
+  min(wanted_values.ceil_div(values_per_band), 2 * band_count)
+}
+
+// Returns the number of values that it read.
+fn read_batch<E>(sheet: Sheet, batch: Window, visit: fn(Window, edit [Entry]) fails E) -> Size {
+  var entries = sheet.read(batch), first = 0
+  each_band(batch.rows, rows => {
+    past = entries.partition_point(entry => entry.row < rows.bounds().end)
+    visit(Window { rows: copy rows, columns: copy batch.columns }, edit entries[first..past])
+    first = past
+  })
+
+  entries.size
+}
+
+fn each_band<E>(all: SpanSet, visit: fn(SpanSet) fails E) {
   var rows = SpanSet(), count = 0
-  for span in window.rows.spans {
+  for span in all.spans {
     var start = span.start
     while start < span.end {
       end = min(span.end, start + band_rows - count)
@@ -88,13 +136,13 @@ fn each_band<E>(window: Window, visit: fn(Window) fails E) {
       count += end - start
       start = end
       if count == band_rows {
-        visit(Window { rows: replace(edit rows, SpanSet()), columns: copy window.columns })
+        visit(replace(edit rows, SpanSet()))
         count = 0
       }
     }
   }
 
-  if count > 0 { visit(Window { rows, columns: window.columns }) }
+  if count > 0 { visit(rows) }
 }
 
 // Visits each of the band's rows, even an empty one, with its entries.
@@ -118,7 +166,7 @@ fn each_text<E>(columns: SpanSet, row: [Entry], visit: fn(Position, Str) fails E
   })
 }
 
-fn print_band_table(band: Window, take entries: List<Entry>, add: fn([u8]) fails io.Error) {
+fn print_band_table(band: Window, edit entries: [Entry], add: fn([u8]) fails io.Error) {
   var widths = Map<Position, Int>()
   for edit entry in entries {
     entry.value = printf.replace_control_chars(entry.value)

@@ -18,6 +18,9 @@ import ./tile_tree { Selection, TileSummary, TileTree }
 
 part meaning/sheet
 
+// This is the height of a full, square tile of the usual capacity.
+const short_piece_rows = 32
+
 // One transaction on a sheet. Nothing is changed on the disk until `save`.
 pub type Sheet { store: Store, catalog: Catalog }
   // These cover any method that's added later, too.
@@ -116,6 +119,14 @@ pub fn Sheet.save(take self) -> Outcome {
 
 pub fn Sheet.extent(self) -> Rectangle {
   Rectangle { rows: @catalog.rows.positions(), columns: @catalog.columns.positions() }
+}
+
+pub fn Sheet.value_count(self) -> Size { @catalog.tiles.cell_count() }
+
+// Whether these rows are stored in many short pieces, as they may be after a sort.
+pub fn Sheet.are_scattered(self, rows: SpanSet) -> Bool {
+  ids = @catalog.rows.place(@store, rows).ids()
+  runs.length(ids.spans) < ids.spans.size * short_piece_rows
 }
 
 // Whole rows or columns reach as far as the sheet does.

@@ -30,6 +30,7 @@ test "$(sheet show 999981:1000000 --format csv)" = "$(tail -n 20 ordered.csv)"
 test "$(sheet show C1000000000 --format csv)" = ' '
 sheet delete 1000001:1000000000
 
+sheet show --format csv | cmp - ordered.csv
 sheet check | grep -q '^ok: 1,000,000 rows, 10 columns, 10,000,000 values'
 test "$(sheet names | tail -n 1)" = "tray399  A$((398 * 618033 % 1000000 + 1))"
 
