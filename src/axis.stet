@@ -84,6 +84,13 @@ pub fn Axis.ids_at(self, store: Store, positions: Span) -> List<Span> {
   runs.slice(read_runs(store, @pages[range.first..range.past]), range.relative(positions))
 }
 
+// Returns the identities at each of these positions in turn, which are all within `bounds`.
+pub fn Axis.pick(self, store: Store, bounds: Span, positions: [Span]) -> List<Span> {
+  require bounds.end <= @size
+
+  runs.pick(@ids_at(store, bounds), bounds.start, positions)
+}
+
 fn Axis.ids_at_each(self, store: Store, spans: [Span]) -> List<List<Span>> {
   require spans.all(span => span.end <= @size)
 
@@ -165,6 +172,10 @@ pub fn Placement.ids(self) -> SpanSet {
   }
 
   SpanSet.of(@runs.map(run => run.ids))
+}
+
+pub fn Placement.positions(self) -> List<Span> {
+  @runs.map(run => Span { start: run.position, end: run.position + run.ids.size() })
 }
 
 pub fn Placement.position_of(self, id: Index) -> Index {
@@ -331,7 +342,7 @@ pub fn Axis.move(edit self, edit store: Store, positions: Span, to: Index) {
 pub fn Axis.rearrange(edit self, edit store: Store, positions: Span, sources: [Span]) {
   require positions.end <= @size
 
-  @splice(edit store, positions, runs.pick(@ids_at(store, positions), positions.start, sources))
+  @splice(edit store, positions, @pick(store, positions, sources))
 }
 
 pub fn Axis.records(self) -> List<Record> { @pages.map(page => page.record) }

@@ -1,7 +1,8 @@
 // Blocks of cells as CSV or TSV text.
 import csv
 import ./address { Cell, Position }
-import ./sheet { Refusal, Sheet }
+import ./sheet { Sheet }
+import ./spans { Span, SpanSet }
 
 pub table Format | separator: csv.Separator {
   csv            | ','
@@ -14,7 +15,7 @@ const byte_order_mark = "\u{feff}"
 const batch_cells = 1 << 18
 
 // A block that is known to parse. It's as wide as its longest row.
-pub type Block { text: Text, format: Format, width: Size }
+pub type Block { text: Text, format: Format, width: Size, height: Size }
 
 // A `plain` quote is an ordinary character. With `enclose`, so is one that doesn't enclose a field,
 // as in `5" pot`.
@@ -35,9 +36,13 @@ pub fn parse(text: Str, format: Format, quotes: Quotes?) -> Block {
     csv.repair(written, format.separator, csv.Leniency { quotes: :allow_stray })
   }
 
-  var reader = csv.reader_with_blank_lines(strict, format.separator), width = 0
-  while reader.next() { width = max(width, reader.row.size) }
-  Block { text: strict, format, width }
+  var reader = csv.reader_with_blank_lines(strict, format.separator), width = 0, height = 0
+  while reader.next() {
+    width = max(width, reader.row.size)
+    height += 1
+  }
+
+  Block { text: strict, format, width, height }
 }
 
 // Where a byte is in its field. `closed` is just after a closing quote, which another would double.
@@ -86,20 +91,58 @@ fn refuse_joined_cells(text: Str, format: Format) {
   }
 }
 
-pub fn Block.paste_into(self, edit sheet: Sheet, corner: Cell, batch_size: Size = batch_cells) {
-  var reader = csv.reader_with_blank_lines(@text, @format.separator), top: Int = corner.row
-  loop {
-    var rows = List<List<Text>>(), cell_count = 0
-    while cell_count < batch_size and reader.next() {
-      cell_count += reader.row.size
-      rows.push(copy reader.row)
-    }
+// The rows go in the order in which they're stored. After a sort, any other would have each batch
+// rewrite most of the tiles.
+pub fn Block.paste_into(self, edit target: Sheet, corner: Cell, batch_size: Size = batch_cells) {
+  if @height == 0 { return }
 
-    if rows.is_empty() { return }
-    row = Position.of(top) else fail Refusal.too_far
-    top += rows.size
-    sheet.paste(Cell { row, column: corner.column }, @width, rows)
+  area = sheet.block_area(corner, @width, @height)
+  pieces = target.rows_as_stored(area.rows)
+  last_piece = pieces.max_by(piece => piece.start) else panic("the block has rows")
+  starts = @row_starts(last_piece.start - corner.row + 1)
+
+  // Each batch reads the order of all the pieces, so it has at least a cell for each.
+  full_size = max(batch_size, pieces.size)
+  var batch = List<(Position, List<Text>)>(), cell_count = 0
+  for piece in pieces {
+    rest = @text[starts[piece.start - corner.row]..]
+    var reader = csv.reader_with_blank_lines(rest, @format.separator)
+    for row in piece.start..piece.end {
+      if cell_count >= full_size {
+        paste_batch(edit target, area.columns, replace(edit batch, []))
+        cell_count = 0
+      }
+
+      if not reader.next() { panic("the block's rows were counted") }
+      cell_count += reader.row.size
+      batch.push((row, copy reader.row))
+    }
   }
+
+  paste_batch(edit target, area.columns, batch)
+}
+
+// Returns where each of the first `count` rows begins in the text.
+fn Block.row_starts(self, count: Size) -> List<Size> {
+  var starts: List<Size> = [0], spot = Spot.start
+  for at, byte in @text.bytes {
+    if starts.size == count { break }
+    spot = spot.after(byte, @format)
+    if byte == '\n' and spot is :start { starts.push(at + 1) }
+  }
+
+  starts
+}
+
+fn paste_batch(edit target: Sheet, columns: Span, take batch: List<(Position, List<Text>)>) {
+  batch.sort_by_int(each => each.0)
+  var positions = SpanSet(), rows = List<List<Text>>()
+  for (start, row) in take batch {
+    positions.add(Span { start, end: start + 1 })
+    rows.push(row)
+  }
+
+  target.paste_rows(positions, columns, rows)
 }
 
 // Returns a value as it's written in a block, so that `parse` gives it back with `enclose`.

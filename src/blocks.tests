@@ -29,6 +29,37 @@ test "any values read back from their fields" (rows: List<[List<Piece>; 2]>, for
   expect pasted(text, format, :enclose) == expected
 }
 
+type Few = Int where 0 <= it <= 9
+
+test "a block lands in place on sorted rows, whatever the size of a batch" (
+  keys: [Few; 8],
+  top: Few,
+  spellings: List<(List<Piece>, List<Piece>?)>,
+  batch_size: Few,
+  format: Format,
+  has_cr: Bool,
+) {
+  var target = sheet.create("s", 4, 2)
+  target.paste(Cell { row: 0, column: 0 }, 3, keys.map(key => ["{key}", "old", "old"]))
+  key = address.SortKey.read("A") else panic("not a key")
+  target.sort(:rows, SpanSet.of([target.extent().rows]), [key])
+
+  var grid: List<List<Text>> = keys.sorted().map(each => ["{each}", "old", "old"]), text = ""
+  grid.grow_to(top + spellings.size, ["", "", ""])
+  width = 1 + Int(spellings.any(row => row.1 is not none))
+  for down, (first, second) in spellings {
+    values = [first, second else []].map(pieces => pieces.map(piece => piece.text).join(""))
+    for across in 0..width { grid[top + down][1 + across] = values[across] }
+    fields = values[..1 + Int(second is not none)].map(value => field(value, format, false))
+    text.add(fields.join("{Char(format.separator)}") + if has_cr { "\r\n" } else { "\n" })
+  }
+
+  parse(text, format, :enclose).paste_into(edit target, Cell { row: top, column: 1 }, batch_size)
+  entries = target.read(Window.of(target.extent()))
+  expect entries.all(entry => grid[entry.row][entry.column] == entry.value)
+  expect entries.size == grid.sum(row => row.count(value => value != ""))
+}
+
 test "a blank line is a row, whatever the size of a batch" {
   expect pasted("\u{feff}a,b\r\n\r\n,5\" pot", :csv, batch_size: each(1..6))
     == [(0, 0, "a"), (0, 1, "b"), (2, 1, "5\" pot")]

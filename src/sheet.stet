@@ -129,6 +129,16 @@ pub fn Sheet.are_scattered(self, rows: SpanSet) -> Bool {
   runs.length(ids.spans) < ids.spans.size * short_piece_rows
 }
 
+// Returns these positions in the order of their rows' identities. Rows past the edge come last.
+pub fn Sheet.rows_as_stored(self, rows: Span) -> List<Span> {
+  var pieces = @catalog.rows.place(@store, SpanSet.of([rows])).positions()
+  if rows.overlap(Span { start: @catalog.rows.size, end: max_index }) is some(beyond) {
+    pieces.push(beyond)
+  }
+
+  pieces
+}
+
 // Whole rows or columns reach as far as the sheet does.
 pub fn Sheet.window(self, target: Target) -> Window {
   // Only a name that has no cells is refused.
@@ -358,25 +368,49 @@ pub fn Sheet.paste(edit self, corner: address.Cell, width: Index, take rows: Lis
     }
   }
 
-  area = Rectangle {
-    rows: Span.sized(corner.row, rows.size) else fail Refusal.too_far,
+  area = block_area(corner, width, rows.size)
+  @grow_to_hold(area)
+  @paste_rows(SpanSet.of([area.rows]), area.columns, rows)
+}
+
+pub fn block_area(corner: address.Cell, width: Index, height: Size) -> Rectangle {
+  Rectangle {
+    rows: Span.sized(corner.row, height) else fail Refusal.too_far,
     columns: Span.sized(corner.column, width) else fail Refusal.too_far,
   }
+}
 
-  @grow_to_hold(area)
-  @clear(Window.of(area))
-  @fill(area, rows)
+// Pastes a block whose rows go to these positions in turn, which needn't be next to each other.
+pub fn Sheet.paste_rows(edit self, positions: SpanSet, columns: Span, take rows: List<List<Text>>) {
+  claim every records: Records {
+    if succeeds and records.describe(old self) {
+      @has_grown_to(old self, positions.bounds().end, columns.end) and every row: Int {
+        every column: Int {
+          @text(records, row, column)
+            == if positions.holds(row) and columns.has(column) {
+              block_text(old rows, positions.count_below(row), column - columns.start)
+            } else {
+              (old self).text(records, row, column)
+            }
+        }
+      }
+    }
+  }
+
+  @grow_to_hold(Rectangle { rows: positions.bounds(), columns })
+  @clear(Window { rows: positions, columns: SpanSet.of([columns]) })
+  @fill(positions, columns, rows)
 }
 
 // Stores those of the block's values that aren't empty.
-fn Sheet.fill(edit self, area: Rectangle, take rows: List<List<Text>>) {
+fn Sheet.fill(edit self, positions: SpanSet, columns: Span, take rows: List<List<Text>>) {
   claim identical(@catalog, Catalog { ..old @catalog, tiles: @catalog.tiles })
   claim every records: Records {
     if succeeds and records.describe(old self) {
       every row: Int {
         every column: Int {
-          value = block_text(old rows, row - area.rows.start, column - area.columns.start)
-          is_stored = area.rows.has(row) and area.columns.has(column) and value != ""
+          value = block_text(old rows, positions.count_below(row), column - columns.start)
+          is_stored = positions.holds(row) and columns.has(column) and value != ""
           @text(records, row, column)
             == if is_stored { value } else { (old self).text(records, row, column) }
         }
@@ -384,8 +418,8 @@ fn Sheet.fill(edit self, area: Rectangle, take rows: List<List<Text>>) {
     }
   }
 
-  row_ids = each_id(@catalog.rows.ids_at(@store, area.rows))
-  column_ids = each_id(@catalog.columns.ids_at(@store, area.columns))
+  row_ids = each_id(@catalog.rows.pick(@store, positions.bounds(), positions.spans))
+  column_ids = each_id(@catalog.columns.ids_at(@store, columns))
   @catalog.tiles.put(edit @store, keyed(rows, row_ids, column_ids))
 }
 

@@ -37,6 +37,13 @@ pub spec fn SpanSet.holds(self, number: Int) -> Bool {
   any span in @spans { span.start <= number < span.end }
 }
 
+pub spec fn SpanSet.count_below(self, limit: Int) -> Int { count_below_in(@spans, limit) }
+
+pub spec fn count_below_in(spans: [Span], limit: Int) -> Int {
+  last = spans.last() else return 0
+  count_below_in(spans[..spans.size - 1], limit) + max(min(limit, last.end) - last.start, 0)
+}
+
 pub SpanSet is Bytes
 
 pub fn SpanSet.new() -> SpanSet { SpanSet {} }

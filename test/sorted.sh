@@ -40,3 +40,7 @@ last=$(head -n 500000 shuffled.csv | cut -c 2- | sort -t , -k 1,1n | tail -n 1)
 test "$(sheet show 1 --format csv)" = "p$last"
 sheet clear half
 sheet check | grep -q ' 5,000,000 values'
+
+sheet paste A1 ordered.csv
+test "$(sheet show 999981:1000000 --format csv)" = "$(tail -n 20 ordered.csv)"
+sheet check | grep -q ' 10,000,000 values'
