@@ -41,6 +41,7 @@ data PageRange { first: Size, past: Size, position: Index }
 
 // Where some lines are shown, sorted by identity.
 pub type Placement { runs: List<PlacedRun> }
+  where every i in 1..runs.size { runs[i - 1].ids.end <= runs[i].ids.start }
 
 data PlacedRun { ids: Span, position: Index }
 
@@ -87,12 +88,23 @@ pub fn Axis.ids_at(self, store: Store, positions: Span) -> List<Span> {
 // Returns the identities at each of these positions in turn, which are all within `bounds`.
 pub fn Axis.pick(self, store: Store, bounds: Span, positions: [Span]) -> List<Span> {
   require bounds.end <= @size
+  claim every orders: Orders {
+    if succeeds and orders.are_stored() and @is_counted(orders) {
+      runs.are_picked(runs.ids(result), @order(orders), 0, runs.ids(positions))
+    }
+  }
 
   runs.pick(@ids_at(store, bounds), bounds.start, positions)
 }
 
 fn Axis.ids_at_each(self, store: Store, spans: [Span]) -> List<List<Span>> {
   require spans.all(span => span.end <= @size)
+  claim if succeeds { result.size == spans.size }
+  claim every orders: Orders {
+    if succeeds and orders.are_stored() and @is_counted(orders) {
+      runs.are_slices(result, @order(orders), spans)
+    }
+  }
 
   // A sort can leave a range in so many pieces that it's quicker to read the whole order once.
   if spans.size <= min(@pages.size, max_lookups) { return spans.map(span => @ids_at(store, span)) }
@@ -162,6 +174,20 @@ pub fn Axis.place(self, store: Store, positions: SpanSet) -> Placement {
   Placement { runs: placed }
 }
 
+pub fn Axis.place_all(self, store: Store) -> Placement {
+  claim every orders: Orders {
+    if succeeds and orders.are_stored() and @is_counted(orders) {
+      (every position, id in @order(orders) { result.has(id, position) }) and every id: Int {
+        every position: Int {
+          if result.has(id, position) { @order(orders).get(position) == id }
+        }
+      }
+    }
+  }
+
+  @place(store, SpanSet.of([@positions()]))
+}
+
 pub fn Placement.ids(self) -> SpanSet {
   claim every id: Int {
     result.holds(id) == any position: Int { @has(id, position) }
@@ -188,14 +214,35 @@ pub fn Placement.position_of(self, id: Index) -> Index {
 
 // Returns where these lines are. Those that weren't placed are left out.
 pub fn Placement.positions_of(self, ids: SpanSet) -> SpanSet {
+  claim every position: Int {
+    result.holds(position) == any id: Int { ids.holds(id) and @has(id, position) }
+  }
+
   var found = List<Span>()
-  for span in ids.spans { @add_positions(span, edit found) }
+  for done, span in ids.spans {
+    invariant every position: Int {
+      (any each in found { each.has(position) })
+        == any wanted in ids.spans[..done] { shows_at(@runs, wanted, position) }
+    }
+
+    @add_positions(span, edit found)
+  }
+
+  proof shows_set_at(self, ids)
   SpanSet.of(found)
 }
 
 fn Placement.add_positions(self, ids: Span, edit found: List<Span>) {
-  for run in @runs[@runs.partition_point(each => each.ids.end <= ids.start)..] {
-    if run.ids.start >= ids.end { break }
+  claim adds_positions(old found, found, @runs, ids)
+
+  first = @runs.partition_point(run => run.ids.end <= ids.start)
+  past = @runs.partition_point(run => run.ids.start <= ids.end)
+  prove every run in @runs[..first] { run.ids.end <= ids.start }
+  prove every run in @runs[past..] { run.ids.start > ids.end }
+  near = @runs[first..past]
+  for done, run in near {
+    invariant adds_positions(old found, found, near[..done], ids)
+
     part = run.ids.overlap(ids) else continue
     start = run.position + (part.start - run.ids.start)
     found.push(Span { start, end: start + part.size() })
@@ -341,6 +388,23 @@ pub fn Axis.move(edit self, edit store: Store, positions: Span, to: Index) {
 // Puts the lines at these positions in a new order. `sources` lists where each of them is now.
 pub fn Axis.rearrange(edit self, edit store: Store, positions: Span, sources: [Span]) {
   require positions.end <= @size
+  claim @next_id == old @next_id
+  claim if succeeds { @keeps_to_own_pages(store, old self, old store) }
+  claim every orders: Orders {
+    moves = runs.ids(sources)
+    if succeeds
+        and orders.are_stored()
+        and (old self).is_sound(orders)
+        and runs.is_shuffle(moves, positions) {
+      was = (old self).order(orders)
+      @is_sound(orders)
+        and @size == old @size
+        and (every at: Int {
+          @order(orders).get(at) == was.get(moves.get(at - positions.start) else at)
+        })
+        and every id in was { @order(orders).has(id) }
+    }
+  }
 
   @splice(edit store, positions, @pick(store, positions, sources))
 }

@@ -45,6 +45,62 @@ pub spec fn are_distinct(numbers: [Int]) -> Bool {
   }
 }
 
+// The numbers are those of the span, each once, in any order.
+pub spec fn is_shuffle(numbers: [Int], span: Span) -> Bool {
+  numbers.size == span.size()
+    and are_distinct(numbers)
+    and every number: Int { numbers.has(number) == span.has(number) }
+}
+
+// Which of the set's numbers this is, counting from 0.
+pub spec fn index_in(set: SpanSet, number: Int) -> Int {
+  ids(set.spans).find_where(each => each == number) else -1
+}
+
+pub proof fn ids_of_set(set: SpanSet) {
+  spec all = ids(set.spans)
+  claim every j in 0..all.size {
+    every i in 0..j { all[i] < all[j] }
+  }
+
+  claim every at, number in all { set.holds(number) and index_in(set, number) == at }
+  claim every number: Int {
+    if set.holds(number) { all.get(index_in(set, number)) == number }
+  }
+
+  ids_members(set.spans)
+  ids_ascend(set.spans)
+}
+
+pub proof fn index_in_span(set: SpanSet, span: Span) {
+  require every number: Int { set.holds(number) == span.has(number) }
+  claim every number in span.start..span.end { index_in(set, number) == number - span.start }
+
+  ids_of_set(set)
+  if set.spans.first() is some(first) {
+    prove set.holds(first.start)
+      and set.holds(first.end - 1)
+      and set.holds(span.start)
+      and not set.holds(first.end)
+    prove first == span
+    ids_of_run(set.spans, 0)
+    prove every number in span.start..span.end { ids(set.spans)[number - span.start] == number }
+  } else {
+    prove not set.holds(span.start)
+  }
+}
+
+proof fn ids_ascend(runs: [Span]) {
+  require every i in 1..runs.size { runs[i - 1].end <= runs[i].start }
+  claim every j in 0..ids(runs).size {
+    every i in 0..j { ids(runs)[i] < ids(runs)[j] }
+  }
+
+  claim every id in ids(runs) { runs.last() is some(last) and id < last.end }
+
+  if runs.size > 0 { ids_ascend(runs[..runs.size - 1]) }
+}
+
 pub fn length(runs: [Span]) -> Index {
   claim result == ids(runs).size
 
@@ -64,6 +120,14 @@ fn push(edit runs: List<Span>, run: Span) {
   } else if not run.is_empty() {
     runs.push(run)
   }
+}
+
+pub fn of(numbers: [Int]) -> List<Span> {
+  claim ids(result) == numbers
+
+  var runs = List<Span>()
+  for start in numbers { push(edit runs, Span { start, end: start + 1 }) }
+  runs
 }
 
 fn extend(edit runs: List<Span>, more: [Span]) {
@@ -114,8 +178,12 @@ pub fn splice(runs: [Span], positions: Span, added: [Span]) -> List<Span> {
 
 // Some runs, and the position at which each ends, for taking many slices of them.
 type Indexed { runs: [Span], ends: List<Index> }
+  claim @ends.size == @runs.size
+  claim every at, end in @ends { end == ids(@runs[..at + 1]).size }
 
 fn Indexed.new(runs: [Span]) -> Indexed {
+  claim result.runs == runs
+
   var ends = List<Index>(), end: Index = 0
   for run in runs {
     end += run.size()
@@ -127,21 +195,39 @@ fn Indexed.new(runs: [Span]) -> Indexed {
 
 // Adds the identities at these positions to the end of `copied`.
 fn Indexed.copy_slice(self, positions: Span, edit copied: List<Span>) {
+  require positions.end <= (@ends.last() else 0)
+  claim ids(copied) == ids(old copied) + ids(@runs)[positions.start..positions.end]
+
   var position = positions.start
   while position < positions.end {
-    at = @ends.partition_point(end => end <= position)
-    start = @runs[at].end - (@ends[at] - position)
-    count = min(@ends[at], positions.end) - position
+    invariant positions.start <= position <= positions.end
+    invariant ids(copied) == ids(old copied) + ids(@runs)[positions.start..position]
+
+    at = @ends.partition_point(each => each <= position)
+    end = @ends[at]
+    proof ids_of_run(@runs, at)
+    start = @runs[at].end - (end - position)
+    count = min(end, positions.end) - position
     push(edit copied, Span { start, end: start + count })
     position += count
   }
 }
 
+pub spec fn are_slices(parts: [List<Span>], whole: [Int], positions: [Span]) -> Bool {
+  parts.size == positions.size and every at, span in positions {
+    span.end <= whole.size and ids(parts[at]) == whole[span.start..span.end]
+  }
+}
+
 // Returns the identities in each of these spans of positions.
 pub fn slices(runs: [Span], positions: [Span]) -> List<List<Span>> {
+  claim are_slices(result, ids(runs), positions)
+
   indexed = Indexed(runs)
   var all = List<List<Span>>()
-  for span in positions {
+  for done, span in positions {
+    invariant are_slices(all, ids(runs), positions[..done])
+
     var copied = List<Span>()
     indexed.copy_slice(span, edit copied)
     all.push(copied)
@@ -150,25 +236,60 @@ pub fn slices(runs: [Span], positions: [Span]) -> List<List<Span>> {
   all
 }
 
+pub spec fn are_picked(picked: [Int], whole: [Int], first: Int, positions: [Int]) -> Bool {
+  picked.size == positions.size
+    and every at, position in positions { whole.get(position - first) == picked[at] }
+}
+
 // Returns the identities at each of these positions in turn. The runs begin at position `first`.
 pub fn pick(runs: [Span], first: Index, positions: [Span]) -> List<Span> {
+  claim are_picked(ids(result), ids(runs), first, ids(positions))
+
   indexed = Indexed(runs)
   var picked = List<Span>()
-  for span in positions {
+  for done, span in positions {
+    invariant are_picked(ids(picked), ids(runs), first, ids(positions[..done]))
+
     indexed.copy_slice(Span { start: span.start - first, end: span.end - first }, edit picked)
   }
 
   picked
 }
 
+pub spec fn is_dealt(dealt: [Int], numbers: [Int], places: SpanSet, end: Int) -> Bool {
+  start = places.bounds().start
+  dealt.size == end - start and every at, number in dealt {
+    if places.holds(start + at) {
+      numbers.get(index_in(places, start + at)) == number
+    } else {
+      number == start + at
+    }
+  }
+}
+
 // Returns a number for each one in the bounds of `places`. The places get the sequence's numbers in
 // turn, and those between them keep their own.
 pub fn deal(runs: [Span], places: SpanSet) -> List<Span> {
   require length(runs) == length(places.spans)
+  claim is_dealt(ids(result), ids(runs), places, places.bounds().end)
 
   indexed = Indexed(runs)
   var dealt = List<Span>(), count = 0, next = places.bounds().start
-  for span in places.spans {
+  proof ids_of_set(places)
+  for done, span in places.spans {
+    invariant count == ids(places.spans[..done]).size
+    invariant next == if done == 0 { places.bounds().start } else { places.spans[done - 1].end }
+    invariant is_dealt(ids(dealt), ids(runs), places, next)
+
+    proof ids_of_run(places.spans, done)
+    proof spans.gap_is_empty(places, done)
+    prove every number in next..span.start { not places.holds(number) }
+    prove every number in span.start..span.end {
+      ids(places.spans)[count + (number - span.start)] == number
+        and places.holds(number)
+        and index_in(places, number) == count + (number - span.start)
+    }
+
     push(edit dealt, Span { start: next, end: span.start })
     indexed.copy_slice(Span { start: count, end: count + span.size() }, edit dealt)
     count += span.size()

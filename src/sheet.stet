@@ -237,11 +237,23 @@ pub fn Sheet.names(self) -> List<(Text, Window?)> {
   }
 
   // `locate` would read the whole order again for each name.
-  rows = @catalog.rows.place(@store, SpanSet.of([@extent().rows]))
-  columns = @catalog.columns.place(@store, SpanSet.of([@extent().columns]))
+  rows = @catalog.rows.place_all(@store)
+  columns = @catalog.columns.place_all(@store)
   var names = List<(Text, Window?)>()
   for name, range in @catalog.names {
-    names.push((name, crossing(rows.positions_of(range.rows), columns.positions_of(range.columns))))
+    window = crossing(rows.positions_of(range.rows), columns.positions_of(range.columns))
+    prove every records: Records {
+      if records.describe(self) {
+        every row: Int {
+          every column: Int {
+            @selects(records, range, row, column)
+              == (window is some(found) and found.has(row, column))
+          }
+        }
+      }
+    }
+
+    names.push((name, window))
   }
 
   names.sort_by(named => named.0[..])
@@ -369,8 +381,12 @@ pub fn Sheet.paste(edit self, corner: address.Cell, width: Index, take rows: Lis
   }
 
   area = block_area(corner, width, rows.size)
+  positions = SpanSet.of([area.rows])
+  proof runs.index_in_span(positions, area.rows)
+
+  // A block with no rows still makes the sheet reach its corner.
   @grow_to_hold(area)
-  @paste_rows(SpanSet.of([area.rows]), area.columns, rows)
+  @paste_rows(positions, area.columns, rows)
 }
 
 pub fn block_area(corner: address.Cell, width: Index, height: Size) -> Rectangle {
@@ -388,7 +404,7 @@ pub fn Sheet.paste_rows(edit self, positions: SpanSet, columns: Span, take rows:
         every column: Int {
           @text(records, row, column)
             == if positions.holds(row) and columns.has(column) {
-              block_text(old rows, positions.count_below(row), column - columns.start)
+              block_text(old rows, runs.index_in(positions, row), column - columns.start)
             } else {
               (old self).text(records, row, column)
             }
@@ -409,7 +425,7 @@ fn Sheet.fill(edit self, positions: SpanSet, columns: Span, take rows: List<List
     if succeeds and records.describe(old self) {
       every row: Int {
         every column: Int {
-          value = block_text(old rows, positions.count_below(row), column - columns.start)
+          value = block_text(old rows, runs.index_in(positions, row), column - columns.start)
           is_stored = positions.holds(row) and columns.has(column) and value != ""
           @text(records, row, column)
             == if is_stored { value } else { (old self).text(records, row, column) }
@@ -418,9 +434,34 @@ fn Sheet.fill(edit self, positions: SpanSet, columns: Span, take rows: List<List
     }
   }
 
-  row_ids = each_id(@catalog.rows.pick(@store, positions.bounds(), positions.spans))
+  row_ids = @row_ids(positions)
   column_ids = each_id(@catalog.columns.ids_at(@store, columns))
   @catalog.tiles.put(edit @store, keyed(rows, row_ids, column_ids))
+}
+
+fn Sheet.row_ids(self, positions: SpanSet) -> List<Id> {
+  claim every records: Records {
+    if succeeds and records.describe(self) {
+      are_ids_in_turn(result, positions, @order(records, :rows))
+    }
+  }
+
+  proof runs.ids_of_set(positions)
+  each_id(@catalog.rows.pick(@store, positions.bounds(), positions.spans))
+}
+
+spec fn are_ids_in_turn(ids: [Id], positions: SpanSet, order: [Int]) -> Bool {
+  (every id in ids { order.has(id) })
+    and (every row: Int {
+      if positions.holds(row) {
+        0 <= row < order.size and ids.get(runs.index_in(positions, row)) == order[row]
+      }
+    })
+    and every row, id in order {
+      every at, each in ids {
+        if each == id { positions.holds(row) and runs.index_in(positions, row) == at }
+      }
+    }
 }
 
 // Returns a block's cells that aren't empty, each with the identities of its row and column.
@@ -591,6 +632,28 @@ pub fn Sheet.move(edit self, lines: Lines, to: Position) {
 // Makes these lines trade places, so that they're in the order of the keys, which cross them.
 pub fn Sheet.sort(edit self, direction: Direction, lines: SpanSet, keys: [SortKey]) {
   require keys.all(key => key.line.direction != direction)
+  claim (fails Refusal)
+    == (lines.bounds().end > (old self).line_count(direction) or any key in keys {
+      key.line.position >= (old self).line_count(key.line.direction)
+    })
+
+  claim identical(@catalog.tiles, old @catalog.tiles)
+  claim tile_tree.write_tile never called
+  claim every records: Records {
+    if succeeds and (old self).shares_no_page(records) { @spares_tiles(records, old self) }
+  }
+
+  claim every records: Records {
+    if succeeds and records.describe(old self) {
+      @has_gained(old self, direction, 0) and any sorting.sources returned moves {
+        sorting.only_trades(lines, moves)
+          and (any Sheet.ranks returned ranks { sorting.is_in_order(lines, moves, ranks) })
+          and every line: Int {
+            @has_line(records, direction, line, old self, sorting.source_of(lines, moves, line))
+          }
+      }
+    }
+  }
 
   @check_reach(direction, lines.bounds().end)
   for key in keys { @check_reach(key.line.direction, key.line.position + 1) }

@@ -37,11 +37,17 @@ pub spec fn SpanSet.holds(self, number: Int) -> Bool {
   any span in @spans { span.start <= number < span.end }
 }
 
-pub spec fn SpanSet.count_below(self, limit: Int) -> Int { count_below_in(@spans, limit) }
+// The set has nothing between this span and the one before it.
+pub proof fn gap_is_empty(set: SpanSet, at: Int) {
+  require 0 <= at < set.spans.size
+  claim every number: Int {
+    if number < set.spans[at].start and (at == 0 or set.spans[at - 1].end <= number) {
+      not set.holds(number)
+    }
+  }
 
-pub spec fn count_below_in(spans: [Span], limit: Int) -> Int {
-  last = spans.last() else return 0
-  count_below_in(spans[..spans.size - 1], limit) + max(min(limit, last.end) - last.start, 0)
+  prove every i in at..set.spans.size { set.spans[at].start <= set.spans[i].start }
+  prove every i in 0..at { set.spans[i].end <= set.spans[at - 1].end }
 }
 
 pub SpanSet is Bytes
@@ -62,6 +68,9 @@ pub fn SpanSet.is_empty(self) -> Bool { @spans.is_empty() }
 
 // Returns the smallest span that holds all the numbers.
 pub fn SpanSet.bounds(self) -> Span {
+  claim every span in @spans { result.start <= span.start and span.end <= result.end }
+  claim if @is_empty() { result.end == 0 } else { @holds(result.start) and @holds(result.end - 1) }
+
   if @is_empty() { return Span { start: 0, end: 0 } }
   Span { start: @spans[0].start, end: @spans[@spans.size - 1].end }
 }
@@ -116,10 +125,32 @@ pub fn SpanSet.within(self, bounds: Span) -> List<Span> {
 
 // Returns the numbers that aren't in `other`.
 pub fn SpanSet.without(self, other: SpanSet) -> SpanSet {
+  claim every number: Int {
+    result.holds(number) == (@holds(number) and not other.holds(number))
+  }
+
   // Each step only changes the end of a set, so it has no spans to shift.
   var gaps = SpanSet.of([@bounds()])
-  for span in other.spans { gaps.remove(span) }
-  SpanSet.of(gaps.spans.flat_map(gap => @within(gap)))
+  for done, span in other.spans {
+    invariant every number: Int {
+      gaps.holds(number)
+        == (@bounds().has(number) and not any each in other.spans[..done] { each.has(number) })
+    }
+
+    gaps.remove(span)
+  }
+
+  var parts = List<Span>()
+  for done, gap in gaps.spans {
+    invariant every number: Int {
+      (any part in parts { part.has(number) })
+        == (@holds(number) and any each in gaps.spans[..done] { each.has(number) })
+    }
+
+    parts.append(@within(gap))
+  }
+
+  SpanSet.of(parts)
 }
 
 pub fn SpanSet.add(edit self, added: Span) {

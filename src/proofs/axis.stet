@@ -41,3 +41,35 @@ spec fn places(placed: [PlacedRun], order: [Int], spans: [Span], from: Int, to: 
     }
   }
 }
+
+// The runs put one of these lines at the position.
+spec fn shows_at(placed: [PlacedRun], ids: Span, position: Int) -> Bool {
+  any run in placed {
+    id = run.ids.start + (position - run.position)
+    run.ids.start <= id < run.ids.end and ids.start <= id < ids.end
+  }
+}
+
+spec fn adds_positions(before: [Span], after: [Span], placed: [PlacedRun], ids: Span) -> Bool {
+  every position: Int {
+    (any span in after { span.has(position) })
+      == (shows_at(placed, ids, position) or any span in before { span.has(position) })
+  }
+}
+
+proof fn shows_set_at(placement: Placement, ids: SpanSet) {
+  claim every position: Int {
+    (any span in ids.spans { shows_at(placement.runs, span, position) })
+      == any id: Int { ids.holds(id) and placement.has(id, position) }
+  }
+
+  prove every position: Int {
+    every run in placement.runs {
+      id = run.ids.start + (position - run.position)
+      if run.ids.start <= id < run.ids.end and ids.holds(id) {
+        placement.has(id, position)
+          and any other: Int { ids.holds(other) and placement.has(other, position) }
+      }
+    }
+  }
+}
