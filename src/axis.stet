@@ -148,6 +148,7 @@ pub fn Axis.place(self, store: Store, positions: SpanSet) -> Placement {
   wanted = positions.within(@positions())
   pieces = @ids_at_each(store, wanted)
   for done, span in wanted {
+    // The spans that are done have been placed whole, and nothing else has.
     invariant every orders: Orders {
       if orders.are_stored() and @is_counted(orders) {
         places(placed, @order(orders), wanted[..done], 0, 0)
@@ -238,11 +239,8 @@ fn Placement.add_positions(self, ids: Span, edit found: List<Span>) {
   first = @runs.partition_point(run => run.ids.end <= ids.start)
   past = @runs.partition_point(run => run.ids.start <= ids.end)
   prove every run in @runs[..first] { run.ids.end <= ids.start }
-  prove every run in @runs[past..] { run.ids.start > ids.end }
   near = @runs[first..past]
-  for done, run in near {
-    invariant adds_positions(old found, found, near[..done], ids)
-
+  for run in near {
     part = run.ids.overlap(ids) else continue
     start = run.position + (part.start - run.ids.start)
     found.push(Span { start, end: start + part.size() })

@@ -82,11 +82,8 @@ pub proof fn index_in_span(set: SpanSet, span: Span) {
       and set.holds(first.end - 1)
       and set.holds(span.start)
       and not set.holds(first.end)
-    prove first == span
     ids_of_run(set.spans, 0)
     prove every number in span.start..span.end { ids(set.spans)[number - span.start] == number }
-  } else {
-    prove not set.holds(span.start)
   }
 }
 
@@ -225,9 +222,7 @@ pub fn slices(runs: [Span], positions: [Span]) -> List<List<Span>> {
 
   indexed = Indexed(runs)
   var all = List<List<Span>>()
-  for done, span in positions {
-    invariant are_slices(all, ids(runs), positions[..done])
-
+  for span in positions {
     var copied = List<Span>()
     indexed.copy_slice(span, edit copied)
     all.push(copied)
@@ -283,7 +278,6 @@ pub fn deal(runs: [Span], places: SpanSet) -> List<Span> {
 
     proof ids_of_run(places.spans, done)
     proof spans.gap_is_empty(places, done)
-    prove every number in next..span.start { not places.holds(number) }
     prove every number in span.start..span.end {
       ids(places.spans)[count + (number - span.start)] == number
         and places.holds(number)

@@ -5,6 +5,8 @@ import ./collation { Rank }
 import ./runs
 import ./spans { Span, SpanSet, max_index }
 
+part meaning/sorting, proofs/sorting
+
 // A line's rank has each key that isn't empty there: the key's number, and then its value's rank.
 // So a line that lacks a key comes after one that has it, if they tie on the keys before it.
 pub type Ranking { ranks: Map<Position, Rank>, key_count: u32 }
@@ -32,74 +34,6 @@ pub fn Ranking.finish(take self) -> Map<Position, Rank> {
   take @ranks
 }
 
-// Where the line that a sort puts at `line` was before it.
-pub spec fn source_of(lines: SpanSet, moves: [Span], line: Int) -> Int {
-  runs.ids(moves).get(line - lines.bounds().start) else line
-}
-
-// The lines trade places, with none lost or repeated, and all others stay where they are.
-pub spec fn only_trades(lines: SpanSet, moves: [Span]) -> Bool {
-  runs.is_shuffle(runs.ids(moves), lines.bounds()) and every line: Int {
-    source = source_of(lines, moves, line)
-    if lines.holds(line) { lines.holds(source) } else { source == line }
-  }
-}
-
-pub spec fn is_in_order(lines: SpanSet, moves: [Span], ranks: Map<Position, Rank>) -> Bool {
-  every a: Int {
-    every b: Int {
-      if a < b and lines.holds(a) and lines.holds(b) {
-        comes_before(ranks, source_of(lines, moves, a), source_of(lines, moves, b))
-      }
-    }
-  }
-}
-
-spec fn comes_before(ranks: Map<Position, Rank>, a: Int, b: Int) -> Bool {
-  match (rank_at(ranks, a), rank_at(ranks, b)) {
-    (some(first), some(second)) => first < second or (first == second and a < b)
-    (some(_), none) => true
-    (none, some(_)) => false
-    (none, none) => a < b
-  }
-}
-
-spec fn rank_at(ranks: Map<Position, Rank>, line: Int) -> Rank? {
-  if 0 <= line < max_index { ranks.get(line) } else { none }
-}
-
-spec fn are_ordered(lines: [Int], ranks: Map<Position, Rank>) -> Bool {
-  every j in 0..lines.size {
-    every i in 0..j { comes_before(ranks, lines[i], lines[j]) }
-  }
-}
-
-proof fn dealing_sorts(lines: SpanSet, ranks: Map<Position, Rank>, ordered: [Int], moves: [Span]) {
-  require are_ordered(ordered, ranks), ordered.size == runs.ids(lines.spans).size
-  require every line: Int { ordered.has(line) == lines.holds(line) }
-  require runs.is_dealt(runs.ids(moves), ordered, lines, lines.bounds().end)
-  claim only_trades(lines, moves)
-  claim is_in_order(lines, moves, ranks)
-
-  runs.ids_of_set(lines)
-  spec dealt = runs.ids(moves)
-  spec start = lines.bounds().start
-  prove every line in ordered { lines.holds(line) }
-  prove every line: Int {
-    if lines.holds(line) {
-      ordered.get(runs.index_in(lines, line)) == source_of(lines, moves, line)
-    } else {
-      source_of(lines, moves, line) == line
-    }
-  }
-
-  prove runs.are_distinct(ordered)
-  prove runs.are_distinct(dealt)
-  prove every at, line in ordered { dealt.get(runs.ids(lines.spans)[at] - start) == line }
-  prove every line in start..lines.bounds().end { lines.holds(line) or dealt[line - start] == line }
-  prove every line in start..lines.bounds().end { dealt.has(line) }
-}
-
 // For each position in the bounds of `lines`, returns the present position of the line that belongs
 // there. The lines with no rank come last.
 pub fn sources(lines: SpanSet, ranks: Map<Position, Rank>) -> List<Span> {
@@ -119,7 +53,6 @@ fn in_order(lines: SpanSet, ranks: Map<Position, Rank>) -> List<Span> {
   ranked = runs.of(by_rank(ranks))
   unranked = lines.without(SpanSet.of(ranked))
   proof runs.ids_members(ranked)
-  proof runs.ids_members(unranked.spans)
   proof runs.ids_of_set(unranked)
   proof runs.ids_join(ranked, unranked.spans)
   ranked + unranked.spans

@@ -45,9 +45,6 @@ pub proof fn gap_is_empty(set: SpanSet, at: Int) {
       not set.holds(number)
     }
   }
-
-  prove every i in at..set.spans.size { set.spans[at].start <= set.spans[i].start }
-  prove every i in 0..at { set.spans[i].end <= set.spans[at - 1].end }
 }
 
 pub SpanSet is Bytes
