@@ -175,6 +175,12 @@ test "stray quotes that can only be read one way are accepted" {
     == [(0, 0, "x,y"), (0, 1, value), (0, 2, value), (0, 3, `x,"y"`), (1, 0, value)]
 }
 
+test "a later mark may close a field that a stray quote opened, unless quotes are plain" {
+  text = "\"wet,2.25\np3,\"\n"
+  expect pasted(text, :csv) == [(0, 0, "wet,2.25\np3,")]
+  expect pasted(text, :csv, :plain) == [(0, 0, `"wet`), (0, 1, "2.25"), (1, 0, "p3"), (1, 1, `"`)]
+}
+
 // A field as someone types it, and what they mean by it. A comma stands for the separator.
 table Typed   | written: Str | meant: Str {
   ditto       | `"`          | `"`
