@@ -390,6 +390,8 @@ pub fn Sheet.paste(edit self, corner: address.Cell, width: Index, take rows: Lis
 }
 
 pub fn block_area(corner: address.Cell, width: Index, height: Size) -> Rectangle {
+  claim fails == (corner.row + height > max_index or corner.column + width > max_index)
+
   Rectangle {
     rows: Span.sized(corner.row, height) else fail Refusal.too_far,
     columns: Span.sized(corner.column, width) else fail Refusal.too_far,
