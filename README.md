@@ -1,7 +1,7 @@
 # Paged Measurement Sheet
 
-`sheet` keeps a sheet of measurements in a folder. You can paste blocks, insert, move and delete rows
-and columns, name ranges and print any window. Inserting or moving a line rewrites no cells, so it
+`sheet` keeps a sheet of measurements in a folder. You can paste blocks, insert, move, sort and delete
+rows and columns, name ranges and print any window. Inserting or moving a line rewrites no cells, so it
 takes a few milliseconds even with a million rows. A journal protects each change.
 
 Build it with `stet build -o tmp/sheet`, and put `tmp` on your PATH.
@@ -41,6 +41,7 @@ Each is `sheet FOLDER COMMAND`. Columns are written in capitals. LINES is column
 | `clear WINDOW` | Empties cells. |
 | `insert LINES` | Makes empty lines at those places. |
 | `move LINES TO` | Moves lines so that the first of them ends up at TO. |
+| `sort WHAT KEY...` | Sorts rows by key columns, or columns by key rows. See below. |
 | `delete LINES` | Deletes lines and their cells. |
 | `name NAME CELLS`, `unname NAME`, `names` | Gives, forgets and lists names. |
 | `show [WINDOW]` | Prints a table, or just the exact values with `--format csv` or `--format tsv`. Those paste back exactly, in that format with `--quotes enclose`. |
@@ -49,6 +50,19 @@ Each is `sheet FOLDER COMMAND`. Columns are written in capitals. LINES is column
 
 It exits with 1 if the sheet refuses a command, 2 for a bad command line or input, and 3 for a damaged
 sheet or a failing disk. NOTES.md has the finer rules.
+
+### Sorting
+`sheet plants sort 2: B C:desc` sorts the rows from 2 to the last by column B, and those that tie by
+column C, largest first. `sort C: 1` sorts columns by row 1. Lines that tie on every key keep their
+order.
+
+WHAT is LINES, `2:` or `C:`, or a name. A name gives its rows if the keys are columns, and its columns
+if they're rows. They trade the places that they hold now, even if those are in pieces, and a key may
+lie outside the range. Whole lines move, with every cell, and every name follows its cells.
+
+Numbers come first, then text, then empty cells, with `:desc` too. Spaces at either end are ignored.
+Numbers such as `.5` and `1.2e-3` compare by exact value, while `1,5`, `<0.1` and `NA` are text. Text
+ignores the case of A-Z, and `p2` comes before `p10`. NOTES.md has the exact rules.
 
 ### Quotes in a pasted block
 In `p2,",2.25`, the quote may be a ditto mark, or may open a quoted field. So in both formats, `paste`
@@ -72,7 +86,9 @@ keep a change waiting.
 
 ## How it's stored
 - **Order** (`axis`, `runs`). Each row and column has a permanent identity. Two paged lists hold the
-  visible order, as runs of consecutive identities. Named ranges are sets of identities.
+  visible order, as runs of consecutive identities. Named ranges are sets of identities. A sort ranks
+  its keys' values (`collation`), works out where each line goes (`sorting`), and rewrites just the
+  order.
 - **Cells** (`tile_tree`, `tile`). A quadtree over identities has tiles as its leaves. A tile splits
   past 1,024 cells, and tiles merge again at half that. A tile is dense if its cells fill at least half
   of the rectangle of identities around them, and sparse otherwise.
@@ -85,6 +101,7 @@ keep a change waiting.
   journal is left beside some other copy of `sheet.pages`, every command reports damage and changes
   neither file. To go on with that copy, move the journal away.
 
+## Speed
 With a million rows of ten columns (59 MB of CSV), a paste took 4 s and 220 MB of memory, printing it
 all took 1 to 2 s, and deleting a column 0.5 s. An insert, a move or a small window took 2 ms.
 
@@ -92,17 +109,38 @@ Two things cost more. `show` holds 256 rows at a time, which took 1 GB with 40,0
 time grows with the square of the gaps in the file, so don't give a large sheet small tiles. After two
 columns were deleted, pasting those million rows again took 3 s, but 14 s with `--tile-cells 64`.
 
+A sort moves no cells, so afterwards each row may be stored far from its neighbors. These times are for
+a million shuffled rows of ten columns, on a slower machine than those above.
+
+| Command | Before a sort | After it | Memory after it |
+|-|-|-|-|
+| `sort 1: A` | 3 s | 2 s | 170 MB |
+| `sort 2: B C:desc` | 4 s | 6 s | 210 MB |
+| An insert, a move of a few rows or a small window | under 10 ms | 7 to 15 ms | under 15 MB |
+| A move of 400,000 rows | under 10 ms | 0.1 s | 20 MB |
+| A small window by its name | under 10 ms | 60 ms | 20 MB |
+| `names` | under 10 ms | 0.2 s | 50 MB |
+| Printing it all | 2 s | 18 s | 140 MB |
+| Pasting over it all | 6 s | 10 s | 290 MB |
+| Deleting a column | 2 s | 2 s | 130 MB |
+| `check` | 1 s | 1 s | 80 MB |
+
+A sort by all ten columns took 15 s and 480 MB. Empty lines cost nothing: a few plants and a note in
+row 1,000,000,000 sorted in 6 ms. Where rows are scattered, `show` holds about an eighth of the sheet's
+values at a time, or more if the rows suddenly get fuller. A name that's given to half of the rows after
+a sort adds about 40 ms to each change.
+
 ## What's proved, and what's tested
 The rules are numbered as in NOTES.md. The words that the claims use are defined in src/meaning.
 
-**The proofs of rules 1, 2, 4 and 5 suppose that the store gives back each record as it was written,**
-in that run or a later one. That's only tested, with reused pages, unfinished journals, failed syncs
-and power cuts. They also need the sheet to be well formed, which a new one is proved to be and every
-edit to leave it. They cover edits that succeed, and don't rule out a panic.
+**The proofs of rules 1, 2, 4, 5 and 11 to 13 suppose that the store gives back each record as it was
+written,** in that run or a later one. That's only tested, with reused pages, unfinished journals, failed
+syncs and power cuts. They also need the sheet to be well formed, which a new one is proved to be and
+every edit to leave it. They cover edits that succeed, and don't rule out a panic.
 
 | Rule | Proved | Only tested |
 |-|-|-|
-| 1. Cells | A paste, clear, insert, move or delete does to the cells and the sheet's size what it would on a plain grid, down through the order's pages and the tiles. Reading a window gives each of its values once, in order. Unless the files fail or identities run out, an insert, move or delete is refused exactly when it's past the edge, and a paste when it's past the last line that a sheet can have. | Reading the command line, addresses and CSV, pasting in batches, that each command calls the right edit, and printing. The whole program is compared with a plain grid. |
+| 1. Cells | A paste, clear, insert, move or delete does to the cells and the sheet's size what it would on a plain grid, down through the order's pages and the tiles. Reading a window gives each of its values once, in order. Unless the files fail or identities run out, an insert, move or delete is refused exactly when it's past the edge, and a paste when it's past the last line that a sheet can have. | Reading the command line, addresses and CSV, dividing a paste into batches, that each command calls the right edit, and printing. The whole program is compared with a plain grid. |
 | 2. No tile is rewritten | No page of a tile, a branch or the order is shared, or is listed as free. An insert or a move writes no tile, and its commit neither overwrites nor cuts off a page of one. It may first finish an earlier command's journal, which can. | A test also watches the disk's writes. |
 | 3. A tile's form | Every tile is saved dense exactly when it's at least half full. Packing, encoding and unpacking it in either form gives back the same cells and values. | When tiles split and merge. |
 | 4. Deleted cells | A new line is empty, and takes its identity from a counter that no edit turns back. No tile keeps a cell of a deleted line. | |
@@ -112,9 +150,13 @@ edit to leave it. They cover edits that succeed, and don't rule out a panic.
 | 8. Ditto marks | | Drawn rows with ditto marks are refused, or keep each value in its place. Drawn blocks, and all short ones, are read by default and with each choice of `--quotes`. |
 | 9. Unread output | A run opens the sheet at most once, and that asks for the lock with no time limit. Apart from the command line's help, all of standard output goes through src/output.stet. | That 16 MiB can wait there with the sheet unlocked, and is of one moment. A script leaves each command's output unread in a real pipe while the sheet changes. |
 | 10. Pasting back | | Drawn cells are shown through each kind of window, and read back by `paste` and by a CSV reader that skips blank lines. |
+| 11. A sort only rearranges | The chosen lines trade places, with none lost or repeated, and all others stay. Each keeps all its cells, in the same named ranges. A sort of given lines is refused exactly when one of them or a key is past the edge. | Which lines WHAT stands for, and the other refusals. The plain grid sorts too. |
+| 12. The keys' order | Once the lines have been ranked, they end up in the order of their ranks, with the unranked ones last and ties as they were. | Ranking them: reading each key's values, and the order of numbers, texts and empty cells, in both directions and over several keys. That's compared with a slow version of the rules. |
+| 13. A sort rewrites no tile | The same as for rule 2. | The same test. |
 
-Checked at run time, besides the checksums: a record isn't freed twice, and `check` confirms that the
-order, the tiles and the free pages agree.
+Checked at run time, besides the checksums: a record isn't freed twice, no line is found at two
+positions, a sort has as many lines as places, and `check` confirms that the order, the tiles and the
+free pages agree.
 
 Some damage can't be noticed:
 - A checksum has 32 bits, so about one in four billion random changes passes it.
