@@ -1,7 +1,9 @@
 # Notes
 
 ## Open questions
-None.
+- Should `trim` take off empty lines that have cells of a named range? Its ticket asks for every empty
+  edge to go, and doesn't mention names, but rule 5 says that a name keeps its cells until I delete
+  them. So for now those lines stay, even in a sheet with no values, until `unname` or `delete`.
 
 ## Rules that must always hold
 1. A cell shows exactly what I last put in it, wherever its row and column have moved since.
@@ -23,10 +25,14 @@ None.
     and every name keeps exactly its cells.
 12. After a sort, those lines are in the keys' order, with ties as they were.
 13. Sorting never rewrites a cell tile.
+14. Trimming never loses, changes or moves a value.
+15. Trimming twice leaves the same sheet as trimming once.
 
 ## Other rules
 - The sheet has a size. `set`, `paste` and `name` grow it to fit. `insert` may add lines right at the
   edge, but not beyond it, and `move` and `delete` refuse lines that aren't there.
+- `trim` shrinks the sheet to the last row and the last column, as they're shown now, that have a value
+  or a cell of a named range. A value of only spaces counts, and a name that's `(deleted)` doesn't.
 - A value is exact text, so `1.50`, `007` and `SEPT2` stay what they are. There are no formulas.
 - `show` prints cells past the edge as empty, and `clear` ignores them. Whole rows or columns reach
   as far as the sheet does.
