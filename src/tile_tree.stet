@@ -7,7 +7,7 @@ import bytes { Bytes }
 import ./journal { Damage }
 import ./spans { Index, Span, SpanSet, max_index }
 import ./store { Record, Store }
-import ./tile { Area, Cells, Form, Key, Tile, Value, text_at }
+import ./tile { Area, Cells, Form, Id, Key, Tile, Value, text_at }
 
 part meaning/tile_tree, proofs/tile_tree
 
@@ -145,6 +145,28 @@ fn collect_from(cells: Cells, selection: Selection, edit found: List<Cell>) {
     if selection.has(key) { found.push(Cell { key, value }) }
   }
 }
+
+// Returns the rows that have a value, and the columns that have one. It reads every tile.
+pub fn TileTree.filled_lines(self, store: Store) -> Selection {
+  var rows = Set<Id>(), columns = Set<Id>()
+  collect_lines(store, @root, edit rows, edit columns)
+  Selection { rows: as_spans(rows), columns: as_spans(columns) }
+}
+
+fn collect_lines(store: Store, at: Node?, edit rows: Set<Id>, edit columns: Set<Id>) {
+  node = at else return
+  match node.kind {
+    :tile => for (row, column), _ in read_tile(store, node) {
+      rows.add(row)
+      columns.add(column)
+    }
+    :branch => for quarter in store.read<Branch>(node.record).quarters {
+      collect_lines(store, quarter, edit rows, edit columns)
+    }
+  }
+}
+
+fn as_spans(ids: Set<Id>) -> SpanSet { SpanSet.of(ids.map(id => Span { start: id, end: id + 1 })) }
 
 // Stores the cells, whose keys have to differ, in place of any that had those keys.
 pub fn TileTree.put(edit self, edit store: Store, take cells: List<Cell>) {

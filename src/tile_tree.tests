@@ -26,6 +26,16 @@ fn block(rows: Span, columns: Span, value: Value) -> List<Cell> {
   cells
 }
 
+fn lines_of(cells: Cells) -> Selection {
+  var rows = SpanSet(), columns = SpanSet()
+  for (row, column), _ in cells {
+    rows.add(Span { start: row, end: row + 1 })
+    columns.add(Span { start: column, end: column + 1 })
+  }
+
+  Selection { rows, columns }
+}
+
 test "a tree agrees with a plain map" (capacity: SmallCapacity, steps: List<Step>) {
   var store = test_store(), tree = TileTree(capacity), model = Cells()
   for number, step in steps {
@@ -47,6 +57,7 @@ test "a tree agrees with a plain map" (capacity: SmallCapacity, steps: List<Step
 
     expect by_key(tree.read(store, select(every_id, every_id))) == model
     expect tree.cell_count() == model.size
+    expect tree.filled_lines(store) == lines_of(model)
     survey = tree.survey(store, select(every_id, every_id))
     store.check_pages(survey.branches + survey.tiles.map(summary => summary.record))
   }
