@@ -328,6 +328,11 @@ pub fn Axis.grow_to(edit self, edit store: Store, size: Index) {
   if size > @size { _ = @insert(edit store, Span { start: @size, end: size }) }
 }
 
+// Takes lines off the end until there are at most `size`.
+pub fn Axis.shrink_to(edit self, edit store: Store, size: Index) {
+  if size < @size { _ = @remove(edit store, Span { start: size, end: @size }) }
+}
+
 // Takes these lines out of the order, and returns their identities.
 pub fn Axis.remove(edit self, edit store: Store, positions: Span) -> List<Span> {
   require positions.end <= @size

@@ -80,6 +80,7 @@ type Command =
   | move(lines: Lines, to: Line)  // move rows or columns so that they begin at TO
   | sort(what: SortTarget, key: SortKeys)  // sort rows or columns, as in `sort 2: B C:desc`
   | delete(lines: Lines)  // delete rows or columns, and what's in them
+  | trim  // take off the empty rows and columns past the last value or named cell
   | name(name: Name, cells: Rectangle)  // name some cells
   | unname(name: Name)  // forget a name, and keep its cells
   | names  // list the names, and where their cells are now
@@ -151,6 +152,7 @@ fn run(folder: Path, command: Command) {
       change(folder, (edit opened) => opened.sort(direction, opened.lines(target, direction), keys))
     }
     :delete(lines) => change(folder, (edit opened) => opened.delete(lines))
+    :trim => change(folder, (edit opened) => opened.trim())
     :name(name, cells) => change(folder, (edit opened) => opened.name(name, cells))
     :unname(name) => change(folder, (edit opened) => opened.unname(name))
     :names => print(folder, (opened, add) => add(printing.names_table(opened)))

@@ -322,6 +322,82 @@ test "a sort that's refused changes nothing" with scenarios {
   })
 }
 
+test "trim takes off the empty edges, and keeps spacers and spaces" with scenarios {
+  with_sheet(() => {
+    ok("paste A1", "plant,,mass,,\np1,,1.50,,\n,,,,\np2,,, ,\n,,,,\n,,,,\n")
+    ok("trim")
+    expect values() == "plant,,mass,\np1,,1.50,\n,,,\np2,,, \n"
+
+    ok("set H1000000000 ''")
+    ok("move 2 7")
+    ok("trim")
+    expect values() == "plant,,mass,\n,,,\np2,,, \n,,,\n,,,\n,,,\np1,,1.50,\n"
+    expect output("check").starts_with("ok: 7 rows, 4 columns, 6 values")
+  })
+}
+
+test "trim goes by the sorted order, and then has nothing more to take off" with scenarios {
+  with_sheet(() => {
+    ok("paste A1", ",,,\n,,,\n,b,,2\n,,,\n,a,,1\n")
+    ok("sort 1: B")
+    ok("sort A: 1")
+    ok("trim")
+    expect values() == "1,a\n2,b\n"
+
+    trimmed = page_file()
+    ok("trim")
+    expect page_file() == trimmed
+    expect run_command("s trim A").exit_code == 2
+  })
+}
+
+test "a sheet with no values is trimmed to nothing, and grows again" with scenarios {
+  with_sheet(() => {
+    ok("trim")
+    ok("set C20000 mistake")
+    ok(each("clear C20000", "delete C", "delete 20000", "delete A:C", "delete 1:20000"))
+    ok("trim")
+    expect output("show") == ""
+    expect output("check") == "ok: 0 rows, 0 columns, 0 values in 0 tiles\n"
+
+    ok("set B2 x")
+    expect values() == ",\n,x\n"
+  })
+}
+
+test "trim leaves a named range its empty cells, until they have no name" with scenarios {
+  with_sheet(() => {
+    ok("set A1 x")
+    ok("name later B2:C3")
+    ok("set F9 ''")
+    ok("move 3 5")
+    ok("trim")
+    expect output("names") == "later  columns B:C of rows 2,5\n"
+    expect values() == "x,,\n,,\n,,\n,,\n,,\n"
+
+    ok("clear A1")
+    ok("trim")
+    expect values("later") == ",\n,\n"
+
+    ok("unname later")
+    ok("trim")
+    expect output("check").starts_with("ok: 0 rows, 0 columns")
+  })
+}
+
+test "a name whose cells have all been deleted doesn't stop trim" with scenarios {
+  with_sheet(() => {
+    ok("set A1 x")
+    ok("name gone C3:D4")
+    ok(each("delete C:D", "delete 3:4"))
+    ok("trim")
+    expect values() == "x\n"
+
+    ok("set D4 ''")
+    expect output("names") == "gone  (deleted)\n"
+  })
+}
+
 // Returns each tile's form and number of cells.
 fn tile_forms() -> Text {
   output("tiles").lines()[1..].map(line => line.words().list()[..2].join(" ")).join(", ")
@@ -493,6 +569,7 @@ test "a sheet has to be created, and only once" with scenarios {
     no_sheet = failure(1, "there's no sheet in this folder; `init` creates one")
     expect run_command("other show") == no_sheet
     expect run_command("other set A1 x") == no_sheet
+    expect run_command("other trim") == no_sheet
     expect run_command("s init") == failure(1, "there's already a sheet in this folder")
     expect run_command("s set 1A x").exit_code == 2
   })

@@ -707,6 +707,32 @@ pub fn Sheet.delete(edit self, lines: Lines) {
   })
 }
 
+// Takes off the rows below the last cell that's in use, and the columns to the right of the
+// rightmost one. They have no values, so there's nothing to erase.
+pub fn Sheet.trim(edit self) {
+  used = @lines_in_use()
+  height = @catalog.rows.positions_of(@store, used.rows).bounds().end
+  width = @catalog.columns.positions_of(@store, used.columns).bounds().end
+  @catalog.rows.shrink_to(edit @store, height)
+  @catalog.columns.shrink_to(edit @store, width)
+}
+
+// A cell is in use if it has a value or is in a named range. The result may have deleted lines too.
+fn Sheet.lines_in_use(self) -> Selection {
+  filled = @catalog.tiles.filled_lines(@store)
+  live = @select(Window.of(@extent()))
+  var rows = copy filled.rows.spans, columns = copy filled.columns.spans
+  for _, range in @catalog.names {
+    // A range that has lost all its columns has no cells, though it still lists its rows.
+    if range.rows.meets(live.rows) and range.columns.meets(live.columns) {
+      rows.extend(range.rows.spans)
+      columns.extend(range.columns.spans)
+    }
+  }
+
+  Selection { rows: SpanSet.of(rows), columns: SpanSet.of(columns) }
+}
+
 // Reads every record, and fails unless they agree with each other and with the free pages.
 pub fn Sheet.survey(self) -> List<TileSummary> {
   live = Selection { rows: @catalog.rows.survey(@store), columns: @catalog.columns.survey(@store) }
