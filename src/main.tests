@@ -605,6 +605,7 @@ table TestCommand | arguments: Str {
   move            | "s move 1 3"
   sort            | "s sort 1: B:desc"
   delete          | "s delete A"
+  trim            | "s trim"
   name            | "s name mass B1:B3"
   unname          | "s unname first"
   show            | "s show"
@@ -617,6 +618,7 @@ fn with_filled_sheet(scene: fn()) {
     write_file("block", "1,2,3\n4,5,6\n7,8,9\n")
     ok("paste A1", "a,b,c\nd,e,f\ng,h,i\n")
     ok("name first A1:C1")
+    ok("set D4 ''")  // This leaves trim something to take off.
     scene()
   })
 }
@@ -780,7 +782,7 @@ test "whatever fails, an earlier run's journal is finished and not lost" with sc
   with_filled_sheet(() => {
     interrupt(earlier, progress)
     expect values("1:3")
-      == if earlier.contains("paste") { "a,b,c,,\nd,e,f,,\ng,h,1,2,3\n" } else { "a\nd\ng\n" }
+      == if earlier.contains("paste") { "a,b,c,,\nd,e,f,,\ng,h,1,2,3\n" } else { "a,\nd,\ng,\n" }
 
     check_all_or_nothing("s move 1 3", reads: state)
   })
@@ -798,7 +800,7 @@ test "a change that grew the file lasts, though the page file's first sync faile
 
     ok("name last A100")
     power_loss()
-    expect values() == block
+    expect values() == block.replace("\n", ",\n")
     expect output("check").starts_with("ok")
   })
 }
@@ -842,6 +844,7 @@ type Step =
   | delete(Way, Place, Count)
   | measure([[Sample; 4]; 4])
   | sort(Way, Chosen, Keys)
+  | trim
 
 table Sample | text: Str {
   empty      | ""
@@ -1031,7 +1034,23 @@ fn Model.take_step(edit self, step: Step, number: Int) {
       ok("paste B2", @text(row => patch.has(row, 1), column => patch.has(1, column)))
     }
     :sort(way, chosen, keys) => @sort(way, chosen, keys)
+    :trim => {
+      for way in Way.all {
+        while @size(way) > 0 and @is_spare(way, @size(way) - 1) {
+          @rearrange(way, kept(0, @size(way) - 1))
+        }
+      }
+
+      ok("trim")
+    }
   }
+}
+
+// Whether the line has no value, and no cell of a named range.
+fn Model.is_spare(self, way: Way, line: Int) -> Bool {
+  cells = if way is :down { copy @grid[line] } else { @grid.map(row => copy row[line]) }
+  cells.all(text => text == "")
+    and not @ranges.any((_, range) => range.has_cells() and range.flags(way)[line])
 }
 
 fn Model.sort(edit self, way: Way, chosen: Chosen, keys: Keys) {
@@ -1145,6 +1164,30 @@ test "it agrees on sorts of mixed values, with ranges that are in pieces" (
     :sort(way, :named(:elm), keys[0]),
     :sort(way, :onward(0), keys[1]),
     :sort(way, :named(:ash), keys[2]),
+  ])
+}
+
+test "it agrees on trims after a sort and a move, with names and without" (
+  samples: [[Sample; 4]; 4],
+  cleared: Patch,
+  way: Way,
+  keys: Keys,
+  moved: Place,
+  to: Place,
+) with scenarios {
+  set_time_limit(5m)
+  compare_with_model([
+    :measure(samples),
+    :paste(Patch { top: 7, left: 7, height: 1, width: 1 }, u16.max_value()),
+    :clear(cleared),
+    :sort(way, :onward(0), keys),
+    :move(way, moved, 1, to),
+    :trim,
+    :unname(:elm),
+    :trim,
+    :unname(:ash),
+    :trim,
+    :trim,
   ])
 }
 
