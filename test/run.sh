@@ -23,6 +23,12 @@ expect_exit 2 sheet set B2 "$(printf '\377')"
 expect_exit 0 sheet show
 printf '   A  B\n1\n2     1.50\n' | diff - out
 
+# Empty lines cost a trim next to nothing.
+sheet set ZZZZZZ1000000000000 ''
+timeout 30 "$PROGRAM" plants trim
+expect_exit 0 sheet show
+printf '   A  B\n1\n2     1.50\n' | diff - out
+
 # A sheet can be pasted into itself, even when the block is more than a pipe holds.
 seq 100000 > numbers
 sheet paste A1 numbers

@@ -29,6 +29,8 @@ sheet tiles | cmp - tiles.before
 test "$(sheet show 999981:1000000 --format csv)" = "$(tail -n 20 ordered.csv)"
 test "$(sheet show C1000000000 --format csv)" = ' '
 sheet delete 1000001:1000000000
+sheet set Z1000000000 ''
+sheet trim
 
 sheet show --format csv | cmp - ordered.csv
 sheet check | grep -q '^ok: 1,000,000 rows, 10 columns, 10,000,000 values'
