@@ -330,6 +330,16 @@ pub fn Axis.grow_to(edit self, edit store: Store, size: Index) {
 
 // Takes lines off the end until there are at most `size`.
 pub fn Axis.shrink_to(edit self, edit store: Store, size: Index) {
+  claim @next_id == old @next_id
+  claim if succeeds { @keeps_to_own_pages(store, old self, old store) }
+  claim every orders: Orders {
+    if succeeds and orders.are_stored() and (old self).is_sound(orders) {
+      @is_start_of(old self, orders) and @size == min(size, old @size)
+    }
+  }
+
+  claim if size >= old @size { identical(self, old self) and identical(store, old store) }
+
   if size < @size { _ = @remove(edit store, Span { start: size, end: @size }) }
 }
 

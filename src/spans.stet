@@ -100,7 +100,11 @@ pub fn SpanSet.overlaps(self, other: Span) -> Bool {
   @spans.get(@first_reaching(other.start)) is some(span) and span.overlap(other) is not none
 }
 
-pub fn SpanSet.meets(self, other: SpanSet) -> Bool { @spans.any(span => other.overlaps(span)) }
+pub fn SpanSet.meets(self, other: SpanSet) -> Bool {
+  claim result == any number: Int { @holds(number) and other.holds(number) }
+
+  @spans.any(span => other.overlaps(span))
+}
 
 pub fn SpanSet.covers(self, other: Span) -> Bool {
   other.is_empty()

@@ -148,25 +148,57 @@ fn collect_from(cells: Cells, selection: Selection, edit found: List<Cell>) {
 
 // Returns the rows that have a value, and the columns that have one. It reads every tile.
 pub fn TileTree.filled_lines(self, store: Store) -> Selection {
+  claim every nodes: Nodes {
+    if succeeds and nodes.are_stored() and @is_sound(nodes) { @fills_just(nodes, result) }
+  }
+
   var rows = Set<Id>(), columns = Set<Id>()
-  collect_lines(store, @root, edit rows, edit columns)
+  collect_lines(store, @root, @square(), edit rows, edit columns)
   Selection { rows: as_spans(rows), columns: as_spans(columns) }
 }
 
-fn collect_lines(store: Store, at: Node?, edit rows: Set<Id>, edit columns: Set<Id>) {
+fn collect_lines(
+  store: Store,
+  at: Node?,
+  square: Square,
+  edit rows: Set<Id>,
+  edit columns: Set<Id>,
+) {
+  claim every nodes: Nodes {
+    if succeeds and nodes.are_stored() and nodes.is_sound(at, square) {
+      every id: Id {
+        rows.has(id) == ((old rows).has(id) or nodes.fills_row(at, square, id))
+          and columns.has(id) == ((old columns).has(id) or nodes.fills_column(at, square, id))
+      }
+    }
+  }
+
   node = at else return
   match node.kind {
-    :tile => for (row, column), _ in read_tile(store, node) {
-      rows.add(row)
-      columns.add(column)
-    }
-    :branch => for quarter in store.read<Branch>(node.record).quarters {
-      collect_lines(store, quarter, edit rows, edit columns)
+    :tile => add_lines(read_tile(store, node), edit rows, edit columns)
+    :branch => for which, quarter in store.read<Branch>(node.record).quarters {
+      collect_lines(store, quarter, square.quarter(which), edit rows, edit columns)
     }
   }
 }
 
-fn as_spans(ids: Set<Id>) -> SpanSet { SpanSet.of(ids.map(id => Span { start: id, end: id + 1 })) }
+fn add_lines(cells: Cells, edit rows: Set<Id>, edit columns: Set<Id>) {
+  claim every id: Id {
+    rows.has(id) == ((old rows).has(id) or any key, _ in cells { key.0 == id })
+      and columns.has(id) == ((old columns).has(id) or any key, _ in cells { key.1 == id })
+  }
+
+  for (row, column), _ in cells {
+    rows.add(row)
+    columns.add(column)
+  }
+}
+
+fn as_spans(ids: Set<Id>) -> SpanSet {
+  claim every id: Int { result.holds(id) == (0 <= id < max_index and ids.has(id)) }
+
+  SpanSet.of(ids.map(id => Span { start: id, end: id + 1 }))
+}
 
 // Stores the cells, whose keys have to differ, in place of any that had those keys.
 pub fn TileTree.put(edit self, edit store: Store, take cells: List<Cell>) {

@@ -35,6 +35,14 @@ pub spec fn Axis.is_sound(self, orders: Orders) -> Bool {
     and every id in @order(orders) { 0 <= id < @next_id }
 }
 
+// It's a sound axis that has the first lines of `whole`, and no others.
+pub spec fn Axis.is_start_of(self, whole: Axis, orders: Orders) -> Bool {
+  @is_sound(orders)
+    and @next_id == whole.next_id
+    and @size <= whole.order(orders).size
+    and @order(orders) == whole.order(orders)[..@size]
+}
+
 spec fn uses_in(pages: [PageEntry], page: Int) -> Int {
   pages.sum(entry => entry.record.uses(page))
 }

@@ -91,6 +91,25 @@ spec fn Sheet.keeps_cells(self, records: Records, before: Sheet) -> Bool {
   }
 }
 
+// The cell has a value, or is in a named range.
+spec fn Sheet.is_in_use(self, records: Records, row: Int, column: Int) -> Bool {
+  @text(records, row, column) != "" or any name: Text { @is_in(records, name, row, column) }
+}
+
+spec fn Sheet.uses_row(self, records: Records, row: Int) -> Bool {
+  any column: Int { @is_in_use(records, row, column) }
+}
+
+spec fn Sheet.uses_column(self, records: Records, column: Int) -> Bool {
+  any row: Int { @is_in_use(records, row, column) }
+}
+
+// The last row and the last column, if there are any, each have a cell that's in use.
+spec fn Sheet.is_trimmed(self, records: Records) -> Bool {
+  (@line_count(:rows) == 0 or @uses_row(records, @line_count(:rows) - 1))
+    and (@line_count(:columns) == 0 or @uses_column(records, @line_count(:columns) - 1))
+}
+
 // A new sheet is sound, and each method keeps it so.
 spec fn Sheet.is_sound(self, records: Records) -> Bool {
   @catalog.rows.is_sound(records.orders)

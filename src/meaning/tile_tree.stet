@@ -35,6 +35,15 @@ spec fn Nodes.text(self, at: Node?, square: Square, key: Key) -> Text {
   @text(@branch(node.record).quarters[which], square.quarter(which), key)
 }
 
+// Whether the node has a value in the row, or the column, that has this identity.
+spec fn Nodes.fills_row(self, at: Node?, square: Square, id: Int) -> Bool {
+  any key: Key { key.0 == id and @text(at, square, key) != "" }
+}
+
+spec fn Nodes.fills_column(self, at: Node?, square: Square, id: Int) -> Bool {
+  any key: Key { key.1 == id and @text(at, square, key) != "" }
+}
+
 // Each tile has only cells of its own square, and each node counts the cells under it.
 spec fn Nodes.is_sound(self, at: Node?, square: Square) -> Bool {
   decreases square.level
@@ -71,6 +80,16 @@ spec fn Branch.total(self) -> Int {
 
 pub spec fn TileTree.text(self, nodes: Nodes, key: Key) -> Text {
   nodes.text(@root, @square(), key)
+}
+
+// These are just the rows that have a value, and the columns that have one.
+pub spec fn TileTree.fills_just(self, nodes: Nodes, lines: Selection) -> Bool {
+  (every id: Int {
+    lines.rows.holds(id) == nodes.fills_row(@root, @square(), id)
+  })
+    and every id: Int {
+      lines.columns.holds(id) == nodes.fills_column(@root, @square(), id)
+    }
 }
 
 pub spec fn TileTree.is_sound(self, nodes: Nodes) -> Bool { nodes.is_sound(@root, @square()) }
