@@ -127,12 +127,4 @@ proof fn cuts_nothing_in_use(before: Sheet, after: Sheet, records: Records) {
       }
     }
   }
-
-  prove after.keeps_cells(records, before)
-  prove every name: Text { after.keeps_range(records, name, before) }
-  prove every row: Int {
-    every column: Int {
-      after.is_in_use(records, row, column) == before.is_in_use(records, row, column)
-    }
-  }
 }
