@@ -1,8 +1,9 @@
 # Paged Measurement Sheet
 
 `sheet` keeps a sheet of measurements in a folder. You can paste blocks, insert, move, sort and delete
-rows and columns, name ranges and print any window. Inserting or moving a line rewrites no cells, so it
-takes a few milliseconds even with a million rows. A journal protects each change.
+rows and columns, trim empty edges, name ranges and print any window. Inserting or moving a line
+rewrites no cells, so it takes a few milliseconds even with a million rows. A journal protects each
+change.
 
 Build it with `stet build -o tmp/sheet`, and put `tmp` on your PATH.
 
@@ -43,6 +44,7 @@ Each is `sheet FOLDER COMMAND`. Columns are written in capitals. LINES is column
 | `move LINES TO` | Moves lines so that the first of them ends up at TO. |
 | `sort WHAT KEY...` | Sorts rows by key columns, or columns by key rows. See below. |
 | `delete LINES` | Deletes lines and their cells. |
+| `trim` | Takes off the empty rows at the bottom and the empty columns at the right. See below. |
 | `name NAME CELLS`, `unname NAME`, `names` | Gives, forgets and lists names. |
 | `show [WINDOW]` | Prints a table, or just the exact values with `--format csv` or `--format tsv`. Those paste back exactly, in that format with `--quotes enclose`. |
 | `tiles` | Lists each tile's form, cells and place in the file. |
@@ -63,6 +65,15 @@ lie outside the range. Whole lines move, with every cell, and every name follows
 Numbers come first, then text, then empty cells, with `:desc` too. Spaces at either end are ignored.
 Numbers such as `.5` and `1.2e-3` compare by exact value, while `1,5`, `<0.1` and `NA` are text. Text
 ignores the case of A-Z, and `p2` comes before `p10`. NOTES.md has the exact rules.
+
+### Trimming
+`sheet plants trim` takes off the empty rows below the last value, and the empty columns to the right
+of the rightmost one, in the order that `show` prints. Empty lines before or between values stay, so no
+value changes its address. A value of only spaces is a value. The sheet grows again as usual.
+
+A named range keeps its cells, even empty ones, so `trim` stops at those too. If it leaves more than you
+expected, look at `names`, and `unname` the range or `delete` its lines. A sheet with no values and no
+named cells ends up with no rows and no columns.
 
 ### Quotes in a pasted block
 In `p2,",2.25`, the quote may be a ditto mark, or may open a quoted field. So in both formats, `paste`
@@ -130,10 +141,13 @@ row 1,000,000,000 sorted in 6 ms. Where rows are scattered, `show` holds about a
 values at a time, or more if the rows suddenly get fuller. A name that's given to half of the rows after
 a sort adds about 40 ms to each change.
 
+`trim` reads every tile. It took about 1 s and 70 MB on those million rows, sorted or not, and 3 ms on
+24 plants in a sheet of 1,000,000,000 rows.
+
 ## What's proved, and what's tested
 The rules are numbered as in NOTES.md. The words that the claims use are defined in src/meaning.
 
-**The proofs of rules 1, 2, 4, 5 and 11 to 13 suppose that the store gives back each record as it was
+**The proofs of rules 1, 2, 4, 5 and 11 to 15 suppose that the store gives back each record as it was
 written,** in that run or a later one. That's only tested, with reused pages, unfinished journals, failed
 syncs and power cuts. They also need the sheet to be well formed, which a new one is proved to be and
 every edit to leave it. They cover edits that succeed, and don't rule out a panic.
@@ -153,6 +167,8 @@ every edit to leave it. They cover edits that succeed, and don't rule out a pani
 | 11. A sort only rearranges | The chosen lines trade places, with none lost or repeated, and all others stay. Each keeps all its cells, in the same named ranges. A sort of given lines is refused exactly when one of them or a key is past the edge. | Which lines WHAT stands for, and the other refusals. The plain grid sorts too. |
 | 12. The keys' order | Once the lines have been ranked, they end up in the order of their ranks, with the unranked ones last and ties as they were. | Ranking them: reading each key's values, and the order of numbers, texts and empty cells, in both directions and over several keys. That's compared with a slow version of the rules. |
 | 13. A sort rewrites no tile | The same as for rule 2. | The same test. |
+| 14. A trim keeps the values | Every cell shows what it did before, at the same address, and is in the same named ranges. The last row and the last column that are left each have a value or a named cell. | That the command calls it. The plain grid trims too. |
+| 15. Trimming twice | A sheet whose last row and last column are like that, or that has no lines, isn't changed by a trim. | That saving it leaves the page file the same. |
 
 Checked at run time, besides the checksums: a record isn't freed twice, no line is found at two
 positions, a sort has as many lines as places, and `check` confirms that the order, the tiles and the

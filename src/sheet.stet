@@ -707,8 +707,8 @@ pub fn Sheet.delete(edit self, lines: Lines) {
   })
 }
 
-// Takes off the rows below the last cell that's in use, and the columns to the right of the
-// rightmost one. They have no values, so there's nothing to erase.
+// Takes off the rows and the columns that are past every value and every cell of a named range.
+// They're empty, so there's nothing to erase.
 pub fn Sheet.trim(edit self) {
   claim every records: Records {
     if succeeds and records.describe(old self) {
