@@ -147,28 +147,33 @@ a sort adds about 40 ms to each change.
 ## What's proved, and what's tested
 The rules are numbered as in NOTES.md. The words that the claims use are defined in src/meaning.
 
-**The proofs of rules 1, 2, 4, 5 and 11 to 15 suppose that the store gives back each record as it was
-written,** in that run or a later one. That's only tested, with reused pages, unfinished journals, failed
-syncs and power cuts. They also need the sheet to be well formed, which a new one is proved to be and
-every edit to leave it. They cover edits that succeed, and don't rule out a panic.
+The proofs of rules 1, 2, 4, 5 and 11 to 15 share these limits:
+- **They suppose that the files give back each record as it was written,** in that run or a later one.
+  That's only tested, with reused pages, unfinished journals, failed syncs and power cuts.
+- **They're about the engine's edits and reads, not the commands around them.** Reading the command line
+  and CSV, calling the right edit on the right cells, and printing are only tested, by comparing the
+  whole program with a plain grid.
+- They cover edits that succeed. They don't rule out a panic, or say how long an edit takes.
+
+They also need a well-formed sheet. It's proved that a new sheet is one, and that every edit keeps it so.
 
 | Rule | Proved | Only tested |
 |-|-|-|
-| 1. Cells | A paste, clear, insert, move or delete does to the cells and the sheet's size what it would on a plain grid, down through the order's pages and the tiles. Reading a window gives each of its values once, in order. Unless the files fail or identities run out, an insert, move or delete is refused exactly when it's past the edge, and a paste when it's past the last line that a sheet can have. | Reading the command line, addresses and CSV, dividing a paste into batches, that each command calls the right edit, and printing. The whole program is compared with a plain grid. |
-| 2. No tile is rewritten | No page of a tile, a branch or the order is shared, or is listed as free. An insert or a move writes no tile, and its commit neither overwrites nor cuts off a page of one. It may first finish an earlier command's journal, which can. | A test also watches the disk's writes. |
+| 1. Cells | Setting, clearing, inserting, moving or deleting changes the cells and the sheet's size as it would on a plain grid. So does each batch of rows that a paste writes. Reading a window gives each of its values once, in order. Unless the files fail or identities run out, an insert, move or delete is refused exactly when it's past the edge. | That a paste's batches put every row of the block in its place, and which blocks are refused. That `show`, which reads a long window in parts, prints each row once. |
+| 2. No tile is rewritten | An insert or a move writes no tile, and saving it neither overwrites nor cuts off a tile's pages. No page that's in use is shared, or is listed as free. The command may first finish an earlier command's journal, and that can write tiles. | A test also watches the disk's writes. |
 | 3. A tile's form | Every tile is saved dense exactly when it's at least half full. Packing, encoding and unpacking it in either form gives back the same cells and values. | When tiles split and merge. |
 | 4. Deleted cells | A new line is empty, and takes its identity from a counter that no edit turns back. No tile keeps a cell of a deleted line. | |
-| 5. Named ranges | A name covers just the cells that it was given. Every edit keeps the remaining cells in it, and adds only lines that are inserted between two of its own. Every name is listed, and a name's window is where its cells are now. It's only refused if it has none. | The text of `names`, and printing a range that's in pieces. |
-| 6. All or nothing | A run commits at most one change, and has done so if a command that changes the sheet succeeds. The page file is written in place only after a journal has been found, or that same change has been saved durably. The journal is removed only once all of it has been written and the page file has been synced, and no write comes after that sync. Only readers share the lock. | That this is enough, that those calls name the right files, and that the lock is held to the end. A simulated disk tries kills, power cuts and failures in each command, and in the run that finishes an earlier journal. Two commands at once act as if one ran after the other. |
+| 5. Named ranges | A name covers just the cells that it was given. Every edit keeps the remaining cells in it, and adds only lines that are inserted between two of its own. Looking up a name finds where its cells are now, and is only refused if it has none. The list of names leaves none out. | The text of `names`, and printing a range that's in pieces. |
+| 6. All or nothing | A run commits at most one change, and has done so if a command that changes the sheet succeeds. The page file is written in place only after a journal has been found, or that same change has been saved durably. The journal is removed only once all of it has been written and the page file has been synced, and no write comes after that sync. Only readers share the lock. | That these steps add up to all or nothing, that they act on the right files, and that the lock is held to the end. A simulated disk tries kills, power cuts and failures in each command, and in the run that finishes an earlier journal. Two commands at once act as if one ran after the other. |
 | 7. Damage | The functions that read a record, the header and the journal accept none that fails its checksum. That check runs on every read. | That damage fails it and is reported. The tests change, zero, misplace and cut off pages, down to an empty file, damage the journal, and put it beside older and newer page files. They run the commands that change the sheet, too. |
 | 8. Ditto marks | | Drawn rows with ditto marks are refused, or keep each value in its place. Drawn blocks, and all short ones, are read by default and with each choice of `--quotes`. |
 | 9. Unread output | A run opens the sheet at most once, and that asks for the lock with no time limit. Apart from the command line's help, all of standard output goes through src/output.stet. | That 16 MiB can wait there with the sheet unlocked, and is of one moment. A script leaves each command's output unread in a real pipe while the sheet changes. |
 | 10. Pasting back | | Drawn cells are shown through each kind of window, and read back by `paste` and by a CSV reader that skips blank lines. |
-| 11. A sort only rearranges | The chosen lines trade places, with none lost or repeated, and all others stay. Each keeps all its cells, in the same named ranges. A sort of given lines is refused exactly when one of them or a key is past the edge. | Which lines WHAT stands for, and the other refusals. The plain grid sorts too. |
-| 12. The keys' order | Once the lines have been ranked, they end up in the order of their ranks, with the unranked ones last and ties as they were. | Ranking them: reading each key's values, and the order of numbers, texts and empty cells, in both directions and over several keys. That's compared with a slow version of the rules. |
+| 11. A sort only rearranges | The chosen lines trade places, with none lost or repeated, and all others stay. Each keeps all its cells, in the same named ranges. Unless the files fail, a sort of given lines is refused exactly when one of them or a key is past the edge. | Which lines WHAT stands for, and the other refusals. |
+| 12. The keys' order | Only the last step. A sort first gives each line a rank from its keys' values. The lines then end up in the order of those ranks, with unranked lines last and ties as they were. | That the ranks are right, and so the order that you see: numbers, texts and empty cells, in both directions and over several keys. It's compared with a slow version of the rules. |
 | 13. A sort rewrites no tile | The same as for rule 2. | The same test. |
-| 14. A trim keeps the values | Every cell shows what it did before, at the same address, and is in the same named ranges. The last row and the last column that are left each have a value or a named cell. | That the command calls it. The plain grid trims too. |
-| 15. Trimming twice | A sheet whose last row and last column are like that, or that has no lines, isn't changed by a trim. | That saving it leaves the page file the same. |
+| 14. A trim keeps the values | Every cell shows what it did before, at the same address, and is in the same named ranges. The last row and the last column that are left each have a value or a named cell. | |
+| 15. Trimming twice | A second trim changes nothing in the sheet. | That it also leaves the page file's bytes the same. |
 
 Checked at run time, besides the checksums: a record isn't freed twice, no line is found at two
 positions, a sort has as many lines as places, and `check` confirms that the order, the tiles and the
