@@ -64,3 +64,101 @@ README.md or NOTES.md names each of these. I tried them, and they could hurt.
   standard streams.
 - Most commands on a million rows, a million columns and 3,000 by 3,000 cells, before and after sorts,
   with names in many pieces.
+
+## 2027-01-08, at 72e4b6d
+I looked where the review above didn't. One bug leaves two sheets damaged, three are of time, and one
+is a small refusal.
+
+### Bugs
+**1. Replacing the folder during a change puts its journal in the wrong sheet.** If that change is then
+cut short, both sheets are damaged. Here `strace` only picks the moment of the kill, and the `mv` has to
+come while the paste is working, which took about 4 s:
+
+```sh
+seq 1000000 | sed 's/$/,a,b,c,d,e,f,g,h,i/' > big.csv
+sheet plants init
+sheet plants paste A1 big.csv
+strace -f -o /dev/null -e trace=pwrite64 -e inject=pwrite64:signal=KILL:when=1000 \
+  sheet plants paste B1 big.csv &
+sleep 2; mv plants plants.old; sheet plants init; sheet plants set A1 kept; wait
+sheet plants.old check   # 3: damaged, in the record at page 78116
+sheet plants check       # 3: damaged, in the page file, which isn't the one that the journal was made for
+```
+
+By rule 6, `plants.old` should have all of the paste or none of it, and the new sheet should show `kept`.
+Without the `mv`, the same kill does no harm. But three times out of three, `plants.old` was half
+overwritten and had no journal, so even `show A1:C2` failed. Its journal was in `plants`. Moving it to
+`plants.old` mended both, but README.md says only to move such a journal away.
+
+Pointing a link `current` from the sheet `jan` to the sheet `feb` during `sheet current paste` does the
+same. A plain `kill` just after the journal appeared left `feb` unusable in three tries of three, and
+`jan` damaged in two. With no kill at all, a `set` on `feb` exited with 3 and called it damaged.
+
+**2. `show NAME` takes minutes after a sort has interleaved its rows with others.** Two logger series
+are pasted one below the other and sorted by time, with the default settings:
+
+```sh
+sheet log init
+(seq 4000000 | sed 's/$/,ctrl/'; seq 4000000 | sed 's/$/,salt/') | sheet log paste A1
+sheet log name ctrl A1:B4000000
+sheet log sort 1: A
+sheet log show ctrl --format csv > /dev/null   # 167 s
+```
+
+It should take seconds. It took 1.3 s before the sort, and the whole sorted sheet, which is twice as
+much, prints in 6 s. With 500,000 rows in each series it took 4 s, with a million 14 s, and with two
+million 38 s.
+
+**3. `show` takes minutes on a few long values and one far cell,** with the default settings. The far
+cell is a slip like the one in the ticket for `trim`:
+
+```sh
+sheet genomes init
+python3 -c 'for i in range(500): print(f"s{i}," + "ACGT" * 37500)' | sheet genomes paste A1
+sheet genomes set C1000000 x
+sheet genomes show --format csv > /dev/null   # 127 s
+```
+
+It should take about a second. It took 0.2 s before the `set`, which adds only 3 MB of empty rows to
+75 MB of output. With sequences of 30,000 letters it took 21 s.
+
+**4. `show` takes minutes after a sort if the pages of the order are large.**
+
+```sh
+sheet big init --page-runs 1048576
+seq 1000000 | sheet big paste A1
+sheet big sort 1: A:desc
+sheet big show --format csv > /dev/null   # 145 s
+```
+
+It should take about a second, as it takes 0.4 s with the default, and 2 s with 16384. `init --help`
+offers this size, README.md doesn't warn against it, and no command changes it later. This is a
+different setting from the one in the earlier review's second bug.
+
+**5. A folder that's written with `/.` at its end is refused.** `sheet plants/. check` should act as
+`sheet plants check` does, as `.`, `..` and `plants/` all work. It exits with 3, the code for damage or
+a failing disk, and prints "an invalid path". So does `set`.
+
+### For the owner to decide
+README.md names the first two gaps. The others break no stated rule.
+- **A journal from an earlier build destroys a sheet that it's left beside.** With
+  src/golden/journals/layout1.journal or layout2.journal beside another sheet of 50,000 values, `set`
+  exited with 3, but had by then cut the page file from 389,632 bytes to 7,168 and removed the journal.
+- **`show` took 1.3 GB on a sheet of 205 MB,** in which 200,000 shuffled rows of one value came before
+  100,000 of 201 values.
+- **A byte order mark in the middle of a block can shift a row.** Take a CSV file that starts with the
+  mark and then `"plant, id",mass`. `cat a.csv a.csv | sheet s paste A1` exits with 0, but splits the
+  second heading at its comma, and puts that row's `mass` in column C.
+- **A backup made with `cp -al` changes along with the sheet,** since the two share one page file.
+
+### What I tried
+- 2,456 runs of the built program with a kill, EIO, ENOSPC or EINTR at each file call in turn, in a
+  paste, delete, sort, trim, move and insert. Each change was whole or absent, as its exit code and
+  message said, and the next one worked.
+- 600 page files made of old and new pieces at random, as a power cut could leave them, each with its
+  journal. All read as the new sheet, before and after the journal was finished.
+- A folder replaced while a `set` waited for the lock. The `set` was refused, and changed neither sheet.
+- Two dozen odd folder paths, some not UTF-8 or through links, odd files to paste from, every Unicode
+  character but NUL through `set` and `show`, and 30 numbers and near-numbers sorted both ways.
+- Pastes, deletes, sorts in both directions and a trim, one after another on 200,000 rows of 100
+  columns, and a million rows with `--page-runs 2` or `--tile-cells 16`. None took over 7 s.
