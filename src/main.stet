@@ -24,18 +24,22 @@ claim never uses io.remove except [journal.PageFile.apply]
 claim never uses journal.PageFile.apply except [journal.open, journal.PageFile.commit]
 claim never uses io.save except [journal.PageFile.commit]
 
+// A folder's name may be another's by the next call, so a sheet's files are only reached through a
+// folder that's open.
 claim never uses files except [
   read_block,
-  io.exists,
-  io.lock,
-  io.make_folders,
-  io.open,
-  io.open_to_write,
-  io.read,
-  io.remove,
-  io.save,
-  io.save_new,
-  io.sync_parent,
+  io.Folder.open_or_create,
+  io.Folder.open_to_edit,
+  io.Folder.open_to_read,
+  io.Folder.exists,
+  io.Folder.lock,
+  io.Folder.open,
+  io.Folder.open_to_write,
+  io.Folder.read,
+  io.Folder.remove,
+  io.Folder.save,
+  io.Folder.save_new,
+  io.Folder.sync,
   io.File.read_exact,
   io.File.resize,
   io.File.size,
