@@ -27,6 +27,8 @@
 13. Sorting never rewrites a cell tile.
 14. Trimming never loses, changes or moves a value.
 15. Trimming twice leaves the same sheet as trimming once.
+16. A command touches only the sheet that it opened, and changes it completely or not at all, whatever
+    happens to the folder's name meanwhile.
 
 ## Other rules
 - The sheet has a size. `set`, `paste` and `name` grow it to fit. `insert` may add lines right at the
@@ -76,4 +78,7 @@
   have been made.
 - A page file that's empty is damaged, and so is a journal with no page file. `init` refuses both.
   A folder that has neither file has no sheet, and nor does one whose `init` was cut short.
+- A command goes on with its sheet if the folder is renamed, or a link to it is repointed. `paste`
+  opens the folder before it reads its block, or afterwards if it wasn't there. FOLDER may be a link,
+  but `sheet.pages` and `sheet.journal` may not, and a command that finds one exits with 3.
 - Freed pages are used again. The file shrinks only when its last pages are free.

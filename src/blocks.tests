@@ -1,5 +1,5 @@
 import system { FakeDisk }
-import ./helpers { Piece }
+import ./helpers { Piece, test_folder }
 import ./sheet { Window }
 
 with Fs, Disk, FileInfo, FileControl = FakeDisk.new()
@@ -10,7 +10,7 @@ fn pasted(
   quotes: Quotes? = none,
   batch_size: Size = 100,
 ) -> List<(Int, Int, Text)> {
-  var target = sheet.create("s", 4, 2)
+  var target = sheet.create(test_folder(), 4, 2)
   parse(text, format, quotes).paste_into(edit target, Cell { row: 0, column: 0 }, batch_size)
   target.read(Window.of(target.extent())).map(entry => (entry.row, entry.column, entry.value))
 }
@@ -39,7 +39,7 @@ test "a block lands in place on sorted rows, whatever the size of a batch" (
   format: Format,
   has_cr: Bool,
 ) {
-  var target = sheet.create("s", 4, 2)
+  var target = sheet.create(test_folder(), 4, 2)
   target.paste(Cell { row: 0, column: 0 }, 3, keys.map(key => ["{key}", "old", "old"]))
   key = address.SortKey.read("A") else panic("not a key")
   target.sort(:rows, SpanSet.of([target.extent().rows]), [key])

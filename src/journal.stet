@@ -52,35 +52,45 @@ pub type Outcome = applied | journaled(io.Error)
 
 pub type Access = read | write | create
 
-// An open page file. Readers share the folder's lock, and a writer has it alone.
-pub type PageFile { folder: Path, lock: io.Lock, file: io.File, unapplied: Map<Page, List<u8>> }
+// An open page file. Readers share the folder's lock, and a writer has it alone. The folder stays
+// open, so the journal goes beside this file whatever becomes of the folder's name.
+pub type PageFile {
+  folder: io.Folder,
+  lock: io.Lock,
+  file: io.File,
+  unapplied: Map<Page, List<u8>>,
+}
 
-fn journal_path(folder: Path) -> Path { "{folder}/sheet.journal" }
+const pages_name = "sheet.pages"
+const journal_name = "sheet.journal"
 
-pub fn open(folder: Path, access: Access) -> PageFile {
-  claim before PageFile.apply(_, _) { read_journal returned some(_) and io.sync_parent returned _ }
+pub fn open(take folder: io.Folder, access: Access) -> PageFile {
+  claim before PageFile.apply(_, _) { read_journal returned some(_) and io.Folder.sync returned _ }
   claim if access is :read { PageFile.apply never called }
   claim before PageFile.apply(_, _) { PageFile.is_foreign_to returned false }
 
   // Nothing is looked at before the lock is taken, and only a reader shares it.
-  claim before io.exists(_) { io.lock returned _ }
-  claim before read_journal(_) { io.lock returned _ }
-  claim before io.lock(_, _, is_shared) { is_shared == (access is :read) }
+  claim before io.Folder.exists(_, _) { io.Folder.lock returned _ }
+  claim before read_journal(_) { io.Folder.lock returned _ }
+  claim before io.Folder.lock(_, _, is_shared) { is_shared == (access is :read) }
 
   // No command gives up waiting for it.
-  claim before io.lock(_, wait, _) { wait == forever }
+  claim before io.Folder.lock(_, wait, _) { wait == forever }
 
-  if access is :create { io.make_folders(folder) }
-  lock = io.lock("{folder}/", shared: access is :read)
-  path: Path = "{folder}/sheet.pages"
-  if not io.exists(path) {
-    if io.exists(journal_path(folder)) { fail Damage { part: "the page file, which is missing" } }
-    if access is :create { io.save_new(path, blank) }
+  lock = folder.lock(shared: access is :read)
+  if not folder.exists(pages_name) {
+    if folder.exists(journal_name) { fail Damage { part: "the page file, which is missing" } }
+    if access is :create { folder.save_new(pages_name, blank) }
   }
 
-  file = if access is :read { io.open(path) } else { io.open_to_write(path, access is :create) }
+  file = if access is :read {
+    folder.open(pages_name)
+  } else {
+    folder.open_to_write(pages_name, access is :create)
+  }
+
   var pages = PageFile { folder, lock, file, unapplied: Map() }
-  change = read_journal(folder) else return pages
+  change = read_journal(pages.folder) else return pages
   if pages.is_foreign_to(change) {
     fail Damage { part: "the page file, which isn't the one that the journal was made for" }
   }
@@ -89,25 +99,25 @@ pub fn open(folder: Path, access: Access) -> PageFile {
     pages.unapplied = take change.writes
   } else {
     // The last run may have been stopped before the journal's name was on the disk.
-    io.sync_parent(journal_path(folder))
+    pages.folder.sync()
     pages.apply(change)
   }
 
   pages
 }
 
-fn read_journal(folder: Path) -> Change? {
+fn read_journal(folder: io.Folder) -> Change? {
   // A journal is only believed if it has its checksum, and only passed over if it isn't there.
   claim if succeeds {
     match result {
-      some(_) => any io.read(_, _) returned saved {
+      some(_) => any io.Folder.read(_, _, _) returned saved {
         has_checksum(saved) and bytes.try_decode<Change>(saved[..saved.size - 4]) == result
       }
-      none => any io.read(_, _) failed error { error.reason is :missing }
+      none => any io.Folder.read(_, _, _) failed error { error.reason is :missing }
     }
   }
 
-  saved = io.read(journal_path(folder)) catch io.Error { reason: :missing, .. } { return none }
+  saved = folder.read(journal_name) catch io.Error { reason: :missing, .. } { return none }
   body = without_checksum(saved) else fail Damage { part: "the journal" }
   change = bytes.try_decode<Change>(body) else fail Damage { part: "the journal" }
   change
@@ -140,13 +150,13 @@ pub fn PageFile.read(self, page: Page, size: Index) -> List<u8>? {
 pub fn PageFile.commit(self, take change: Change) -> Outcome {
   // The page file isn't touched until that same change has been saved, in a way that lasts.
   claim before PageFile.apply(_, applied) {
-    any io.save(_, saved, _) returned _ {
+    any io.Folder.save(_, _, saved, _, _) returned _ {
       has_checksum(saved) and saved[..saved.size - 4] == bytes.encode(applied)
     }
   }
 
-  claim before io.save(_, _, is_durable) { is_durable }
-  claim if succeeds { io.save returned _ }
+  claim before io.Folder.save(_, _, _, _, is_durable) { is_durable }
+  claim if succeeds { io.Folder.save returned _ }
 
   claim before PageFile.apply(_, applied) {
     applied.writes == (old change).writes
@@ -157,8 +167,8 @@ pub fn PageFile.commit(self, take change: Change) -> Outcome {
 
   change.size_before = @file.size()
   change.first_page_before = @first_page()
-  io.save(journal_path(@folder), with_checksum(bytes.encode(change))) catch cause {
-    may_be_saved = io.exists(journal_path(@folder)) catch _ { true }
+  @folder.save(journal_name, with_checksum(bytes.encode(change))) catch cause {
+    may_be_saved = @folder.exists(journal_name) catch _ { true }
     if may_be_saved { fail Unconfirmed { cause } }
     fail cause
   }
@@ -176,7 +186,7 @@ spec fn was_written(page: Int, contents: [u8]) -> Bool {
 // Copies a journaled change into the page file. It's safe to repeat after any part of it.
 fn PageFile.apply(self, change: Change) {
   // The journal stays until the page file has been synced, and nothing is written after that.
-  claim before io.remove(_, _) { io.File.sync returned _ }
+  claim before io.Folder.remove(_, _, _) { io.File.sync returned _ }
   claim before io.File.write_at(_, _, _) { io.File.sync never called }
   claim before io.File.resize(_, _) { io.File.sync never called }
   claim if succeeds {
@@ -184,7 +194,7 @@ fn PageFile.apply(self, change: Change) {
   }
 
   // By then, none of the change has been left out.
-  claim before io.remove(_, _) {
+  claim before io.Folder.remove(_, _, _) {
     every page, written in change.writes { was_written(page, written) }
   }
 
@@ -209,7 +219,7 @@ fn PageFile.apply(self, change: Change) {
 
   for page, written in change.writes { @file.write_at(page * page_bytes, written) }
   @file.sync()
-  io.remove(journal_path(@folder))
+  @folder.remove(journal_name)
 }
 
 // Returns the pages that a change adds to the file but doesn't write. Left as holes, they'd be new

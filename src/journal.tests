@@ -1,4 +1,5 @@
 import system { FakeDisk }
+import ./helpers { test_folder }
 
 with Fs, Disk, FileInfo, FileControl = FakeDisk.new()
 
@@ -8,22 +9,22 @@ fn twice(word: Str) -> Change {
 }
 
 fn words(access: Access) -> Text {
-  pages = open("s", access)
+  pages = open(test_folder(), access)
   [0, 5].map(page => (pages.read(page, 3) else []).utf8_lossy()).join(" ")
 }
 
 test "a change is applied, and its journal is removed" {
-  expect open("s", :create).is_blank()
-  expect open("s", :write).commit(twice("old")) is :applied
+  expect open(test_folder(), :create).is_blank()
+  expect open(test_folder(), :write).commit(twice("old")) is :applied
   expect not io.exists("s/sheet.journal")
   expect words(:read) == "old old"
-  expect not open("s", :read).is_blank()
+  expect not open(test_folder(), :read).is_blank()
 }
 
 test "after a power cut, a change is whole or absent, and lasts if it was confirmed" {
-  _ = open("s", :create).commit(twice("old"))
+  _ = open(test_folder(), :create).commit(twice("old"))
   Disk.power_loss_after = each(0..14)
-  outcome: Outcome? = open("s", :write).commit(twice("new")) catch _ { none }
+  outcome: Outcome? = open(test_folder(), :write).commit(twice("new")) catch _ { none }
   Disk.restart(each(0..10))
 
   seen = words(:read)
@@ -33,9 +34,9 @@ test "after a power cut, a change is whole or absent, and lasts if it was confir
 }
 
 test "a change that can't be copied yet is read from the journal, and copied later" {
-  _ = open("s", :create).commit(twice("old"))
+  _ = open(test_folder(), :create).commit(twice("old"))
   Disk.resize.answer_next(:failed(:full))
-  expect open("s", :write).commit(twice("new")) is :journaled(_)
+  expect open(test_folder(), :write).commit(twice("new")) is :journaled(_)
   expect io.read("s/sheet.pages").starts_with("old")
   expect words(:read) == "new new"
   expect words(:write) == "new new"
@@ -43,9 +44,9 @@ test "a change that can't be copied yet is read from the journal, and copied lat
 }
 
 test "a power cut while an earlier run's journal is being copied loses nothing" {
-  _ = open("s", :create).commit(twice("old"))
+  _ = open(test_folder(), :create).commit(twice("old"))
   Disk.resize.answer_next(:failed(:full))
-  expect open("s", :write).commit(twice("new")) is :journaled(_)
+  expect open(test_folder(), :write).commit(twice("new")) is :journaled(_)
 
   // The run that finishes the copy is cut short, and so is the one after it.
   for _ in 0..2 {
@@ -61,16 +62,16 @@ test "a power cut while an earlier run's journal is being copied loses nothing" 
 
 test "a change is finished however much of its first page was copied" {
   is_first_change = each(true, false)
-  _ = open("s", :create)
-  if not is_first_change { _ = open("s", :write).commit(header_change('o')) }
+  _ = open(test_folder(), :create)
+  if not is_first_change { _ = open(test_folder(), :write).commit(header_change('o')) }
 
   change = header_change('n')
   Disk.resize.answer_next(:failed(:full))
-  expect open("s", :write).commit(change) is :journaled(_)
+  expect open(test_folder(), :write).commit(change) is :journaled(_)
   io.open_to_write("s/sheet.pages").write_at(0, change.writes[0][..each(0..=page_bytes)])
 
   for access in Access.all {
-    expect open("s", access).read(0, page_bytes) == change.writes[0]
+    expect open(test_folder(), access).read(0, page_bytes) == change.writes[0]
   }
 
   expect not io.exists("s/sheet.journal")
@@ -89,23 +90,23 @@ fn long_change(page: Page, word: Str) -> Change {
 }
 
 test "a copy whose sync failed is made to last by the next writer" {
-  _ = open("s", :create).commit(long_change(0, "old"))
+  _ = open(test_folder(), :create).commit(long_change(0, "old"))
 
   // The first change wrote one of these pages, passed over one, and stopped short of the last.
   page = each(0, 50, 200)
   Disk.syncs_before_failure = 2
-  expect open("s", :write).commit(long_change(page, "new")) is :journaled(_)
+  expect open(test_folder(), :write).commit(long_change(page, "new")) is :journaled(_)
   Disk.syncs_before_failure = none
   if each(false, true) { Disk.drop_cache() }
 
-  _ = open("s", :write)
+  _ = open(test_folder(), :write)
   expect not io.exists("s/sheet.journal")
   Disk.restart(0)
-  expect open("s", :read).read(page, 3) == "new".bytes
+  expect open(test_folder(), :read).read(page, 3) == "new".bytes
 }
 
 test "a damaged journal is reported, and isn't applied" {
-  _ = open("s", :create).commit(twice("old"))
+  _ = open(test_folder(), :create).commit(twice("old"))
   var saved = with_checksum(bytes.encode(twice("new")))
   saved[each(0..saved.size)] ^= 1
   io.save("s/sheet.journal", saved)

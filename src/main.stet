@@ -20,17 +20,17 @@ import ./tile_tree
 claim never uses tile.pack except [tile_tree.write_tile]
 claim never uses io.File.write_at except [journal.PageFile.apply]
 claim never uses io.File.resize except [journal.PageFile.apply]
-claim never uses io.remove except [journal.PageFile.apply]
+claim never uses io.Folder.remove except [journal.PageFile.apply]
 claim never uses journal.PageFile.apply except [journal.open, journal.PageFile.commit]
-claim never uses io.save except [journal.PageFile.commit]
+claim never uses io.Folder.save except [journal.PageFile.commit]
 
 // A folder's name may be another's by the next call, so a sheet's files are only reached through a
-// folder that's open.
+// folder that's open, and only one is opened.
+claim before open_folder(_, _) { not (open_folder returned _) }
+
 claim never uses files except [
   read_block,
-  io.Folder.open_or_create,
-  io.Folder.open_to_edit,
-  io.Folder.open_to_read,
+  open_folder,
   io.Folder.exists,
   io.Folder.lock,
   io.Folder.open,
@@ -63,7 +63,7 @@ claim never uses journal.PageFile.first_page except [
 ]
 
 claim never uses journal.PageFile.read except [store.Store.read_body, store.open]
-claim never uses io.read except [journal.read_journal]
+claim never uses io.Folder.read except [journal.read_journal]
 
 // A run saves at most one change, so it can't be half made.
 claim before journal.PageFile.commit(_, _) { journal.PageFile.commit never called }
@@ -129,16 +129,22 @@ fn run(folder: Path, command: Command) {
   }
 
   match command {
-    :init(tuning) => save(sheet.create(folder, tuning.tile_cells, tuning.page_runs))
+    :init(tuning) =>
+      save(sheet.create(open_folder(folder, :create), tuning.tile_cells, tuning.page_runs))
     :set(cell, argument) => {
       value = system.raw_name_bytes(argument.text()).into_text()
         else fail BadInput { message: "the value isn't UTF-8" }
       change(folder, (edit opened) => opened.paste(cell, 1, [[value]]))
     }
     :paste(corner, file, pasting) => {
+      // The folder is opened before the input, which may be slow to come. If that fails, it's tried
+      // again later, so that a bad block is reported first.
+      early: io.Folder? = open_folder(folder, :write) catch _ { none }
+
       // The input is read before the sheet is locked, since it may be a `show` of the same sheet.
       block = read_block(file?.path(), pasting)
-      change(folder, (edit opened) => block.paste_into(edit opened, corner))
+      target = early else open_folder(folder, :write)
+      change_in(target, (edit opened) => block.paste_into(edit opened, corner))
     }
     :clear(target) => change(folder, (edit opened) => opened.clear(opened.window(target)))
     :insert(lines) => change(folder, (edit opened) => opened.insert(lines))
@@ -199,13 +205,28 @@ fn show(opened: Sheet, target: Target?, format: blocks.Format?, add: fn([u8]) fa
   }
 }
 
+fn open_folder(path: Path, access: journal.Access) -> io.Folder {
+  match access {
+    :read => io.Folder.open_to_read(path)
+    :write => io.Folder.open_to_edit(path)
+    :create => io.Folder.open_or_create(path)
+  } catch io.Error(error) {
+    if error.reason is :missing and access is not :create { fail sheet.Refusal.no_sheet }
+    fail error
+  }
+}
+
 // The sheet is locked until its output has been made, and not until that has been read.
 fn print<E>(folder: Path, describe: fn(Sheet, fn([u8]) fails io.Error) fails E) {
-  output.print(add => describe(sheet.open(folder, :read), add))
+  output.print(add => describe(sheet.open(open_folder(folder, :read), :read), add))
+}
+
+fn change<E>(folder: Path, edit_sheet: fn(edit Sheet) fails E) {
+  change_in(open_folder(folder, :write), edit_sheet)
 }
 
 // Saves all of the edit, or none of it if it fails.
-fn change<E>(folder: Path, edit_sheet: fn(edit Sheet) fails E) {
+fn change_in<E>(take folder: io.Folder, edit_sheet: fn(edit Sheet) fails E) {
   var opened = sheet.open(folder, :write)
   edit_sheet(edit opened)
   save(opened)

@@ -77,7 +77,11 @@ pub fn Window.of(rectangle: Rectangle) -> Window {
   Window { rows: SpanSet.of([rectangle.rows]), columns: SpanSet.of([rectangle.columns]) }
 }
 
-pub fn create(folder: Path, tile_cells: tile_tree.Capacity, page_runs: axis.Capacity) -> Sheet {
+pub fn create(
+  take folder: io.Folder,
+  tile_cells: tile_tree.Capacity,
+  page_runs: axis.Capacity,
+) -> Sheet {
   claim every records: Records {
     if succeeds {
       result.is_sound(records)
@@ -94,7 +98,7 @@ pub fn create(folder: Path, tile_cells: tile_tree.Capacity, page_runs: axis.Capa
   Sheet { store: opened, catalog }
 }
 
-pub fn open(folder: Path, access: Access) -> Sheet {
+pub fn open(take folder: io.Folder, access: Access) -> Sheet {
   claim if succeeds {
     any store.open(_, _) returned (opened, some(encoded)) {
       identical(result.store, opened) and bytes.try_decode<Catalog>(encoded) == result.catalog

@@ -1,4 +1,5 @@
 import system { FakeDisk }
+import ./helpers { test_folder }
 
 with Fs, Disk, FileInfo, FileControl = FakeDisk.new()
 
@@ -14,27 +15,27 @@ fn contents(sheet: Sheet, cells: Str) -> Text {
 }
 
 test "a block replaces its whole rectangle, and is there when the sheet is opened again" {
-  var sheet = create("s", 2, 2)
+  var sheet = create(test_folder(), 2, 2)
   sheet.paste(at("B2"), 3, [["a", "b", "c"], ["d", "e", "f"]])
   sheet.paste(at("C2"), 2, [["x"], ["", "y"]])
   _ = sheet.save()
 
-  saved = open("s", :read)
+  saved = open(test_folder(), :read)
   expect "{saved.extent()}" == "A1:D3"
   expect contents(saved, "A1:Z99") == "B2=a C2=x B3=d D3=y"
   expect contents(saved, "C1:D2") == "C2=x"
 }
 
 test "a sheet has to be created, and only once" {
-  expect open("s", :write) fails Refusal.no_sheet
-  _ = create("s", 2, 2)
-  expect open("s", :read) fails Refusal.no_sheet
-  _ = create("s", 2, 2).save()
-  expect create("s", 2, 2) fails Refusal.already_exists
+  expect open(test_folder(), :write) fails Refusal.no_sheet
+  _ = create(test_folder(), 2, 2)
+  expect open(test_folder(), :read) fails Refusal.no_sheet
+  _ = create(test_folder(), 2, 2).save()
+  expect create(test_folder(), 2, 2) fails Refusal.already_exists
 }
 
 test "a block can reach the last row, but not pass it" {
-  var sheet = create("s", 2, 2)
+  var sheet = create(test_folder(), 2, 2)
   last = "A1152921504606846976"
   sheet.paste(at(last), 1, [["x"]])
   expect contents(sheet, "A1:{last}") == "{last}=x"
@@ -58,7 +59,7 @@ fn Sheet.sort_all(edit self, direction: Direction, position: Position, is_descen
 }
 
 test "a sort passes over empty lines, and moves cells however far out they are" {
-  var sheet = create("s", 2, 2)
+  var sheet = create(test_folder(), 2, 2)
   sheet.paste(at("A2"), 2, [["b"], [" ", "spaces"], ["a"]])
   sheet.paste(at("ZZZZZZZZZZZZ4"), 1, [["wide"]])
   sheet.paste(at("B1000000000"), 1, [["note"]])
@@ -73,7 +74,7 @@ test "a sort passes over empty lines, and moves cells however far out they are" 
 }
 
 test "inserts, moves and sorts write no byte of any tile" (steps: List<Rearrangement>) {
-  var filled = create("s", 4, 2)
+  var filled = create(test_folder(), 4, 2)
   filled.paste(
     at("A1"),
     7,
@@ -86,7 +87,7 @@ test "inserts, moves and sorts write no byte of any tile" (steps: List<Rearrange
 
   earlier_writes = Disk.write_at.calls.size
   for step in steps {
-    var sheet = open("s", :write)
+    var sheet = open(test_folder(), :write)
     match step {
       :insert(direction, place) => sheet.insert(line(direction, place))
       :move(direction, place, to) => sheet.move(line(direction, place), to)
@@ -96,7 +97,7 @@ test "inserts, moves and sorts write no byte of any tile" (steps: List<Rearrange
     _ = sheet.save()
   }
 
-  expect open("s", :read).survey() == tiles
+  expect open(test_folder(), :read).survey() == tiles
   var journals = 0
   for call in Disk.write_at.calls[earlier_writes..] {
     // The page file starts with its header, so this write was to the other file.

@@ -4,6 +4,7 @@
 // caller's catalog, from which every other record is reached. A pointer carries the checksum of
 // what it points to, so a damaged or misplaced page can't be taken for the right one.
 import bytes { Bytes }
+import io
 import ./journal { Access, Damage, Outcome, Page, PageFile, max_page, page_bytes, pages_for }
 import ./spans { Span, SpanSet }
 
@@ -53,7 +54,7 @@ pub spec fn Store.has_traded(self, before: Store, page: Int, had: Int, has: Int)
 fn all_record_pages() -> SpanSet { SpanSet.of([Span { start: 1, end: max_page }]) }
 
 // Returns the store and its catalog, which is none if nothing has been committed yet.
-pub fn open(folder: Path, access: Access) -> (Store, List<u8>?) {
+pub fn open(take folder: io.Folder, access: Access) -> (Store, List<u8>?) {
   claim if succeeds {
     every page: Int { not result.0.overwrites(page) }
   }

@@ -1,6 +1,6 @@
 import io
 import system { FakeDisk }
-import ./helpers { test_store }
+import ./helpers { test_folder, test_store }
 
 with Fs, Disk, FileInfo, FileControl = FakeDisk.new()
 
@@ -13,7 +13,7 @@ type Step = write(Length) | release(u8) | commit(Ending)
 type Ending = applied | resize_fails | sync_fails
 
 fn expect_stored(kept: [(Record, Note)]) {
-  (reader, _) = open("s", :read)
+  (reader, _) = open(test_folder(), :read)
   for (record, note) in kept { expect reader.read<Note>(record) == note }
 }
 
@@ -51,7 +51,7 @@ test "records keep their contents as others come and go" (steps: List<Step>) {
 }
 
 test "the catalog comes back, and a transaction that's dropped leaves nothing" {
-  expect open("s", :create).1 is none
+  expect open(test_folder(), :create).1 is none
   _ = test_store().commit([1, 2])
   before = io.read("s/sheet.pages")
 
@@ -59,7 +59,7 @@ test "the catalog comes back, and a transaction that's dropped leaves nothing" {
   _ = store.write(Note { text: "dropped" })
   _ = take store
   expect io.read("s/sheet.pages") == before
-  expect open("s", :read).1 == [1, 2]
+  expect open(test_folder(), :read).1 == [1, 2]
 }
 
 test "the file shrinks when its last records are released" {
