@@ -1,0 +1,17 @@
+# Helpers for the scripts that compare how long commands take. They go by processor time, which
+# other work on the machine hardly changes, and leave each command's output in the file out.
+
+# Runs the built program, and prints how many milliseconds it took.
+cost() {
+  ("$PROGRAM" "$@" > out && times > times) || return
+  awk -F '[ms ]+' 'NR == 2 { printf "%d\n", 1000 * (60 * ($1 + $3) + $2 + $4) }' times
+}
+
+# Runs the built program, and stops it unless it takes about as long as $1 milliseconds: up to four
+# times that, rounded up, and a second more.
+about_as_long() {
+  seconds=$((4 * $1 / 1000 + 2))
+  shift
+  (ulimit -t $seconds && exec "$PROGRAM" "$@" > out) \
+    || { echo "$*: failed, or took more than $seconds s" >&2; return 1; }
+}
