@@ -97,7 +97,7 @@ pub fn Block.paste_into(self, edit target: Sheet, corner: Cell, batch_size: Size
   if @height == 0 { return }
 
   area = sheet.block_area(corner, @width, @height)
-  pieces = target.rows_as_stored(area.rows)
+  pieces = target.as_stored(:rows, area.rows)
   last_piece = pieces.max_by(piece => piece.start) else panic("the block has rows")
   starts = @row_starts(last_piece.start - corner.row + 1)
 
@@ -142,7 +142,7 @@ fn paste_batch(edit target: Sheet, columns: Span, take batch: List<(Position, Li
     rows.push(row)
   }
 
-  target.paste_rows(positions, columns, rows)
+  target.paste_over(sheet.Window { rows: positions, columns: SpanSet.of([columns]) }, rows)
 }
 
 // Returns a value as it's written in a block, so that `parse` gives it back with `enclose`.

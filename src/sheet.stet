@@ -133,10 +133,11 @@ pub fn Sheet.are_scattered(self, rows: SpanSet) -> Bool {
   runs.length(ids.spans) < ids.spans.size * short_piece_rows
 }
 
-// Returns these positions in the order of their rows' identities. Rows past the edge come last.
-pub fn Sheet.rows_as_stored(self, rows: Span) -> List<Span> {
-  var pieces = @catalog.rows.place(@store, SpanSet.of([rows])).positions()
-  if rows.overlap(Span { start: @catalog.rows.size, end: max_index }) is some(beyond) {
+// Returns these positions in the order of their lines' identities. Lines past the edge come last.
+pub fn Sheet.as_stored(self, direction: Direction, positions: Span) -> List<Span> {
+  lines = @catalog.axis(direction)
+  var pieces = lines.place(@store, SpanSet.of([positions])).positions()
+  if positions.overlap(Span { start: lines.size, end: max_index }) is some(beyond) {
     pieces.push(beyond)
   }
 
@@ -385,12 +386,13 @@ pub fn Sheet.paste(edit self, corner: address.Cell, width: Index, take rows: Lis
   }
 
   area = block_area(corner, width, rows.size)
-  positions = SpanSet.of([area.rows])
-  proof runs.index_in_span(positions, area.rows)
+  window = Window.of(area)
+  proof runs.index_in_span(window.rows, area.rows)
+  proof runs.index_in_span(window.columns, area.columns)
 
-  // A block with no rows still makes the sheet reach its corner.
+  // A block with no rows or no columns still makes the sheet reach its corner.
   @grow_to_hold(area)
-  @paste_rows(positions, area.columns, rows)
+  @paste_over(window, rows)
 }
 
 pub fn block_area(corner: address.Cell, width: Index, height: Size) -> Rectangle {
@@ -402,37 +404,43 @@ pub fn block_area(corner: address.Cell, width: Index, height: Size) -> Rectangle
   }
 }
 
-// Pastes a block whose rows go to these positions in turn, which needn't be next to each other.
-pub fn Sheet.paste_rows(edit self, positions: SpanSet, columns: Span, take rows: List<List<Text>>) {
+// The text that a block has for a cell of the window.
+spec fn Window.text_from(self, rows: [List<Text>], row: Int, column: Int) -> Text {
+  block_text(rows, runs.index_in(@rows, row), runs.index_in(@columns, column))
+}
+
+// Pastes a block whose rows and columns go to the window's in turn, which may be in pieces.
+pub fn Sheet.paste_over(edit self, window: Window, take rows: List<List<Text>>) {
   claim every records: Records {
     if succeeds and records.describe(old self) {
-      @has_grown_to(old self, positions.bounds().end, columns.end) and every row: Int {
-        every column: Int {
-          @text(records, row, column)
-            == if positions.holds(row) and columns.has(column) {
-              block_text(old rows, runs.index_in(positions, row), column - columns.start)
-            } else {
-              (old self).text(records, row, column)
-            }
+      @has_grown_to(old self, window.rows.bounds().end, window.columns.bounds().end)
+        and every row: Int {
+          every column: Int {
+            @text(records, row, column)
+              == if window.has(row, column) {
+                window.text_from(old rows, row, column)
+              } else {
+                (old self).text(records, row, column)
+              }
+          }
         }
-      }
     }
   }
 
-  @grow_to_hold(Rectangle { rows: positions.bounds(), columns })
-  @clear(Window { rows: positions, columns: SpanSet.of([columns]) })
-  @fill(positions, columns, rows)
+  @grow_to_hold(Rectangle { rows: window.rows.bounds(), columns: window.columns.bounds() })
+  @clear(window)
+  @fill(window, rows)
 }
 
 // Stores those of the block's values that aren't empty.
-fn Sheet.fill(edit self, positions: SpanSet, columns: Span, take rows: List<List<Text>>) {
+fn Sheet.fill(edit self, window: Window, take rows: List<List<Text>>) {
   claim identical(@catalog, Catalog { ..old @catalog, tiles: @catalog.tiles })
   claim every records: Records {
     if succeeds and records.describe(old self) {
       every row: Int {
         every column: Int {
-          value = block_text(old rows, runs.index_in(positions, row), column - columns.start)
-          is_stored = positions.holds(row) and columns.has(column) and value != ""
+          value = window.text_from(old rows, row, column)
+          is_stored = window.has(row, column) and value != ""
           @text(records, row, column)
             == if is_stored { value } else { (old self).text(records, row, column) }
         }
@@ -440,32 +448,34 @@ fn Sheet.fill(edit self, positions: SpanSet, columns: Span, take rows: List<List
     }
   }
 
-  row_ids = @row_ids(positions)
-  column_ids = each_id(@catalog.columns.ids_at(@store, columns))
+  row_ids = @line_ids(:rows, window.rows)
+  column_ids = @line_ids(:columns, window.columns)
   @catalog.tiles.put(edit @store, keyed(rows, row_ids, column_ids))
 }
 
-fn Sheet.row_ids(self, positions: SpanSet) -> List<Id> {
+fn Sheet.line_ids(self, direction: Direction, positions: SpanSet) -> List<Id> {
   claim every records: Records {
     if succeeds and records.describe(self) {
-      are_ids_in_turn(result, positions, @order(records, :rows))
+      are_ids_in_turn(result, positions, @order(records, direction))
     }
   }
 
   proof runs.ids_of_set(positions)
-  each_id(@catalog.rows.pick(@store, positions.bounds(), positions.spans))
+  each_id(@catalog.axis(direction).pick(@store, positions.bounds(), positions.spans))
 }
 
 spec fn are_ids_in_turn(ids: [Id], positions: SpanSet, order: [Int]) -> Bool {
   (every id in ids { order.has(id) })
-    and (every row: Int {
-      if positions.holds(row) {
-        0 <= row < order.size and ids.get(runs.index_in(positions, row)) == order[row]
+    and (every line: Int {
+      if positions.holds(line) {
+        0 <= line < order.size and ids.get(runs.index_in(positions, line)) == order[line]
       }
     })
-    and every row, id in order {
+    and every line, id in order {
       every at, each in ids {
-        if each == id { positions.holds(row) and runs.index_in(positions, row) == at }
+        if each == id {
+          positions.holds(line) and runs.index_in(positions, line) == at
+        }
       }
     }
 }

@@ -26,6 +26,14 @@ test "a block replaces its whole rectangle, and is there when the sheet is opene
   expect contents(saved, "C1:D2") == "C2=x"
 }
 
+test "a block can be pasted over a window that's in pieces" {
+  var sheet = create(test_folder(), 2, 2)
+  sheet.paste(at("A1"), 3, [["a", "b", "c"], ["d", "e", "f"], ["g", "h", "i"]])
+  lines = SpanSet.of([Span { start: 0, end: 1 }, Span { start: 2, end: 4 }])
+  sheet.paste_over(Window { rows: lines, columns: lines }, [["1", "", "2"], ["3"], ["", "4"]])
+  expect contents(sheet, "A1:Z99") == "A1=1 B1=b D1=2 A2=d B2=e C2=f A3=3 B3=h C4=4"
+}
+
 test "a sheet has to be created, and only once" {
   expect open(test_folder(), :write) fails Refusal.no_sheet
   _ = create(test_folder(), 2, 2)
