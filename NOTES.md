@@ -29,6 +29,7 @@
 15. Trimming twice leaves the same sheet as trimming once.
 16. A command touches only the sheet that it opened, and changes it completely or not at all, whatever
     happens to the folder's name meanwhile.
+17. A wide block pastes about as fast as a tall one with as many cells.
 
 ## Other rules
 - The sheet has a size. `set`, `paste` and `name` grow it to fit. `insert` may add lines right at the

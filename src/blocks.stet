@@ -1,7 +1,7 @@
 // Blocks of cells as CSV or TSV text.
 import csv
 import ./address { Cell, Position }
-import ./sheet { Sheet }
+import ./sheet { Sheet, Window }
 import ./spans { Span, SpanSet }
 
 pub table Format | separator: csv.Separator {
@@ -91,35 +91,117 @@ fn refuse_joined_cells(text: Str, format: Format) {
   }
 }
 
-// The rows go in the order in which they're stored. After a sort, any other would have each batch
-// rewrite most of the tiles.
+// A batch rewrites each tile that it touches, so it should fill most of them. So the lines go in
+// the order in which they're stored, and a wide block goes in strips of a few hundred rows, not in
+// rows.
 pub fn Block.paste_into(self, edit target: Sheet, corner: Cell, batch_size: Size = batch_cells) {
   if @height == 0 { return }
 
   area = sheet.block_area(corner, @width, @height)
-  pieces = target.as_stored(:rows, area.rows)
-  last_piece = pieces.max_by(piece => piece.start) else panic("the block has rows")
+  row_pieces = target.as_stored(:rows, area.rows)
+  column_pieces = target.as_stored(:columns, area.columns)
+  last_piece = row_pieces.max_by(piece => piece.start) else panic("the block has rows")
   starts = @row_starts(last_piece.start - corner.row + 1)
 
   // Each batch reads the order of all the pieces, so it has at least a cell for each.
-  full_size = max(batch_size, pieces.size)
-  var batch = List<(Position, List<Text>)>(), cell_count = 0
-  for piece in pieces {
-    rest = @text[starts[piece.start - corner.row]..]
-    var reader = csv.reader_with_blank_lines(rest, @format.separator)
-    for row in piece.start..piece.end {
-      if cell_count >= full_size {
-        paste_batch(edit target, area.columns, replace(edit batch, []))
-        cell_count = 0
+  full_size = max(batch_size, row_pieces.size + column_pieces.size)
+  var band = Band { left: corner.column }
+  for piece in row_pieces {
+    var at = starts[piece.start - corner.row]
+    for position in piece.start..piece.end {
+      if band.cell_count() >= full_size and band.rows.size >= batch_size.isqrt() {
+        @paste_band(edit target, edit band, column_pieces, full_size)
       }
 
-      if not reader.next() { panic("the block's rows were counted") }
-      cell_count += reader.row.size
-      batch.push((row, copy reader.row))
+      at = @add_row(edit band, position, at)
     }
   }
 
-  paste_batch(edit target, area.columns, batch)
+  @paste_band(edit target, edit band, column_pieces, full_size)
+}
+
+// Some of a block's rows, with the column where they begin. It holds places in the text and not
+// values, as it may have many batches of cells.
+data Band { left: Position, rows: List<Row> = [], edges: List<Size> = [] }
+
+// A row's fields begin at `width` of the band's edges, from `first` on, and one more edge ends it.
+data Row { position: Position, first: Size, width: Size }
+
+fn Band.cell_count(self) -> Int { @edges.size - @rows.size }
+
+// Adds the row that begins at `start` in the text, and returns where the next one begins.
+fn Block.add_row(self, edit band: Band, position: Position, start: Size) -> Size {
+  first = band.edges.size
+  band.edges.push(start)
+
+  // By now, each quote either encloses a field or is one of a pair inside it.
+  var is_quoted = false, end = start
+  for byte in @text.bytes[start..] {
+    if byte == '"' { is_quoted = not is_quoted }
+    if byte == '\n' and not is_quoted { break }
+    end += 1
+    if byte == @format.separator and not is_quoted { band.edges.push(end) }
+  }
+
+  band.rows.push(Row { position, first, width: band.edges.size - first })
+  band.edges.push(end + 1)
+  end + 1
+}
+
+// Pastes the band's rows, and takes them out of it.
+fn Block.paste_band(self, edit target: Sheet, edit band: Band, columns: [Span], full_size: Size) {
+  band.rows.sort_by_int(row => row.position)
+  positions = SpanSet.of(band.rows.map(row => Span { start: row.position, end: row.position + 1 }))
+
+  // A tall block's band is only just over the full size, and isn't worth cutting.
+  for strip in band.strips(columns, 2 * full_size) {
+    values = band.rows.map(row => @values(band, row, strip))
+    target.paste_over(Window { rows: copy positions, columns: strip }, values)
+  }
+
+  band.rows.clear()
+  band.edges.clear()
+}
+
+// Shares out these columns in turn, starting a new strip once one has `size` of the band's cells.
+fn Band.strips(self, columns: [Span], size: Size) -> List<SpanSet> {
+  ends = @rows.map(row => @left + row.width).sorted()
+  var strips = List<SpanSet>(), strip = List<Span>(), cell_count = 0
+  for piece in columns {
+    var start = piece.start
+    for column in piece.start..piece.end {
+      if cell_count >= size {
+        strip.push(Span { start, end: column })
+        strips.push(SpanSet.of(replace(edit strip, [])))
+        (start, cell_count) = (column, 0)
+      }
+
+      cell_count += ends.size - ends.partition_point(end => end <= column)
+    }
+
+    strip.push(Span { start, end: piece.end })
+  }
+
+  strips + [SpanSet.of(strip)]
+}
+
+// Returns the row's values in these columns, as far as it reaches.
+fn Block.values(self, band: Band, row: Row, columns: SpanSet) -> List<Text> {
+  var values = List<Text>()
+  for span in columns.within(Span { start: band.left, end: band.left + row.width }) {
+    for column in span.start..span.end {
+      at = row.first + (column - band.left)
+      values.push(value_of(@text[band.edges[at]..band.edges[at + 1] - 1]))
+    }
+  }
+
+  values
+}
+
+// Undoes `field`. The last field of a row may be followed by the CR of its line end.
+fn value_of(written: Str) -> Text {
+  bare = written.trim_suffix("\r")
+  if bare.starts_with("\"") { bare[1..bare.size - 1].replace("\"\"", "\"") } else { bare }
 }
 
 // Returns where each of the first `count` rows begins in the text.
@@ -132,17 +214,6 @@ fn Block.row_starts(self, count: Size) -> List<Size> {
   }
 
   starts
-}
-
-fn paste_batch(edit target: Sheet, columns: Span, take batch: List<(Position, List<Text>)>) {
-  batch.sort_by_int(each => each.0)
-  var positions = SpanSet(), rows = List<List<Text>>()
-  for (start, row) in take batch {
-    positions.add(Span { start, end: start + 1 })
-    rows.push(row)
-  }
-
-  target.paste_over(sheet.Window { rows: positions, columns: SpanSet.of([columns]) }, rows)
 }
 
 // Returns a value as it's written in a block, so that `parse` gives it back with `enclose`.

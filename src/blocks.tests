@@ -60,6 +60,41 @@ test "a block lands in place on sorted rows, whatever the size of a batch" (
   expect entries.size == grid.sum(row => row.count(value => value != ""))
 }
 
+type Ragged = List<List<List<Piece>>> where it.size <= 6
+
+test "a ragged block lands in place on sorted columns, whatever the size of a batch" (
+  keys: [Few; 8],
+  left: Few,
+  spellings: Ragged,
+  batch_size: Few,
+  format: Format,
+  has_cr: Bool,
+) {
+  var target = sheet.create(test_folder(), 4, 2)
+  olds: List<Text> = List.filled(8, "old")
+  target.paste(Cell { row: 0, column: 0 }, 8, [keys.map(key => "{key}"), olds, olds, olds])
+  key = address.SortKey.read("1") else panic("not a key")
+  target.sort(:columns, SpanSet.of([target.extent().columns]), [key])
+
+  // A row with no fields is written as a blank line, which has one.
+  rows = spellings.map(row => row.map(pieces => pieces.map(piece => piece.text).join("")))
+  width = rows.map(row => max(row.size, 1)).max() else 0
+  var grid: List<List<Text>> = [keys.sorted().map(each => "{each}"), olds, olds, olds], text = ""
+  grid.grow_to(1 + rows.size, [])
+  for down, row in rows {
+    grid[1 + down].grow_to(left + width, "")
+    for across in 0..width { grid[1 + down][left + across] = copy row.get(across) else "" }
+    fields = row.map(value => field(value, format, false))
+    text.add(fields.join("{Char(format.separator)}") + if has_cr { "\r\n" } else { "\n" })
+  }
+
+  parse(text, format, :enclose).paste_into(edit target, Cell { row: 1, column: left }, batch_size)
+  entries = target.read(Window.of(target.extent()))
+  expect entries.all(entry => grid[entry.row][entry.column] == entry.value)
+  expect entries.size == grid.sum(row => row.count(value => value != ""))
+  expect target.extent().columns.size() == if rows.is_empty() { 8 } else { max(8, left + width) }
+}
+
 test "a blank line is a row, whatever the size of a batch" {
   expect pasted("\u{feff}a,b\r\n\r\n,5\" pot", :csv, batch_size: each(1..6))
     == [(0, 0, "a"), (0, 1, "b"), (2, 1, "5\" pot")]
