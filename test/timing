@@ -15,3 +15,15 @@ about_as_long() {
   (ulimit -t $seconds && exec "$PROGRAM" "$@" > out) \
     || { echo "$*: failed, or took more than $seconds s" >&2; return 1; }
 }
+
+# Prints a block of $1 rows and $2 columns. Sorting by its first row or column shuffles it.
+block() {
+  awk -v rows="$1" -v columns="$2" 'BEGIN {
+    for (row = 0; row < rows; row++) {
+      for (column = 0; column < columns; column++) {
+        value = row && column ? (row + column) % 3 : (row + column) * 618033 % 1000000
+        printf "%d%s", value, column + 1 < columns ? "," : "\n"
+      }
+    }
+  }'
+}
