@@ -37,6 +37,13 @@ sheet genomes set C1000000 x
 { sed 's/$/,/' genomes.csv; seq 501 999999 | sed 's/.*/,,/'; echo ,,x; } > expected
 expect_shown genomes
 
+# A table's rows print nothing past their last value, so a far column adds only its labels.
+sheet far init
+sheet far set ZZZ256 x
+printing=$(($(cost far show) + 500))
+sheet far set ZZZ100000 x
+about_as_long $printing far show
+
 # A sort leaves a name with every other row.
 seq 4000000 | sed 's/$/,ctrl/' > expected
 sheet log init
