@@ -30,6 +30,8 @@
 16. A command touches only the sheet that it opened, and changes it completely or not at all, whatever
     happens to the folder's name meanwhile.
 17. A wide block pastes about as fast as a tall one with as many cells.
+18. Showing any window takes about as long as reading the sheet once and printing that window, however
+    large the sizes that I gave `init`.
 
 ## Other rules
 - The sheet has a size. `set`, `paste` and `name` grow it to fit. `insert` may add lines right at the

@@ -8,7 +8,7 @@
 import bytes { Bytes }
 import ./journal { Damage }
 import ./runs
-import ./spans { Index, Span, SpanSet }
+import ./spans { Index, Span, SpanSet, max_index }
 import ./store { Record, Store }
 
 part meaning/axis, proofs/axis
@@ -53,6 +53,15 @@ pub spec fn Placement.has(self, id: Int, position: Int) -> Bool {
   any run in @runs { run.has(id, position) }
 }
 
+// It has just the lines that are at these positions of the order.
+pub spec fn Placement.places(self, positions: SpanSet, order: [Int]) -> Bool {
+  every id: Int {
+    every position: Int {
+      @has(id, position) == (positions.holds(position) and order.get(position) == id)
+    }
+  }
+}
+
 // All `max_index` identities have been used.
 pub data OutOfIds {}
 
@@ -64,6 +73,15 @@ pub fn Axis.new(capacity: Capacity) -> Axis {
 }
 
 pub fn Axis.positions(self) -> Span { Span { start: 0, end: @size } }
+
+// Returns where a stretch of the order ends, if it has the line at `start`, and pages with room for
+// `run_count` runs or an eighth of all the pages, whichever is more. The last stretch has no end.
+pub fn Axis.stretch_end(self, start: Index, run_count: Size) -> Index {
+  range = @pages_holding(Span { start, end: start })
+  past = range.first + max(run_count.ceil_div(@capacity), @pages.size.ceil_div(8))
+  if past >= @pages.size { return max_index }
+  range.position + @pages[range.first..past].sum(page => page.line_count)
+}
 
 // Returns the identities of the lines at these positions, in order.
 pub fn Axis.ids_at(self, store: Store, positions: Span) -> List<Span> {
@@ -106,9 +124,19 @@ fn Axis.ids_at_each(self, store: Store, spans: [Span]) -> List<List<Span>> {
     }
   }
 
-  // A sort can leave a range in so many pieces that it's quicker to read the whole order once.
-  if spans.size <= min(@pages.size, max_lookups) { return spans.map(span => @ids_at(store, span)) }
-  runs.slices(read_runs(store, @pages), spans)
+  start = spans.map(span => span.start).min() else 0
+  end = spans.map(span => span.end).max() else 0
+  range = @pages_holding(Span { start, end })
+
+  // A sort can leave a range in so many pieces that it's quicker to read all of their pages once.
+  if spans.size <= min(range.past - range.first, max_lookups) {
+    return spans.map(span => @ids_at(store, span))
+  }
+
+  runs.slices(
+    @ids_at(store, Span { start, end }),
+    spans.map(span => Span { start: span.start - start, end: span.end - start }),
+  )
 }
 
 // Returns the identities on either side of the gap before `position`, or none at either end.
@@ -135,12 +163,7 @@ pub fn Axis.neighbors(self, store: Store, position: Index) -> (Index, Index)? {
 pub fn Axis.place(self, store: Store, positions: SpanSet) -> Placement {
   claim every orders: Orders {
     if succeeds and orders.are_stored() and @is_counted(orders) {
-      every id: Int {
-        every position: Int {
-          result.has(id, position)
-            == (positions.holds(position) and @order(orders).get(position) == id)
-        }
-      }
+      result.places(positions, @order(orders))
     }
   }
 
@@ -211,6 +234,17 @@ pub fn Placement.position_of(self, id: Index) -> Index {
   run = @runs[@runs.partition_point(each => each.ids.end <= id)]
   if not run.ids.has(id) { panic("only a line that was placed is asked for") }
   run.position + (id - run.ids.start)
+}
+
+// Returns the lowest position of any of these lines, or `max_index` if none of them was placed.
+pub fn Placement.first_position(self, ids: Span) -> Index {
+  var first: Index = max_index
+  for run in @runs[@runs.partition_point(each => each.ids.end <= ids.start)..] {
+    part = run.ids.overlap(ids) else break
+    first = min(first, run.position + (part.start - run.ids.start))
+  }
+
+  first
 }
 
 // Returns where these lines are. Those that weren't placed are left out.

@@ -51,6 +51,14 @@ test "all that's added is printed in order, even before a failure" (pieces: Piec
   expect Screen.contents() == texts.join([])
 }
 
+test "a chunk is printed while the rest is still being made" {
+  print(add => {
+    add(List.filled(chunk_bytes, u8('x')))
+    _ = tasks.sleep(2h)
+    expect Screen.contents().size == chunk_bytes
+  })
+}
+
 test "16 MiB can be added while none is read, but not much more" {
   mebibyte = List.filled(1 << 20, u8('x'))
   start = Clock.monotonic()

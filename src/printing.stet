@@ -7,13 +7,10 @@ import ./address { Direction, Lines, Position, Rectangle, label }
 import ./blocks
 import ./sheet { Entry, Sheet, Window }
 import ./spans { Span, SpanSet }
+import ./sweep { Limits, Sweep }
 
 const band_rows = 256
 const gutter = 2
-
-// A batch of bands aims for this share of the sheet's values, or for the minimum if that's more.
-const batches_per_sheet = 8
-const min_batch_values = 1 << 18
 
 // Each band is a table of its own, so a long window repeats its column labels.
 pub fn print_table(sheet: Sheet, window: Window, add: fn([u8]) fails io.Error) {
@@ -30,7 +27,7 @@ pub fn print_block(
   is_one_column = window.columns.spans is [columns] and columns.size() == 1
   read_bands(sheet, window, (band, edit entries) => each_row(band, entries, (_, cells) => {
     var is_first = true
-    each_text(band.columns, cells, (_, text) => {
+    each_text(band.columns.spans, cells, (_, text) => {
       if not is_first { add([format.separator]) }
       add(blocks.field(text, format, is_one_column))
       is_first = false
@@ -82,48 +79,13 @@ fn pieces(direction: Direction, lines: SpanSet) -> Text {
   lines.spans.map(positions => "{Lines { direction, positions }}").join(",")
 }
 
-// Visits each band with its entries. After a sort, each row of a band may be in another tile, and
-// reading band by band would unpack every tile once for each of its rows. So while the rows are
-// scattered, they're read in batches of more and more bands.
+// Visits each band with its entries.
 fn read_bands<E>(sheet: Sheet, window: Window, visit: fn(Window, edit [Entry]) fails E) {
-  var batch = SpanSet(), band_count = 0, wanted = 1
+  var sweep = Sweep(sheet, window, Limits.of(sheet))
   each_band(window.rows, rows => {
-    for span in rows.spans { batch.add(span) }
-    band_count += 1
-    if band_count == wanted {
-      value_count =
-        read_batch(sheet, Window { rows: copy batch, columns: copy window.columns }, visit)
-      wanted = if sheet.are_scattered(batch) {
-        next_band_count(sheet, wanted, value_count)
-      } else {
-        1
-      }
-
-      (batch, band_count) = (SpanSet(), 0)
-    }
+    var entries = sweep.read(rows.bounds())
+    visit(Window { rows: copy rows, columns: copy window.columns }, edit entries)
   })
-
-  if band_count > 0 {
-    _ = read_batch(sheet, Window { rows: batch, columns: window.columns }, visit)
-  }
-}
-
-fn next_band_count(sheet: Sheet, band_count: Int, value_count: Size) -> Int {
-  wanted_values = max(sheet.value_count() / batches_per_sheet, min_batch_values)
-  values_per_band = value_count / band_count + 1
-  min(wanted_values.ceil_div(values_per_band), 2 * band_count)
-}
-
-// Returns the number of values that it read.
-fn read_batch<E>(sheet: Sheet, batch: Window, visit: fn(Window, edit [Entry]) fails E) -> Size {
-  var entries = sheet.read(batch), first = 0
-  each_band(batch.rows, rows => {
-    past = entries.partition_point(entry => entry.row < rows.bounds().end)
-    visit(Window { rows: copy rows, columns: copy batch.columns }, edit entries[first..past])
-    first = past
-  })
-
-  entries.size
 }
 
 fn each_band<E>(all: SpanSet, visit: fn(SpanSet) fails E) {
@@ -156,14 +118,18 @@ fn each_row<E>(band: Window, entries: [Entry], visit: fn(Position, [Entry]) fail
 }
 
 // Visits each of the columns with its text in one row.
-fn each_text<E>(columns: SpanSet, row: [Entry], visit: fn(Position, Str) fails E) {
+fn each_text<E>(columns: [Span], row: [Entry], visit: fn(Position, Str) fails E) {
   var next = 0
-  columns.each(column => if row.get(next) is some(entry) and entry.column == column {
-    visit(column, entry.value)
-    next += 1
-  } else {
-    visit(column, "")
-  })
+  for span in columns {
+    for column in span.start..span.end {
+      if row.get(next) is some(entry) and entry.column == column {
+        visit(column, entry.value)
+        next += 1
+      } else {
+        visit(column, "")
+      }
+    }
+  }
 }
 
 fn print_band_table(band: Window, edit entries: [Entry], add: fn([u8]) fails io.Error) {
@@ -184,11 +150,10 @@ fn print_band_table(band: Window, edit entries: [Entry], add: fn([u8]) fails io.
   each_row(band, entries, (row, cells) => {
     add(label(:rows, row).pad_start(margin))
     line = TableLine {}
-    each_text(
-      band.columns,
-      cells,
-      (column, text) => line.add_cell(text, width_of(column, widths), add),
-    )
+
+    // Nothing is printed for the empty cells that end a row, so they mustn't take any time.
+    filled = band.columns.within(Span { start: 0, end: (cells.last()?.column else -1) + 1 })
+    each_text(filled, cells, (column, text) => line.add_cell(text, width_of(column, widths), add))
     add("\n")
   })
 }

@@ -6,7 +6,7 @@
 import bytes { Bytes }
 import io
 import ./address { Direction, Lines, Name, Position, Rectangle, SortKey, SortTarget, Target }
-import ./axis { Axis }
+import ./axis { Axis, Placement }
 import ./collation { Rank }
 import ./journal { Access, Damage, Outcome, max_page }
 import ./runs
@@ -14,12 +14,9 @@ import ./sorting
 import ./spans { Index, Span, SpanSet, max_index }
 import ./store { Store }
 import ./tile { Id, Key, Value }
-import ./tile_tree { Selection, TileSummary, TileTree }
+import ./tile_tree { Part, Selection, TileSummary, TileTree }
 
 part meaning/sheet, proofs/sheet
-
-// This is the height of a full, square tile of the usual capacity.
-const short_piece_rows = 32
 
 // One transaction on a sheet. Nothing is changed on the disk until `save`.
 pub type Sheet { store: Store, catalog: Catalog }
@@ -59,6 +56,9 @@ claim every catalog: Catalog { bytes.try_decode<Catalog>(bytes.encode(catalog)) 
 pub data Window { rows: SpanSet, columns: SpanSet }
 
 pub data Entry { row: Position, column: Position, value: Value }
+
+// A window, with the identities of its lines and where each is shown.
+pub type Layout { window: Window, rows: Placement, columns: Placement, selection: Selection }
 
 pub type Refusal =
   | no_sheet
@@ -127,10 +127,9 @@ pub fn Sheet.extent(self) -> Rectangle {
 
 pub fn Sheet.value_count(self) -> Size { @catalog.tiles.cell_count() }
 
-// Whether these rows are stored in many short pieces, as they may be after a sort.
-pub fn Sheet.are_scattered(self, rows: SpanSet) -> Bool {
-  ids = @catalog.rows.place(@store, rows).ids()
-  runs.length(ids.spans) < ids.spans.size * short_piece_rows
+// Returns how far down from `start` a window can reach, if its layout isn't to be too large.
+pub fn Sheet.stretch_end(self, start: Position, run_count: Size) -> Index {
+  @catalog.rows.stretch_end(start, run_count)
 }
 
 // Returns these positions in the order of their lines' identities. Lines past the edge come last.
@@ -321,35 +320,103 @@ pub fn Sheet.read(self, window: Window) -> List<Entry> {
     }
   }
 
+  layout = @lay_out(window)
+  var entries = @entries(layout, @catalog.tiles.read(@store, layout.selection))
+  entries.sort_by(entry => (entry.row, entry.column))
+  entries
+}
+
+pub fn Sheet.lay_out(self, take window: Window) -> Layout {
+  claim if succeeds { identical(result.window, old window) }
+  claim every records: Records {
+    if succeeds and records.describe(self) { @is_laid_out(records, result) }
+  }
+
   rows = @catalog.rows.place(@store, window.rows)
   columns = @catalog.columns.place(@store, window.columns)
-  cells = @catalog.tiles.read(@store, Selection { rows: rows.ids(), columns: columns.ids() })
+  selection = Selection { rows: rows.ids(), columns: columns.ids() }
+  Layout { window, rows, columns, selection }
+}
+
+// Returns the parts that the window's values are in, for reading it a little at a time.
+pub fn Sheet.parts(self, layout: Layout) -> List<Part> {
+  claim every records: Records {
+    if succeeds and records.describe(self) and @is_laid_out(records, layout) {
+      (every part in result { part.is_sound(records.nodes) }) and every entry: Entry {
+        is_shown = layout.window.has(entry.row, entry.column)
+          and @text(records, entry.row, entry.column) == entry.value
+        holders = if @cell_for(records, layout.window, entry) is some(cell) {
+          records.nodes.holders(result, cell)
+        } else {
+          0
+        }
+
+        holders == Int(is_shown)
+      }
+    }
+  }
+
+  @catalog.tiles.parts(@store, layout.selection)
+}
+
+// Returns those of the window's values that are in the part, in no particular order.
+pub fn Sheet.read_part(self, layout: Layout, part: Part) -> List<Entry> {
+  claim every records: Records {
+    if succeeds
+        and records.describe(self)
+        and @is_laid_out(records, layout)
+        and part.is_sound(records.nodes) {
+      every entry: Entry {
+        result.count_of(entry) == Int(
+          @cell_for(records, layout.window, entry) is some(cell) and part.has(records.nodes, cell)
+        )
+      }
+    }
+  }
+
+  @entries(layout, part.read(@store, layout.selection))
+}
+
+// Returns the first of the window's rows that has one of these identities, or else `max_index`.
+pub fn Layout.first_row(self, ids: Span) -> Index { @rows.first_position(ids) }
+
+// Returns where each of these cells is shown.
+fn Sheet.entries(self, layout: Layout, take cells: List<tile_tree.Cell>) -> List<Entry> {
+  claim every records: Records {
+    if @is_sound(records) and @is_laid_out(records, layout) {
+      every entry: Entry {
+        result.count_of(entry)
+          == if @cell_for(records, layout.window, entry) is some(cell) {
+            (old cells).count_of(cell)
+          } else {
+            0
+          }
+      }
+    }
+  }
 
   var entries = List<Entry>()
-  spec found = cells
   for done, cell in take cells {
     invariant every records: Records {
-      if records.describe(self) {
+      if @is_sound(records) and @is_laid_out(records, layout) {
         every entry: Entry {
           entries.count_of(entry)
-            == if window.has(entry.row, entry.column)
-                and @key_at(records, entry.row, entry.column) is some(key) {
-                  found[..done].count_of(tile_tree.Cell { key, value: entry.value })
-                } else {
-                  0
-                }
+            == if @cell_for(records, layout.window, entry) is some(stored) {
+              (old cells)[..done].count_of(stored)
+            } else {
+              0
+            }
         }
       }
     }
 
     entries.push(Entry {
-      row: rows.position_of(cell.key.0),
-      column: columns.position_of(cell.key.1),
+      row: layout.rows.position_of(cell.key.0),
+      column: layout.columns.position_of(cell.key.1),
       value: take cell.value,
     })
   }
 
-  entries.sort_by(entry => (entry.row, entry.column))
   entries
 }
 

@@ -40,7 +40,7 @@ pub spec fn Tile.text(self, key: Key) -> Text {
   }
 }
 
-spec fn Grid.text(self, key: Key) -> Text {
+pub spec fn Grid.text(self, key: Key) -> Text {
   down = key.0 - @top
   across = key.1 - @left
   if 0 <= down < @rows.size and 0 <= across < @rows[down].size { @rows[down][across] } else { "" }

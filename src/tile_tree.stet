@@ -7,11 +7,14 @@ import bytes { Bytes }
 import ./journal { Damage }
 import ./spans { Index, Span, SpanSet, max_index }
 import ./store { Record, Store }
-import ./tile { Area, Cells, Form, Id, Key, Tile, Value, text_at }
+import ./tile { Area, Cells, Form, Grid, Id, Key, Tile, Value, text_at }
 
 part meaning/tile_tree, proofs/tile_tree
 
 pub type Capacity = Int where 1 <= it <= 1 << 20
+
+// Small tiles are read several at a time, so that a list of parts stays short.
+const part_cells = 256
 
 // A square's side is 2 to the power of its level.
 type Level = Int where 0 <= it <= 60
@@ -40,6 +43,9 @@ pub data Cell { key: Key, value: Value }
 
 // The cells where these rows cross these columns, by identity.
 pub data Selection { rows: SpanSet, columns: SpanSet }
+
+// A part of the tree that's read in one go: a tile, or a branch that has few cells.
+pub type Part { node: Node, square: Square }
 
 // `area` is the smallest rectangle that holds the tile's cells.
 pub data TileSummary { record: Record, form: Form, cell_count: Size, area: Area }
@@ -122,7 +128,10 @@ fn collect(store: Store, at: Node?, square: Square, selection: Selection, edit f
   if not selection.overlaps(square.area()) { return }
 
   match node.kind {
-    :tile => collect_from(read_tile(store, node), selection, edit found)
+    :tile => match take store.read<Tile>(node.record) {
+      :sparse(cells) => collect_from(cells, selection, edit found)
+      :dense(grid) => collect_from_grid(grid, selection, edit found)
+    }
     :branch => for which, quarter in store.read<Branch>(node.record).quarters {
       collect(store, quarter, square.quarter(which), selection, edit found)
     }
@@ -144,6 +153,105 @@ fn collect_from(cells: Cells, selection: Selection, edit found: List<Cell>) {
 
     if selection.has(key) { found.push(Cell { key, value }) }
   }
+}
+
+// Unpacking the tile first would copy and hash each of its values, however few are selected.
+fn collect_from_grid(take grid: Grid, selection: Selection, edit found: List<Cell>) {
+  claim every cell: Cell {
+    is_found = selection.has(cell.key) and (old grid).text(cell.key) == cell.value
+    found.count_of(cell) == (old found).count_of(cell) + Int(is_found)
+  }
+
+  (top, left) = (grid.top, grid.left)
+
+  // After a sort, the selection may have a million spans to search for each row.
+  rows = SpanSet.of(selection.rows.within(Span { start: top, end: top + grid.rows.size }))
+  for down, row in take grid.rows {
+    invariant every cell: Cell {
+      is_found = selection.has(cell.key)
+        and (old grid).text(cell.key) == cell.value
+        and cell.key.0 < top + down
+      found.count_of(cell) == (old found).count_of(cell) + Int(is_found)
+    }
+
+    if not rows.has(top + down) { continue }
+    for across, value in take row {
+      invariant every cell: Cell {
+        is_done =
+          cell.key.0 < top + down or (cell.key.0 == top + down and cell.key.1 < left + across)
+        is_found = selection.has(cell.key) and (old grid).text(cell.key) == cell.value and is_done
+        found.count_of(cell) == (old found).count_of(cell) + Int(is_found)
+      }
+
+      if value != "" and selection.columns.has(left + across) {
+        found.push(Cell { key: (top + down, left + across), value })
+      }
+    }
+  }
+}
+
+// Returns the parts that the selection's values are in. Each value is in just one.
+pub fn TileTree.parts(self, store: Store, selection: Selection) -> List<Part> {
+  claim every nodes: Nodes {
+    if succeeds and nodes.are_stored() and @is_sound(nodes) {
+      (every part in result { part.is_sound(nodes) }) and every cell: Cell {
+        if selection.has(cell.key) {
+          nodes.holders(result, cell) == Int(@text(nodes, cell.key) == cell.value)
+        }
+      }
+    }
+  }
+
+  var parts = List<Part>()
+  collect_parts(store, @root, @square(), selection, edit parts)
+  parts
+}
+
+fn collect_parts(
+  store: Store,
+  at: Node?,
+  square: Square,
+  selection: Selection,
+  edit parts: List<Part>,
+) {
+  claim every nodes: Nodes {
+    if succeeds and nodes.are_stored() and nodes.is_sound(at, square) {
+      (every part in parts { part.is_sound(nodes) or (old parts).has(part) }) and every cell: Cell {
+        if selection.has(cell.key) {
+          nodes.holders(parts, cell)
+            == nodes.holders(old parts, cell) + Int(nodes.text(at, square, cell.key) == cell.value)
+        }
+      }
+    }
+  }
+
+  node = at else return
+  if not selection.overlaps(square.area()) { return }
+  if node.kind is :tile or node.cell_count <= part_cells {
+    return parts.push(Part { node, square })
+  }
+
+  for which, quarter in store.read<Branch>(node.record).quarters {
+    collect_parts(store, quarter, square.quarter(which), selection, edit parts)
+  }
+}
+
+// Returns the identities of the rows that the part may have cells in.
+pub fn Part.rows(self) -> Span { @square.area().rows }
+
+// Returns those of the part's values that are in the selection, in no particular order.
+pub fn Part.read(self, store: Store, selection: Selection) -> List<Cell> {
+  claim every nodes: Nodes {
+    if succeeds and nodes.are_stored() and @is_sound(nodes) {
+      every cell: Cell {
+        result.count_of(cell) == Int(selection.has(cell.key) and @has(nodes, cell))
+      }
+    }
+  }
+
+  var found = List<Cell>()
+  collect(store, @node, @square, selection, edit found)
+  found
 }
 
 // Returns the rows that have a value, and the columns that have one. It reads every tile.

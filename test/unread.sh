@@ -61,8 +61,7 @@ sheet show --format csv | { first_byte; sheet set A16384 late & sleep 1; cat; wa
 cmp seen expected
 test "$(sheet show A16384 --format csv)" = late
 
-# A huge window ends once `head` has its lines. As a table, this one's wide, empty rows are so slow
-# to add up to 16 MiB that it mustn't wait for that.
+# A huge window ends once `head` has its lines.
 for format in '' '--format csv'; do
   { timeout 15 "$PROGRAM" plants show A20000:ZZZ1000000000000 $format || echo $? > code; } \
     | head > seen

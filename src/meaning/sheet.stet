@@ -173,3 +173,18 @@ spec fn Sheet.has_line(
 spec fn Window.has(self, row: Int, column: Int) -> Bool {
   @rows.holds(row) and @columns.holds(column)
 }
+
+// The layout has just the window's lines, each at its position, and selects all of its cells.
+spec fn Sheet.is_laid_out(self, records: Records, layout: Layout) -> Bool {
+  layout.rows.places(layout.window.rows, @order(records, :rows))
+    and layout.columns.places(layout.window.columns, @order(records, :columns))
+    and every entry: Entry {
+      if @cell_for(records, layout.window, entry) is some(cell) { layout.selection.has(cell.key) }
+    }
+}
+
+// What a tile would have to hold for the window to show this entry.
+spec fn Sheet.cell_for(self, records: Records, window: Window, entry: Entry) -> tile_tree.Cell? {
+  if not window.has(entry.row, entry.column) { return none }
+  tile_tree.Cell { key: try @key_at(records, entry.row, entry.column), value: entry.value }
+}

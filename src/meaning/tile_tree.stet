@@ -94,6 +94,17 @@ pub spec fn TileTree.fills_just(self, nodes: Nodes, lines: Selection) -> Bool {
 
 pub spec fn TileTree.is_sound(self, nodes: Nodes) -> Bool { nodes.is_sound(@root, @square()) }
 
+pub spec fn Part.is_sound(self, nodes: Nodes) -> Bool { nodes.is_sound(@node, @square) }
+
+pub spec fn Part.has(self, nodes: Nodes, cell: Cell) -> Bool {
+  nodes.text(@node, @square, cell.key) == cell.value
+}
+
+// How many of these parts have the cell.
+pub spec fn Nodes.holders(self, parts: [Part], cell: Cell) -> Int {
+  parts.count(part => part.has(self, cell))
+}
+
 spec fn own_use(at: Node?, page: Int) -> Int { at?.record.uses(page) else 0 }
 
 // How many of the tiles and branches under a node have this page of the file.
