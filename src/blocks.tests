@@ -100,6 +100,11 @@ test "a blank line is a row, whatever the size of a batch" {
     == [(0, 0, "a"), (0, 1, "b"), (2, 1, "5\" pot")]
 }
 
+test "a byte order mark in the middle of a block is an ordinary character" {
+  expect pasted("\u{feff}\"a,b\"\n".repeat(2), :csv)
+    == [(0, 0, "a,b"), (1, 0, "\u{feff}\"a"), (1, 1, `b"`)]
+}
+
 test "a plain quote may follow a value's own byte order mark" {
   expect pasted("\u{feff}\u{feff}\"", :csv, :plain) == [(0, 0, "\u{feff}\"")]
 }

@@ -566,12 +566,37 @@ test "sorted rows print just as if they had been pasted in that order" with scen
   })
 }
 
+test "a name that a sort has interleaved is shown from the largest tiles" with scenarios {
+  scenarios.run(main, autostart: false, () => {
+    ok("init --tile-cells 1048576")
+    ok(
+      "paste A1",
+      "10,ctrl,1.50\n20,ctrl,\n30,ctrl,1.80\n10,salt,1.40\n20,salt,1.30\n30,salt,1.10\n",
+    )
+    ok("name ctrl A1:C3")
+    ok("sort 1: A:desc")
+    expect values("ctrl") == "30,ctrl,1.80\n20,ctrl,\n10,ctrl,1.50\n"
+  })
+}
+
+test "a wide block with a short row lands in place" with scenarios {
+  first = List.filled_by(1200, column => "{column % 3}").join(",")
+  last = List.filled_by(1199, column => "{(column + 1) % 3},").join("") + "last"
+  scenarios.run(main, autostart: false, () => {
+    ok("init")
+    ok("paste B2", "{first}\nshort\n{last}\n")
+    expect values("ATC1:ATF4") == ",,,\n0,1,2,\n,,,\n1,2,last,\n"
+  })
+}
+
 test "a sheet has to be created, and only once" with scenarios {
   with_sheet(() => {
     no_sheet = failure(1, "there's no sheet in this folder; `init` creates one")
     expect run_command("other show") == no_sheet
     expect run_command("other set A1 x") == no_sheet
     expect run_command("other trim") == no_sheet
+    expect run_command("other paste A1", input: "a") == no_sheet
+    expect run_command("other paste A1", input: `"a`).exit_code == 2
     expect run_command("s init") == failure(1, "there's already a sheet in this folder")
     expect run_command("s set 1A x").exit_code == 2
   })
