@@ -206,6 +206,12 @@ fn show(opened: Sheet, target: Target?, format: blocks.Format?, add: fn([u8]) fa
 }
 
 fn open_folder(path: Path, access: journal.Access) -> io.Folder {
+  claim never uses files except [
+    io.Folder.open_to_read,
+    io.Folder.open_to_edit,
+    io.Folder.open_or_create,
+  ]
+
   match access {
     :read => io.Folder.open_to_read(path)
     :write => io.Folder.open_to_edit(path)
