@@ -1,9 +1,9 @@
 # Notes
 
 ## Open questions
-- Should `trim` take off empty lines that have cells of a named range? Its ticket asks for every empty
-  edge to go, and doesn't mention names, but rule 5 says that a name keeps its cells until I delete
-  them. So for now those lines stay, even in a sheet with no values, until `unname` or `delete`.
+- Should `show` use more memory, to keep rule 18 more closely? README.md's limit on memory stays, so a
+  shuffled sheet with long values or over a million rows is read in up to about eight passes. That took
+  three or four times as long as reading it once and printing it.
 
 ## Rules that must always hold
 1. A cell shows exactly what I last put in it, wherever its row and column have moved since.
@@ -32,6 +32,7 @@
 17. A wide block pastes about as fast as a tall one with as many cells.
 18. Showing any window takes about as long as reading the sheet once and printing that window, however
     large the sizes that I gave `init`.
+19. `trim` stops at a name's last cell, even an empty one, until I `unname` it or `delete` its lines.
 
 ## Other rules
 - The sheet has a size. `set`, `paste` and `name` grow it to fit. `insert` may add lines right at the

@@ -87,6 +87,9 @@ A value that starts with the separator or a line break needs `--quotes enclose`,
 them doesn't. So once a stray quote has opened a field, as in `p2,"wet,2.25`, a later mark may close
 it, and all that's between them is one cell. Hand-typed blocks are safest with `--quotes plain`.
 
+A byte order mark is only skipped at the start of a block. In the middle it's an ordinary character, so
+if you join two files with `cat`, a quote that follows the second one's mark doesn't open a field.
+
 ### Commands at the same time
 A command prints the sheet as it was at one moment. Up to 16 MiB of its output can wait unread without
 holding up a change, so you can leave it in a pager, or pipe `show` into a loop that runs `set`.
@@ -94,6 +97,9 @@ holding up a change, so you can leave it in a pager, or pipe `show` into a loop 
 Longer output may keep changes waiting until it's read, and a change never gives up waiting. Such a
 loop would then never end, so save the output to a file first. Readers that keep overlapping may also
 keep a change waiting.
+
+A command keeps to the sheet that it opened, even if you rename or replace the folder meanwhile, or
+repoint a link to it.
 
 ## How it's stored
 - **Order** (`axis`, `runs`). Each row and column has a permanent identity. Two paged lists hold the
@@ -103,6 +109,8 @@ keep a change waiting.
 - **Cells** (`tile_tree`, `tile`). A quadtree over identities has tiles as its leaves. A tile splits
   past 1,024 cells, and tiles merge again at half that. A tile is dense if its cells fill at least half
   of the rectangle of identities around them, and sparse otherwise.
+- **Showing** (`sweep`, `printing`). `show` reads a tile when the first of its rows is due, and holds
+  its values for later rows until they're printed.
 - **Files** (`store`, `journal`). All of these are checksummed records in the 512-byte pages of
   `sheet.pages`. A change is saved whole as `sheet.journal` before any page is overwritten. If you
   find that file after a crash, leave it there: the next change finishes its work.
@@ -110,11 +118,15 @@ keep a change waiting.
   pages are used again.
 - **Backups.** Copy the whole folder while no command is running, and restore it to an empty one. If a
   journal is left beside some other copy of `sheet.pages`, every command reports damage and changes
-  neither file. To go on with that copy, move the journal away.
+  neither file. To go on with that copy, move the journal away. A copy made of hard links, as by
+  `cp -al`, is no backup: it shares the page file, and changes along with the sheet.
 
 ## Speed
 With a million rows of ten columns (59 MB of CSV), a paste took 4 s and 220 MB of memory, printing it
 all took 1 to 2 s, and deleting a column 0.5 s. An insert, a move or a small window took 2 ms.
+
+A block's shape hardly matters: 64 rows of 300,000 columns pasted in 2.6 s and 350 MB, and 300,000 rows
+of 64 in 2.3 s and 170 MB. With `--tile-cells 1048576`, a paste took three to seven times as long.
 
 Two things cost more. `show` holds 256 rows at a time, which took 1 GB with 40,000 full columns. And
 time grows with the square of the gaps in the file, so don't give a large sheet small tiles. After two
@@ -131,15 +143,26 @@ a million shuffled rows of ten columns, on a slower machine than those above.
 | A move of 400,000 rows | under 10 ms | 0.1 s | 20 MB |
 | A small window by its name | under 10 ms | 60 ms | 20 MB |
 | `names` | under 10 ms | 0.2 s | 50 MB |
-| Printing it all | 2 s | 18 s | 140 MB |
 | Pasting over it all | 6 s | 10 s | 290 MB |
 | Deleting a column | 2 s | 2 s | 130 MB |
 | `check` | 1 s | 1 s | 80 MB |
 
 A sort by all ten columns took 15 s and 480 MB. Empty lines cost nothing: a few plants and a note in
-row 1,000,000,000 sorted in 6 ms. Where rows are scattered, `show` holds about an eighth of the sheet's
-values at a time, or more if the rows suddenly get fuller. A name that's given to half of the rows after
-a sort adds about 40 ms to each change.
+row 1,000,000,000 sorted in 6 ms. A name that's given to half of the rows after a sort adds about 40 ms
+to each change.
+
+Where rows are scattered, `show` holds about an eighth of the sheet's values at a time, or more if the
+rows suddenly get fuller. It packs them, so all of a sheet of short values fits in the same room. It also
+keeps track of a million such rows at a time, or an eighth of them if that's more. A sheet that doesn't
+fit is read in several passes. These times are from a faster machine than the table above.
+
+| Sheet | `check` | Printing it all | Memory for that |
+|-|-|-|-|
+| A million rows of ten columns | 0.3 s | 0.4 s | 7 MB |
+| The same, with `--tile-cells 1048576` | 0.7 s | 0.8 s | 120 MB |
+| The same, with the usual tiles, shuffled by a sort | 0.3 s | 1.3 s | 140 MB |
+| A million shuffled values of 400 letters | 0.2 s | 2.8 s | 180 MB |
+| Eight million shuffled numbers | 1 s | 4.4 s | 110 MB |
 
 `trim` reads every tile. It took about 1 s and 70 MB on those million rows, sorted or not, and 3 ms on
 24 plants in a sheet of 1,000,000,000 rows.
@@ -147,7 +170,7 @@ a sort adds about 40 ms to each change.
 ## What's proved, and what's tested
 The rules are numbered as in NOTES.md. The words that the claims use are defined in src/meaning.
 
-The proofs of rules 1, 2, 4, 5 and 11 to 15 share these limits:
+The proofs of rules 1, 2, 4, 5, 11 to 15 and 19 share these limits:
 - **They suppose that the files give back each record as it was written,** in that run or a later one.
   That's only tested, with reused pages, unfinished journals, failed syncs and power cuts.
 - **They're about the engine's edits and reads, not the commands around them.** Reading the command line
@@ -159,12 +182,12 @@ They also need a well-formed sheet. It's proved that a new sheet is one, and tha
 
 | Rule | Proved | Only tested |
 |-|-|-|
-| 1. Cells | Setting, clearing, inserting, moving or deleting changes the cells and the sheet's size as it would on a plain grid. So does each batch of rows that a paste writes. Reading a window gives each of its values once, in order. Unless the files fail or identities run out, an insert, move or delete is refused exactly when it's past the edge. | That a paste's batches put every row of the block in its place, and which blocks are refused. That `show`, which reads a long window in parts, prints each row once. |
+| 1. Cells | Setting, clearing, inserting, moving or deleting changes the cells and the sheet's size as it would on a plain grid. So does each batch of cells that a paste writes. Reading a window gives each of its values once. So do the parts that `show` reads it in, between them. Unless the files fail or identities run out, an insert, move or delete is refused exactly when it's past the edge. | That a paste's batches put every cell of the block in its place, and which blocks are refused. That `show` reads every part in time, and holds and orders the values so as to print each row once. That's compared with reading the whole window at once, which is proved to be in order. |
 | 2. No tile is rewritten | An insert or a move writes no tile, and saving it neither overwrites nor cuts off a tile's pages. No page that's in use is shared, or is listed as free. The command may first finish an earlier command's journal, and that can write tiles. | A test also watches the disk's writes. |
 | 3. A tile's form | Every tile is saved dense exactly when it's at least half full. Packing, encoding and unpacking it in either form gives back the same cells and values. | When tiles split and merge. |
 | 4. Deleted cells | A new line is empty, and takes its identity from a counter that no edit turns back. No tile keeps a cell of a deleted line. | |
 | 5. Named ranges | A name covers just the cells that it was given. Every edit keeps the remaining cells in it, and adds only lines that are inserted between two of its own. Looking up a name finds where its cells are now, and is only refused if it has none. The list of names leaves none out. | The text of `names`, and printing a range that's in pieces. |
-| 6. All or nothing | A run commits at most one change, and has done so if a command that changes the sheet succeeds. The page file is written in place only after a journal has been found, or that same change has been saved durably. The journal is removed only once all of it has been written and the page file has been synced, and no write comes after that sync. Only readers share the lock. | That these steps add up to all or nothing, that they act on the right files, and that the lock is held to the end. A simulated disk tries kills, power cuts and failures in each command, and in the run that finishes an earlier journal. Two commands at once act as if one ran after the other. |
+| 6. All or nothing | A run commits at most one change, and has done so if a command that changes the sheet succeeds. The page file is written in place only after a journal has been found, or that same change has been saved durably. The journal is removed only once all of it has been written and the page file has been synced, and no write comes after that sync. Only readers share the lock. | That these steps add up to all or nothing, that they act on the right files in the folder, and that the lock is held to the end. A simulated disk tries kills, power cuts and failures in each command, and in the run that finishes an earlier journal. Two commands at once act as if one ran after the other. |
 | 7. Damage | The functions that read a record, the header and the journal accept none that fails its checksum. That check runs on every read. | That damage fails it and is reported. The tests change, zero, misplace and cut off pages, down to an empty file, damage the journal, and put it beside older and newer page files. They run the commands that change the sheet, too. |
 | 8. Ditto marks | | Drawn rows with ditto marks are refused, or keep each value in its place. Drawn blocks, and all short ones, are read by default and with each choice of `--quotes`. |
 | 9. Unread output | A run opens the sheet at most once, and that asks for the lock with no time limit. Apart from the command line's help, all of standard output goes through src/output.stet. | That 16 MiB can wait there with the sheet unlocked, and is of one moment. A script leaves each command's output unread in a real pipe while the sheet changes. |
@@ -174,6 +197,10 @@ They also need a well-formed sheet. It's proved that a new sheet is one, and tha
 | 13. A sort rewrites no tile | The same as for rule 2. | The same test. |
 | 14. A trim keeps the values | Every cell shows what it did before, at the same address, and is in the same named ranges. The last row and the last column that are left each have a value or a named cell. | |
 | 15. Trimming twice | A second trim changes nothing in the sheet. | That it also leaves the page file's bytes the same. |
+| 16. One sheet | A run opens at most one folder. Apart from a block to paste, it reaches every file through that open folder, and none by a path. | That an open folder stays the same one. It's renamed or replaced, or its link is removed or repointed, before each file operation of a command, with and without a power cut afterwards. A script does it to a real paste, and kills that. |
+| 17. Wide blocks | | Scripts compare the times of wide blocks and their transposes, with usual and large tiles, before and after sorts. |
+| 18. The time to show | | A test counts the bytes that are read for drawn sizes, orders and windows, on sheets that take one pass. A script times large tiles, large pages, long values, far cells and a name in four million pieces. |
+| 19. A name stops a trim | As for rule 14: every cell of a named range is still in it, at the same address. | |
 
 Checked at run time, besides the checksums: a record isn't freed twice, no line is found at two
 positions, a sort has as many lines as places, and `check` confirms that the order, the tiles and the
