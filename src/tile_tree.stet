@@ -167,13 +167,6 @@ fn collect_from_grid(take grid: Grid, selection: Selection, edit found: List<Cel
   // After a sort, the selection may have a million spans to search for each row.
   rows = SpanSet.of(selection.rows.within(Span { start: top, end: top + grid.rows.size }))
   for down, row in take grid.rows {
-    invariant every cell: Cell {
-      is_found = selection.has(cell.key)
-        and (old grid).text(cell.key) == cell.value
-        and cell.key.0 < top + down
-      found.count_of(cell) == (old found).count_of(cell) + Int(is_found)
-    }
-
     if not rows.has(top + down) { continue }
     for across, value in take row {
       invariant every cell: Cell {
