@@ -91,9 +91,8 @@ fn refuse_joined_cells(text: Str, format: Format) {
   }
 }
 
-// A batch rewrites each tile that it touches, so it should fill most of them. So the lines go in
-// the order in which they're stored, and a wide block goes in strips of a few hundred rows, not in
-// rows.
+// A batch rewrites each tile that it touches, so it should cover most of each. Lines therefore go
+// in the order in which they're stored, and a wide block in batches that are hundreds of rows tall.
 pub fn Block.paste_into(self, edit target: Sheet, corner: Cell, batch_size: Size = batch_cells) {
   if @height == 0 { return }
 
