@@ -126,7 +126,7 @@ With a million rows of ten columns (59 MB of CSV), a paste took 4 s and 220 MB o
 all took 1 to 2 s, and deleting a column 0.5 s. An insert, a move or a small window took 2 ms.
 
 A block's shape hardly matters: 64 rows of 300,000 columns pasted in 2.6 s and 350 MB, and 300,000 rows
-of 64 in 2.3 s and 170 MB. With `--tile-cells 1048576`, a paste took three to seven times as long.
+of 64 in 2.3 s and 170 MB. With `--tile-cells 1048576`, a paste took up to seven times as long.
 
 Two things cost more. `show` holds 256 rows at a time, which took 1 GB with 40,000 full columns. And
 time grows with the square of the gaps in the file, so don't give a large sheet small tiles. After two
