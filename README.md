@@ -5,6 +5,8 @@ rows and columns, trim empty edges, name ranges and print any window. Inserting 
 rewrites no cells, so it takes a few milliseconds even with a million rows. A journal protects each
 change.
 
+A value is exact text, so `1.50`, `007` and `SEPT2` stay what they are. There are no formulas.
+
 Build it with `stet build -o tmp/sheet`, and put `tmp` on your PATH.
 
 ```console
@@ -168,9 +170,9 @@ fit is read in several passes. These times are from a faster machine than the ta
 24 plants in a sheet of 1,000,000,000 rows.
 
 ## What's proved, and what's tested
-The rules are numbered as in NOTES.md. The words that the claims use are defined in src/meaning.
+A proof covers every input, and a test only those that it tries.
 
-The proofs of rules 1, 2, 4, 5, 11 to 15 and 19 share these limits:
+The proofs about cells, tiles left alone, names, sorts and trims share three limits:
 - **They suppose that the files give back each record as it was written,** in that run or a later one.
   That's only tested, with reused pages, unfinished journals, failed syncs and power cuts.
 - **They're about the engine's edits and reads, not the commands around them.** Reading the command line
@@ -180,31 +182,94 @@ The proofs of rules 1, 2, 4, 5, 11 to 15 and 19 share these limits:
 
 They also need a well-formed sheet. It's proved that a new sheet is one, and that every edit keeps it so.
 
-| Rule | Proved | Only tested |
-|-|-|-|
-| 1. Cells | Setting, clearing, inserting, moving or deleting changes the cells and the sheet's size as it would on a plain grid. So does each batch of cells that a paste writes. Reading a window gives each of its values once. So do the parts that `show` reads it in, between them. Unless the files fail or identities run out, an insert, move or delete is refused exactly when it's past the edge. | That a paste's batches put every cell of the block in its place, and which blocks are refused. That `show` reads every part in time, and holds and orders the values so as to print each row once. That's compared with reading the whole window at once, which is proved to be in order. |
-| 2. No tile is rewritten | An insert or a move writes no tile, and saving it neither overwrites nor cuts off a tile's pages. No page that's in use is shared, or is listed as free. The command may first finish an earlier command's journal, and that can write tiles. | A test also watches the disk's writes. |
-| 3. A tile's form | Every tile is saved dense exactly when it's at least half full. Packing, encoding and unpacking it in either form gives back the same cells and values. | When tiles split and merge. |
-| 4. Deleted cells | A new line is empty, and takes its identity from a counter that no edit turns back. No tile keeps a cell of a deleted line. | |
-| 5. Named ranges | A name covers just the cells that it was given. Every edit keeps the remaining cells in it, and adds only lines that are inserted between two of its own. Looking up a name finds where its cells are now, and is only refused if it has none. The list of names leaves none out. | The text of `names`, and printing a range that's in pieces. |
-| 6. All or nothing | A run commits at most one change, and has done so if a command that changes the sheet succeeds. The page file is written in place only after a journal has been found, or that same change has been saved durably. The journal is removed only once all of it has been written and the page file has been synced, and no write comes after that sync. Only readers share the lock. | That these steps add up to all or nothing, that they act on the right files in the folder, and that the lock is held to the end. A simulated disk tries kills, power cuts and failures in each command, and in the run that finishes an earlier journal. Two commands at once act as if one ran after the other. |
-| 7. Damage | The functions that read a record, the header and the journal accept none that fails its checksum. That check runs on every read. | That damage fails it and is reported. The tests change, zero, misplace and cut off pages, down to an empty file, damage the journal, and put it beside older and newer page files. They run the commands that change the sheet, too. |
-| 8. Ditto marks | | Drawn rows with ditto marks are refused, or keep each value in its place. Drawn blocks, and all short ones, are read by default and with each choice of `--quotes`. |
-| 9. Unread output | A run opens the sheet at most once, and that asks for the lock with no time limit. Apart from the command line's help, all of standard output goes through src/output.stet. | That 16 MiB can wait there with the sheet unlocked, and is of one moment. A script leaves each command's output unread in a real pipe while the sheet changes. |
-| 10. Pasting back | | Drawn cells are shown through each kind of window, and read back by `paste` and by a CSV reader that skips blank lines. |
-| 11. A sort only rearranges | The chosen lines trade places, with none lost or repeated, and all others stay. Each keeps all its cells, in the same named ranges. Unless the files fail, a sort of given lines is refused exactly when one of them or a key is past the edge. | Which lines WHAT stands for, and the other refusals. |
-| 12. The keys' order | Only the last step. A sort first gives each line a rank from its keys' values. The lines then end up in the order of those ranks, with unranked lines last and ties as they were. | That the ranks are right, and so the order that you see: numbers, texts and empty cells, in both directions and over several keys. It's compared with a slow version of the rules. |
-| 13. A sort rewrites no tile | The same as for rule 2. | The same test. |
-| 14. A trim keeps the values | Every cell shows what it did before, at the same address, and is in the same named ranges. The last row and the last column that are left each have a value or a named cell. | |
-| 15. Trimming twice | A second trim changes nothing in the sheet. | That it also leaves the page file's bytes the same. |
-| 16. One sheet | A run opens at most one folder. Apart from a block to paste, it reaches every file through that open folder, and none by a path. | That an open folder stays the same one. It's renamed or replaced, or its link is removed or repointed, before each file operation of a command, with and without a power cut afterwards. A script does it to a real paste, and kills that. |
-| 17. Wide blocks | | Scripts compare the times of wide blocks and their transposes, with usual and large tiles, before and after sorts. |
-| 18. The time to show | | A test counts the bytes that are read for drawn sizes, orders and windows, on sheets that take one pass. A script times large tiles, large pages, long values, far cells and a name in four million pieces. |
-| 19. A name stops a trim | As for rule 14: every cell of a named range is still in it, at the same address. | |
+### Cells
+It's proved that setting, clearing, inserting, moving or deleting changes the cells and the sheet's size
+as it would on a plain grid, and that each write of a paste does too. Unless the files fail or
+identities run out, an insert, move or delete is refused exactly when it's past the edge. It's only
+tested that a paste's writes, between them, put every cell of the block in its place.
 
-Checked at run time, besides the checksums: a record isn't freed twice, no line is found at two
-positions, a sort has as many lines as places, and `check` confirms that the order, the tiles and the
+It's proved that deleted cells don't come back. A new line is empty, and takes its identity from a
+counter that no edit turns back, and no tile keeps a cell of a deleted line.
+
+It's proved that reading a window at once gives each of its values once, in order, and that the parts
+which `show` reads hold each value once between them. It's only tested that `show` reads every part in
+time and prints each row once, by comparing it with reading the window at once.
+
+### Tiles
+It's proved that an insert, a move or a sort writes no tile, and that saving it neither overwrites nor
+cuts off a tile's pages. No page that's in use is shared, or is listed as free. The command may first
+finish an earlier command's journal, and that can write tiles. A test also watches the disk's writes.
+
+It's proved that a tile is saved dense exactly when it's at least half full, and that packing, encoding
+and unpacking it in either form gives back the same cells and values. When tiles split and merge is
+only tested.
+
+### Names
+It's proved that a name covers just the cells that it was given. Every edit keeps the remaining cells in
+it, and adds only lines that are inserted between two of its own. Looking up a name finds where its
+cells are now, and is only refused if it has none. The list of names leaves none out.
+
+The text that `names` prints, and printing a range that's in pieces, are only tested.
+
+### Sorts
+It's proved that the chosen lines trade places, with none lost or repeated, and that all others stay.
+Each keeps all its cells, in the same named ranges. Unless the files fail, a sort of given lines is
+refused exactly when one of them or a key is past the edge. Which lines WHAT stands for, and the other
+refusals, are only tested.
+
+The order that you see is only tested, against a slow version of the rules, for numbers, texts and
+empty cells, in both directions and over several keys. A sort first gives each line a rank from its
+keys' values, and only the step after that is proved: the lines end up in the order of those ranks,
+with unranked lines last and ties as they were.
+
+### Trims
+It's proved that after a trim every cell shows what it did before, at the same address, and is in the
+same named ranges. The last row and the last column that are left each have a value or a named cell,
+and a second trim changes nothing in the sheet. It's only tested that the second trim also leaves the
+page file's bytes the same.
+
+### Crashes, and commands at the same time
+That a change happens completely or not at all is only tested. A simulated disk tries kills, power cuts
+and failures in each command, and in the run that finishes an earlier journal. Another test expects
+two commands at once to act as if one ran after the other. These steps towards it are proved:
+- A run commits at most one change, and has done so if a command that changes the sheet succeeds.
+- The page file is written in place only after a journal has been found, or that same change has been
+  saved durably.
+- The journal is removed only once all of it has been written and the page file has been synced, and
+  no write comes after that sync.
+- A run opens the sheet at most once, and asks for the lock with no time limit. Only readers share it.
+- A run opens at most one folder. Apart from a block to paste, it reaches every file through that open
+  folder, and none by a path.
+
+It's only tested that the steps act on the right files in the folder, that the lock is held to the end,
+and that an open folder stays the same one. A test renames or replaces the folder, or removes or
+repoints its link, before each file operation of a command, with and without a power cut afterwards. A
+script does that to a real paste, and kills it.
+
+### Damage
+Checksums are checked on every read. It's proved that the functions which read a record, the header and
+the journal accept none that fails its checksum. It's only tested that damage fails it and is reported,
+by the commands that read and by those that change the sheet. The tests change, zero, misplace and cut
+off pages, down to an empty file, damage the journal, and put it beside older and newer page files.
+
+Some other things are checked as the program runs: a record isn't freed twice, no line is found at two
+positions, and a sort has as many lines as places. `check` confirms that the order, the tiles and the
 free pages agree.
+
+### Blocks, output and speed
+It's proved that all of standard output, apart from the command line's help, goes through
+src/output.stet. Everything else here is only tested:
+- **Quotes, and which blocks are refused.** Random rows with ditto marks are refused, or keep each value
+  in its place. Random blocks, and all short ones, are read by default and with each `--quotes`.
+- **Pasting back.** Random cells are shown through each kind of window, and read back by `paste` and by
+  a CSV reader that skips blank lines.
+- **Unread output.** A script leaves each command's output unread in a real pipe, up to 16 MiB of it.
+  Changes have to go ahead meanwhile, and none may show in that output.
+- **Wide blocks.** Scripts compare the times of wide blocks and their transposes, with usual and large
+  tiles, before and after sorts.
+- **The time to show.** A test counts the bytes that are read for random sizes, orders and windows, on
+  sheets that take one pass. A script times large tiles, large pages, long values, far cells and a name
+  in four million pieces.
 
 Some damage can't be noticed:
 - A checksum has 32 bits, so about one in four billion random changes passes it.
