@@ -73,9 +73,9 @@ ignores the case of A-Z, and `p2` comes before `p10`. NOTES.md has the exact rul
 of the rightmost one, in the order that `show` prints. Empty lines before or between values stay, so no
 value changes its address. A value of only spaces is a value. The sheet grows again as usual.
 
-A named range keeps its cells, even empty ones, so `trim` stops at those too. If it leaves more than you
-expected, look at `names`, and `unname` the range or `delete` its lines. A sheet with no values and no
-named cells ends up with no rows and no columns.
+A named range keeps its cells, even empty ones, so `trim` stops at those too, and doesn't say so. If it
+leaves more than you expected, look at `names`, and `unname` the range or `delete` its lines. A sheet
+with no values and no named cells ends up with no rows and no columns.
 
 ### Quotes in a pasted block
 In `p2,",2.25`, the quote may be a ditto mark, or may open a quoted field. So in both formats, `paste`
@@ -86,8 +86,9 @@ until you choose:
 - `--quotes enclose` lets that quote open a field, so `", dry"` is one cell.
 
 A value that starts with the separator or a line break needs `--quotes enclose`, but one that ends in
-them doesn't. So once a stray quote has opened a field, as in `p2,"wet,2.25`, a later mark may close
-it, and all that's between them is one cell. Hand-typed blocks are safest with `--quotes plain`.
+them doesn't. So once a stray quote has opened a field, as in `p2,"wet,2.25` or `p2," ,2.25`, a later
+mark may close it. All that's between them is then one cell, even whole rows, and `paste` gives no
+warning. Hand-typed blocks are safest with `--quotes plain`.
 
 A byte order mark is only skipped at the start of a block. In the middle it's an ordinary character, so
 if you join two files with `cat`, a quote that follows the second one's mark doesn't open a field.
@@ -98,7 +99,8 @@ holding up a change, so you can leave it in a pager, or pipe `show` into a loop 
 
 Longer output may keep changes waiting until it's read, and a change never gives up waiting. Such a
 loop would then never end, so save the output to a file first. Readers that keep overlapping may also
-keep a change waiting.
+keep a change waiting. After 10 seconds, a command says that it's waiting for the lock. Ignore what that
+message says about WASI and a `.saving~` file.
 
 A command keeps to the sheet that it opened, even if you rename or replace the folder meanwhile, or
 repoint a link to it.
@@ -117,11 +119,22 @@ repoint a link to it.
   `sheet.pages`. A change is saved whole as `sheet.journal` before any page is overwritten. If you
   find that file after a crash, leave it there: the next change finishes its work.
 - **Deleted values** aren't wiped. No command shows them, but their bytes stay in the file until those
-  pages are used again.
+  pages are used again, so anyone who's given the folder may find them.
 - **Backups.** Copy the whole folder while no command is running, and restore it to an empty one. If a
   journal is left beside some other copy of `sheet.pages`, every command reports damage and changes
   neither file. To go on with that copy, move the journal away. A copy made of hard links, as by
   `cp -al`, is no backup: it shares the page file, and changes along with the sheet.
+
+### Damage that can't be noticed
+- A checksum has 32 bits, so about one in four billion random changes passes it.
+- An older copy of the page file looks like a good sheet. A folder that has lost both files has no sheet.
+- Deleting a journal can silently undo a change that had succeeded, and `check` may then say `ok`.
+- A journal is taken to match a page file whose first page fails its checksum, as a crash can leave
+  that. One that was left by a build from before journals were matched is used with any page file. In
+  both cases, the next change copies the journal into that file and removes it, which can ruin a backup
+  or another sheet.
+- A command checks only what it reads, so use `check` for the whole sheet. A long `show` may print
+  some good rows before it reports damage.
 
 ## Speed
 With a million rows of ten columns (59 MB of CSV), a paste took 4 s and 220 MB of memory, printing it
@@ -270,12 +283,3 @@ src/output.stet. Everything else here is only tested:
 - **The time to show.** A test counts the bytes that are read for random sizes, orders and windows, on
   sheets that take one pass. A script times large tiles, large pages, long values, far cells and a name
   in four million pieces.
-
-Some damage can't be noticed:
-- A checksum has 32 bits, so about one in four billion random changes passes it.
-- An older copy of the page file looks like a good sheet, and so may one whose journal was deleted
-  after a crash. A folder that has lost both files has no sheet.
-- A journal is taken to match a page file whose first page fails its checksum, as a crash can leave
-  that. One that was left by a build from before journals were matched is used with any page file.
-- A command checks only what it reads, so use `check` for the whole sheet. A long `show` may print
-  some good rows before it reports damage.
