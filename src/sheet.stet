@@ -1,8 +1,8 @@
 // A sheet as its user sees it, by position. The two axes turn positions into identities, and the
 // tiles hold the cells by identity.
 //
-// The claims compare it with a plain grid. They suppose that the store gives back what it was
-// given.
+// The claims compare it with a plain grid, in the words of meaning/sheet.stet. They suppose that
+// the store gives back what it was given.
 import bytes { Bytes }
 import io
 import ./address { Direction, Lines, Name, Position, Rectangle, SortKey, SortTarget, Target }
@@ -420,10 +420,6 @@ fn Sheet.entries(self, layout: Layout, take cells: List<tile_tree.Cell>) -> List
   entries
 }
 
-spec fn block_text(rows: [List<Text>], down: Int, across: Int) -> Text {
-  if 0 <= down < rows.size and 0 <= across < rows[down].size { rows[down][across] } else { "" }
-}
-
 // Replaces a rectangle of cells, with its top left at `corner`. The rest of a row that's shorter
 // than `width` is emptied. The sheet grows to fit.
 pub fn Sheet.paste(edit self, corner: address.Cell, width: Index, take rows: List<List<Text>>) {
@@ -469,11 +465,6 @@ pub fn block_area(corner: address.Cell, width: Index, height: Size) -> Rectangle
     rows: Span.sized(corner.row, height) else fail Refusal.too_far,
     columns: Span.sized(corner.column, width) else fail Refusal.too_far,
   }
-}
-
-// The text that a block has for a cell of the window.
-spec fn Window.text_from(self, rows: [List<Text>], row: Int, column: Int) -> Text {
-  block_text(rows, runs.index_in(@rows, row), runs.index_in(@columns, column))
 }
 
 // Pastes a block whose rows and columns go to the window's in turn, which may be in pieces.
@@ -531,22 +522,6 @@ fn Sheet.line_ids(self, direction: Direction, positions: SpanSet) -> List<Id> {
   each_id(@catalog.axis(direction).pick(@store, positions.bounds(), positions.spans))
 }
 
-spec fn are_ids_in_turn(ids: [Id], positions: SpanSet, order: [Int]) -> Bool {
-  (every id in ids { order.has(id) })
-    and (every line: Int {
-      if positions.holds(line) {
-        0 <= line < order.size and ids.get(runs.index_in(positions, line)) == order[line]
-      }
-    })
-    and every line, id in order {
-      every at, each in ids {
-        if each == id {
-          positions.holds(line) and runs.index_in(positions, line) == at
-        }
-      }
-    }
-}
-
 // Returns a block's cells that aren't empty, each with the identities of its row and column.
 fn keyed(take rows: List<List<Text>>, row_ids: [Id], column_ids: [Id]) -> List<tile_tree.Cell> {
   claim every cell in result { is_from(cell, old rows, row_ids, column_ids) }
@@ -570,16 +545,6 @@ fn keyed(take rows: List<List<Text>>, row_ids: [Id], column_ids: [Id]) -> List<t
   cells
 }
 
-spec fn is_from(cell: tile_tree.Cell, rows: [List<Text>], row_ids: [Id], column_ids: [Id]) -> Bool {
-  any down, row in rows {
-    any across, value in row {
-      value == cell.value
-        and row_ids.get(down) == cell.key.0
-        and column_ids.get(across) == cell.key.1
-    }
-  }
-}
-
 pub fn Sheet.clear(edit self, window: Window) {
   claim identical(@catalog, Catalog { ..old @catalog, tiles: @catalog.tiles })
   claim every records: Records {
@@ -594,24 +559,6 @@ pub fn Sheet.clear(edit self, window: Window) {
   }
 
   @catalog.tiles.erase(edit @store, @select(window))
-}
-
-// The line is empty, and is in just the ranges that had the lines on both sides of `gap`.
-spec fn Sheet.is_new_line(
-  self,
-  records: Records,
-  direction: Direction,
-  line: Int,
-  before: Sheet,
-  gap: Int,
-) -> Bool {
-  every along: Int {
-    @text_on(records, direction, line, along) == "" and every name: Text {
-      @is_in_on(records, name, direction, line, along)
-        == (before.is_in_on(records, name, direction, gap - 1, along)
-          and before.is_in_on(records, name, direction, gap, along))
-    }
-  }
 }
 
 // Makes empty lines at these positions. The lines that were there move down or to the right.
@@ -665,28 +612,6 @@ fn widen_ranges(
     edit members = if direction is :rows { range.rows } else { range.columns }
     if members.has(before) and members.has(after) { members.add(fresh) }
   }
-}
-
-spec fn is_widened(
-  was: Selection,
-  now: Selection,
-  direction: Direction,
-  before: Int,
-  after: Int,
-  fresh: Span,
-) -> Bool {
-  (had, has) = if direction is :rows { (was.rows, now.rows) } else { (was.columns, now.columns) }
-  is_rest_same = if direction is :rows { now.columns == was.columns } else { now.rows == was.rows }
-  is_rest_same and every id: Int {
-    has.holds(id) == (had.holds(id) or (fresh.has(id) and had.holds(before) and had.holds(after)))
-  }
-}
-
-// Where the line that's at `line` was, before those in `moved` were taken out and put back at `to`.
-spec fn moved_from(moved: Span, to: Int, line: Int) -> Int {
-  if to <= line < to + moved.size() { return moved.start + (line - to) }
-  among_rest = if line < to { line } else { line - moved.size() }
-  if among_rest < moved.start { among_rest } else { among_rest + moved.size() }
 }
 
 // Moves lines so that the first of them ends up at position `to`.
@@ -892,12 +817,6 @@ fn Catalog.axis(self, direction: Direction) -> edit Axis {
   match direction {
     :rows => @rows
     :columns => @columns
-  }
-}
-
-spec fn are_ids_at(ids: SpanSet, positions: SpanSet, order: [Int]) -> Bool {
-  every id: Int {
-    ids.holds(id) == any at, each in order { each == id and positions.holds(at) }
   }
 }
 

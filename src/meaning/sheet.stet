@@ -170,6 +170,47 @@ spec fn Sheet.has_line(
   }
 }
 
+// The line is empty, and is in just the ranges that had the lines on both sides of `gap`.
+spec fn Sheet.is_new_line(
+  self,
+  records: Records,
+  direction: Direction,
+  line: Int,
+  before: Sheet,
+  gap: Int,
+) -> Bool {
+  every along: Int {
+    @text_on(records, direction, line, along) == "" and every name: Text {
+      @is_in_on(records, name, direction, line, along)
+        == (before.is_in_on(records, name, direction, gap - 1, along)
+          and before.is_in_on(records, name, direction, gap, along))
+    }
+  }
+}
+
+// The range has gained the `fresh` lines if it had both `before` and `after`, and nothing else.
+spec fn is_widened(
+  was: Selection,
+  now: Selection,
+  direction: Direction,
+  before: Int,
+  after: Int,
+  fresh: Span,
+) -> Bool {
+  (had, has) = if direction is :rows { (was.rows, now.rows) } else { (was.columns, now.columns) }
+  is_rest_same = if direction is :rows { now.columns == was.columns } else { now.rows == was.rows }
+  is_rest_same and every id: Int {
+    has.holds(id) == (had.holds(id) or (fresh.has(id) and had.holds(before) and had.holds(after)))
+  }
+}
+
+// Where the line that's at `line` was, before those in `moved` were taken out and put back at `to`.
+spec fn moved_from(moved: Span, to: Int, line: Int) -> Int {
+  if to <= line < to + moved.size() { return moved.start + (line - to) }
+  among_rest = if line < to { line } else { line - moved.size() }
+  if among_rest < moved.start { among_rest } else { among_rest + moved.size() }
+}
+
 spec fn Window.has(self, row: Int, column: Int) -> Bool {
   @rows.holds(row) and @columns.holds(column)
 }
@@ -187,4 +228,48 @@ spec fn Sheet.is_laid_out(self, records: Records, layout: Layout) -> Bool {
 spec fn Sheet.cell_for(self, records: Records, window: Window, entry: Entry) -> tile_tree.Cell? {
   if not window.has(entry.row, entry.column) { return none }
   tile_tree.Cell { key: try @key_at(records, entry.row, entry.column), value: entry.value }
+}
+
+// These are just the identities of the lines at these positions.
+spec fn are_ids_at(ids: SpanSet, positions: SpanSet, order: [Int]) -> Bool {
+  every id: Int {
+    ids.holds(id) == any at, each in order { each == id and positions.holds(at) }
+  }
+}
+
+// The same for a list, which has them in the order of their positions.
+spec fn are_ids_in_turn(ids: [Id], positions: SpanSet, order: [Int]) -> Bool {
+  (every id in ids { order.has(id) })
+    and (every line: Int {
+      if positions.holds(line) {
+        0 <= line < order.size and ids.get(runs.index_in(positions, line)) == order[line]
+      }
+    })
+    and every line, id in order {
+      every at, each in ids {
+        if each == id {
+          positions.holds(line) and runs.index_in(positions, line) == at
+        }
+      }
+    }
+}
+
+spec fn block_text(rows: [List<Text>], down: Int, across: Int) -> Text {
+  if 0 <= down < rows.size and 0 <= across < rows[down].size { rows[down][across] } else { "" }
+}
+
+// The text that a block has for a cell of the window.
+spec fn Window.text_from(self, rows: [List<Text>], row: Int, column: Int) -> Text {
+  block_text(rows, runs.index_in(@rows, row), runs.index_in(@columns, column))
+}
+
+// The block has the cell's value, in the row and the column that have its identities.
+spec fn is_from(cell: tile_tree.Cell, rows: [List<Text>], row_ids: [Id], column_ids: [Id]) -> Bool {
+  any down, row in rows {
+    any across, value in row {
+      value == cell.value
+        and row_ids.get(down) == cell.key.0
+        and column_ids.get(across) == cell.key.1
+    }
+  }
 }
