@@ -16,6 +16,7 @@ import ./store { Store }
 import ./tile { Id, Key, Value }
 import ./tile_tree { Part, Selection, TileSummary, TileTree }
 
+part sheet/reading, sheet/names
 part meaning/sheet, proofs/sheet
 
 // One transaction on a sheet. Nothing is changed on the disk until `save`.
@@ -54,11 +55,6 @@ claim every catalog: Catalog { bytes.try_decode<Catalog>(bytes.encode(catalog)) 
 
 // The cells where these rows cross these columns, by position. It may reach past the sheet's edge.
 pub data Window { rows: SpanSet, columns: SpanSet }
-
-pub data Entry { row: Position, column: Position, value: Value }
-
-// A window, with the identities of its lines and where each is shown.
-pub type Layout { window: Window, rows: Placement, columns: Placement, selection: Selection }
 
 pub type Refusal =
   | no_sheet
@@ -127,11 +123,6 @@ pub fn Sheet.extent(self) -> Rectangle {
 
 pub fn Sheet.value_count(self) -> Size { @catalog.tiles.cell_count() }
 
-// Returns how far down from `start` a window can reach, if its layout isn't to be too large.
-pub fn Sheet.stretch_end(self, start: Position, run_count: Size) -> Index {
-  @catalog.rows.stretch_end(start, run_count)
-}
-
 // Returns these positions in the order of their lines' identities. Lines past the edge come last.
 pub fn Sheet.as_stored(self, direction: Direction, positions: Span) -> List<Span> {
   lines = @catalog.axis(direction)
@@ -197,227 +188,6 @@ pub fn Sheet.lines(self, target: SortTarget, direction: Direction) -> SpanSet {
       if direction is :rows { window.rows } else { window.columns }
     }
   }
-}
-
-// Returns none if none of the range's cells are left.
-fn Sheet.locate(self, range: Selection) -> Window? {
-  claim every records: Records {
-    if succeeds and records.describe(self) {
-      every row: Int {
-        every column: Int {
-          @selects(records, range, row, column)
-            == (result is some(window) and window.has(row, column))
-        }
-      }
-    }
-  }
-
-  rows = @catalog.rows.positions_of(@store, range.rows)
-  columns = @catalog.columns.positions_of(@store, range.columns)
-  crossing(rows, columns)
-}
-
-fn crossing(take rows: SpanSet, take columns: SpanSet) -> Window? {
-  if rows.is_empty() or columns.is_empty() { none } else { Window { rows, columns } }
-}
-
-// Returns each name, in order, with where its cells are now, if any are left.
-pub fn Sheet.names(self) -> List<(Text, Window?)> {
-  claim if succeeds {
-    is_permutation(result.map(named => named.0), @catalog.names.keys())
-  }
-
-  claim every records: Records {
-    if succeeds and records.describe(self) {
-      every named in result {
-        every row: Int {
-          every column: Int {
-            @is_in(records, named.0, row, column)
-              == (named.1 is some(window) and window.has(row, column))
-          }
-        }
-      }
-    }
-  }
-
-  // `locate` would read the whole order again for each name.
-  rows = @catalog.rows.place_all(@store)
-  columns = @catalog.columns.place_all(@store)
-  var names = List<(Text, Window?)>()
-  for name, range in @catalog.names {
-    window = crossing(rows.positions_of(range.rows), columns.positions_of(range.columns))
-    prove every records: Records {
-      if records.describe(self) {
-        every row: Int {
-          every column: Int {
-            @selects(records, range, row, column)
-              == (window is some(found) and found.has(row, column))
-          }
-        }
-      }
-    }
-
-    names.push((name, window))
-  }
-
-  names.sort_by(named => named.0[..])
-  names
-}
-
-// Replaces any range that has this name. The sheet grows to fit.
-pub fn Sheet.name(edit self, name: Name, cells: Rectangle) {
-  claim every records: Records {
-    if succeeds and records.describe(old self) {
-      @keeps_cells(records, old self)
-        and @has_grown_to(old self, cells.rows.end, cells.columns.end)
-        and (every other: Text { other == name or @keeps_range(records, other, old self) })
-        and every row: Int {
-          every column: Int {
-            @is_in(records, name, row, column)
-              == (cells.rows.has(row) and cells.columns.has(column))
-          }
-        }
-    }
-  }
-
-  @grow_to_hold(cells)
-  @catalog.names[name] = @select(Window.of(cells))
-}
-
-pub fn Sheet.unname(edit self, name: Name) {
-  claim fails == not (old @catalog.names).has(name)
-  claim identical(self, Sheet {
-    ..old self,
-    catalog: Catalog { ..old @catalog, names: @catalog.names },
-  })
-
-  claim every other: Text {
-    if other == name {
-      not @catalog.names.has(other)
-    } else {
-      @catalog.names.get(other) == (old @catalog.names).get(other)
-    }
-  }
-
-  if @catalog.names.swap_remove(name) is none { fail Refusal.unknown_name(name) }
-}
-
-// Returns the window's cells that aren't empty, in reading order.
-pub fn Sheet.read(self, window: Window) -> List<Entry> {
-  claim every records: Records {
-    if succeeds and records.describe(self) {
-      every entry: Entry {
-        is_shown = window.has(entry.row, entry.column)
-          and @text(records, entry.row, entry.column) == entry.value
-        result.count_of(entry) == Int(is_shown)
-      }
-    }
-  }
-
-  claim if succeeds {
-    every at in 1..result.size {
-      (result[at - 1].row, result[at - 1].column) <= (result[at].row, result[at].column)
-    }
-  }
-
-  layout = @lay_out(window)
-  var entries = @entries(layout, @catalog.tiles.read(@store, layout.selection))
-  entries.sort_by(entry => (entry.row, entry.column))
-  entries
-}
-
-pub fn Sheet.lay_out(self, take window: Window) -> Layout {
-  claim if succeeds { identical(result.window, old window) }
-  claim every records: Records {
-    if succeeds and records.describe(self) { @is_laid_out(records, result) }
-  }
-
-  rows = @catalog.rows.place(@store, window.rows)
-  columns = @catalog.columns.place(@store, window.columns)
-  selection = Selection { rows: rows.ids(), columns: columns.ids() }
-  Layout { window, rows, columns, selection }
-}
-
-// Returns the parts that the window's values are in, for reading it a little at a time.
-pub fn Sheet.parts(self, layout: Layout) -> List<Part> {
-  claim every records: Records {
-    if succeeds and records.describe(self) and @is_laid_out(records, layout) {
-      (every part in result { part.is_sound(records.nodes) }) and every entry: Entry {
-        is_shown = layout.window.has(entry.row, entry.column)
-          and @text(records, entry.row, entry.column) == entry.value
-        holders = if @cell_for(records, layout.window, entry) is some(cell) {
-          records.nodes.holders(result, cell)
-        } else {
-          0
-        }
-
-        holders == Int(is_shown)
-      }
-    }
-  }
-
-  @catalog.tiles.parts(@store, layout.selection)
-}
-
-// Returns those of the window's values that are in the part, in no particular order.
-pub fn Sheet.read_part(self, layout: Layout, part: Part) -> List<Entry> {
-  claim every records: Records {
-    if succeeds
-        and records.describe(self)
-        and @is_laid_out(records, layout)
-        and part.is_sound(records.nodes) {
-      every entry: Entry {
-        result.count_of(entry) == Int(
-          @cell_for(records, layout.window, entry) is some(cell) and part.has(records.nodes, cell)
-        )
-      }
-    }
-  }
-
-  @entries(layout, part.read(@store, layout.selection))
-}
-
-// Returns the first of the window's rows that has one of these identities, or else `max_index`.
-pub fn Layout.first_row(self, ids: Span) -> Index { @rows.first_position(ids) }
-
-// Returns where each of these cells is shown.
-fn Sheet.entries(self, layout: Layout, take cells: List<tile_tree.Cell>) -> List<Entry> {
-  claim every records: Records {
-    if @is_sound(records) and @is_laid_out(records, layout) {
-      every entry: Entry {
-        result.count_of(entry)
-          == if @cell_for(records, layout.window, entry) is some(cell) {
-            (old cells).count_of(cell)
-          } else {
-            0
-          }
-      }
-    }
-  }
-
-  var entries = List<Entry>()
-  for done, cell in take cells {
-    invariant every records: Records {
-      if @is_sound(records) and @is_laid_out(records, layout) {
-        every entry: Entry {
-          entries.count_of(entry)
-            == if @cell_for(records, layout.window, entry) is some(stored) {
-              (old cells)[..done].count_of(stored)
-            } else {
-              0
-            }
-        }
-      }
-    }
-
-    entries.push(Entry {
-      row: layout.rows.position_of(cell.key.0),
-      column: layout.columns.position_of(cell.key.1),
-      value: take cell.value,
-    })
-  }
-
-  entries
 }
 
 // Replaces a rectangle of cells, with its top left at `corner`. The rest of a row that's shorter
@@ -589,28 +359,6 @@ pub fn Sheet.insert(edit self, lines: Lines) {
 
   if neighbors is some((before, after)) {
     widen_ranges(edit @catalog.names, lines.direction, before, after, fresh)
-  }
-}
-
-// Adds new lines to each range that has the lines on both sides of them.
-fn widen_ranges(
-  edit names: Map<Text, Selection>,
-  direction: Direction,
-  before: Index,
-  after: Index,
-  fresh: Span,
-) {
-  claim every name: Text {
-    match (old names).get(name) {
-      some(was) =>
-        names.get(name) is some(now) and is_widened(was, now, direction, before, after, fresh)
-      none => not names.has(name)
-    }
-  }
-
-  for _, edit range in names {
-    edit members = if direction is :rows { range.rows } else { range.columns }
-    if members.has(before) and members.has(after) { members.add(fresh) }
   }
 }
 
