@@ -16,7 +16,7 @@ import ./store { Store }
 import ./tile { Id, Key, Value }
 import ./tile_tree { Part, Selection, TileSummary, TileTree }
 
-part sheet/reading, sheet/names
+part sheet/reading, sheet/names, sheet/writing, sheet/lines
 part meaning/sheet, proofs/sheet
 
 // One transaction on a sheet. Nothing is changed on the disk until `save`.
@@ -123,17 +123,6 @@ pub fn Sheet.extent(self) -> Rectangle {
 
 pub fn Sheet.value_count(self) -> Size { @catalog.tiles.cell_count() }
 
-// Returns these positions in the order of their lines' identities. Lines past the edge come last.
-pub fn Sheet.as_stored(self, direction: Direction, positions: Span) -> List<Span> {
-  lines = @catalog.axis(direction)
-  var pieces = lines.place(@store, SpanSet.of([positions])).positions()
-  if positions.overlap(Span { start: lines.size, end: max_index }) is some(beyond) {
-    pieces.push(beyond)
-  }
-
-  pieces
-}
-
 // Whole rows or columns reach as far as the sheet does.
 pub fn Sheet.window(self, target: Target) -> Window {
   // Only a name that has no cells is refused.
@@ -190,201 +179,6 @@ pub fn Sheet.lines(self, target: SortTarget, direction: Direction) -> SpanSet {
   }
 }
 
-// Replaces a rectangle of cells, with its top left at `corner`. The rest of a row that's shorter
-// than `width` is emptied. The sheet grows to fit.
-pub fn Sheet.paste(edit self, corner: address.Cell, width: Index, take rows: List<List<Text>>) {
-  claim (fails Refusal)
-    == (corner.row + (old rows).size > max_index or corner.column + width > max_index)
-  claim every records: Records {
-    if succeeds and records.describe(old self) {
-      @has_grown_to(old self, corner.row + (old rows).size, corner.column + width)
-    }
-  }
-
-  claim every records: Records {
-    if succeeds and records.describe(old self) {
-      every row: Int {
-        every column: Int {
-          down = row - corner.row
-          across = column - corner.column
-          @text(records, row, column)
-            == if 0 <= down < (old rows).size and 0 <= across < width {
-              block_text(old rows, down, across)
-            } else {
-              (old self).text(records, row, column)
-            }
-        }
-      }
-    }
-  }
-
-  area = block_area(corner, width, rows.size)
-  window = Window.of(area)
-  proof runs.index_in_span(window.rows, area.rows)
-  proof runs.index_in_span(window.columns, area.columns)
-
-  // A block with no rows or no columns still makes the sheet reach its corner.
-  @grow_to_hold(area)
-  @paste_over(window, rows)
-}
-
-pub fn block_area(corner: address.Cell, width: Index, height: Size) -> Rectangle {
-  claim fails == (corner.row + height > max_index or corner.column + width > max_index)
-
-  Rectangle {
-    rows: Span.sized(corner.row, height) else fail Refusal.too_far,
-    columns: Span.sized(corner.column, width) else fail Refusal.too_far,
-  }
-}
-
-// Pastes a block whose rows and columns go to the window's in turn, which may be in pieces.
-pub fn Sheet.paste_over(edit self, window: Window, take rows: List<List<Text>>) {
-  claim every records: Records {
-    if succeeds and records.describe(old self) {
-      @has_grown_to(old self, window.rows.bounds().end, window.columns.bounds().end)
-        and every row: Int {
-          every column: Int {
-            @text(records, row, column)
-              == if window.has(row, column) {
-                window.text_from(old rows, row, column)
-              } else {
-                (old self).text(records, row, column)
-              }
-          }
-        }
-    }
-  }
-
-  @grow_to_hold(Rectangle { rows: window.rows.bounds(), columns: window.columns.bounds() })
-  @clear(window)
-  @fill(window, rows)
-}
-
-// Stores those of the block's values that aren't empty.
-fn Sheet.fill(edit self, window: Window, take rows: List<List<Text>>) {
-  claim identical(@catalog, Catalog { ..old @catalog, tiles: @catalog.tiles })
-  claim every records: Records {
-    if succeeds and records.describe(old self) {
-      every row: Int {
-        every column: Int {
-          value = window.text_from(old rows, row, column)
-          is_stored = window.has(row, column) and value != ""
-          @text(records, row, column)
-            == if is_stored { value } else { (old self).text(records, row, column) }
-        }
-      }
-    }
-  }
-
-  row_ids = @line_ids(:rows, window.rows)
-  column_ids = @line_ids(:columns, window.columns)
-  @catalog.tiles.put(edit @store, keyed(rows, row_ids, column_ids))
-}
-
-fn Sheet.line_ids(self, direction: Direction, positions: SpanSet) -> List<Id> {
-  claim every records: Records {
-    if succeeds and records.describe(self) {
-      are_ids_in_turn(result, positions, @order(records, direction))
-    }
-  }
-
-  proof runs.ids_of_set(positions)
-  each_id(@catalog.axis(direction).pick(@store, positions.bounds(), positions.spans))
-}
-
-// Returns a block's cells that aren't empty, each with the identities of its row and column.
-fn keyed(take rows: List<List<Text>>, row_ids: [Id], column_ids: [Id]) -> List<tile_tree.Cell> {
-  claim every cell in result { is_from(cell, old rows, row_ids, column_ids) }
-  claim every down, row in old rows {
-    every across, value in row {
-      value == "" or any cell in result {
-        row_ids.get(down) == cell.key.0 and column_ids.get(across) == cell.key.1
-      }
-    }
-  }
-
-  var cells = List<tile_tree.Cell>()
-  for down, row in take rows {
-    for across, value in take row {
-      if value != "" {
-        cells.push(tile_tree.Cell { key: (row_ids[down], column_ids[across]), value })
-      }
-    }
-  }
-
-  cells
-}
-
-pub fn Sheet.clear(edit self, window: Window) {
-  claim identical(@catalog, Catalog { ..old @catalog, tiles: @catalog.tiles })
-  claim every records: Records {
-    if succeeds and records.describe(old self) {
-      every row: Int {
-        every column: Int {
-          @text(records, row, column)
-            == if window.has(row, column) { "" } else { (old self).text(records, row, column) }
-        }
-      }
-    }
-  }
-
-  @catalog.tiles.erase(edit @store, @select(window))
-}
-
-// Makes empty lines at these positions. The lines that were there move down or to the right.
-pub fn Sheet.insert(edit self, lines: Lines) {
-  claim (fails Refusal) == (lines.positions.start > (old self).line_count(lines.direction))
-  claim identical(@catalog.tiles, old @catalog.tiles)
-  claim tile_tree.write_tile never called
-  claim every records: Records {
-    if succeeds and (old self).shares_no_page(records) { @spares_tiles(records, old self) }
-  }
-
-  claim every records: Records {
-    if succeeds and records.describe(old self) {
-      @has_gained(old self, lines.direction, lines.positions.size()) and every line: Int {
-        if lines.positions.has(line) {
-          @is_new_line(records, lines.direction, line, old self, lines.positions.start)
-        } else {
-          source = if line < lines.positions.start { line } else { line - lines.positions.size() }
-          @has_line(records, lines.direction, line, old self, source)
-        }
-      }
-    }
-  }
-
-  @check_reach(lines.direction, lines.positions.start)
-  neighbors = @catalog.axis(lines.direction).neighbors(@store, lines.positions.start)
-  fresh = @catalog.axis(lines.direction).insert(edit @store, lines.positions)
-
-  if neighbors is some((before, after)) {
-    widen_ranges(edit @catalog.names, lines.direction, before, after, fresh)
-  }
-}
-
-// Moves lines so that the first of them ends up at position `to`.
-pub fn Sheet.move(edit self, lines: Lines, to: Position) {
-  claim (fails Refusal)
-    == (max(lines.positions.start, to) + lines.positions.size()
-      > (old self).line_count(lines.direction))
-  claim identical(@catalog.tiles, old @catalog.tiles)
-  claim tile_tree.write_tile never called
-  claim every records: Records {
-    if succeeds and (old self).shares_no_page(records) { @spares_tiles(records, old self) }
-  }
-
-  claim every records: Records {
-    if succeeds and records.describe(old self) {
-      @has_gained(old self, lines.direction, 0) and every line: Int {
-        @has_line(records, lines.direction, line, old self, moved_from(lines.positions, to, line))
-      }
-    }
-  }
-
-  @check_reach(lines.direction, max(lines.positions.end, to + lines.positions.size()))
-  @catalog.axis(lines.direction).move(edit @store, lines.positions, to)
-}
-
 // Makes these lines trade places, so that they're in the order of the keys, which cross them.
 pub fn Sheet.sort(edit self, direction: Direction, lines: SpanSet, keys: [SortKey]) {
   require keys.all(key => key.line.direction != direction)
@@ -437,28 +231,6 @@ fn Sheet.ranks(self, direction: Direction, lines: SpanSet, keys: [SortKey]) -> M
 
 fn Entry.line(self, direction: Direction) -> Position {
   if direction is :rows { @row } else { @column }
-}
-
-// No line gets these identities again, so their cells could never be seen. They're erased to free
-// their space, and so that they don't count towards how full a tile is.
-pub fn Sheet.delete(edit self, lines: Lines) {
-  claim (fails Refusal) == (lines.positions.end > (old self).line_count(lines.direction))
-  claim every records: Records {
-    if succeeds and records.describe(old self) {
-      @has_gained(old self, lines.direction, -lines.positions.size()) and every line: Int {
-        source = if line < lines.positions.start { line } else { line + lines.positions.size() }
-        @has_line(records, lines.direction, line, old self, source)
-      }
-    }
-  }
-
-  @check_reach(lines.direction, lines.positions.end)
-  ids = SpanSet.of(@catalog.axis(lines.direction).remove(edit @store, lines.positions))
-  every_id = SpanSet.of([Span { start: 0, end: max_index }])
-  @catalog.tiles.erase(edit @store, match lines.direction {
-    :rows => Selection { rows: ids, columns: every_id }
-    :columns => Selection { rows: every_id, columns: ids }
-  })
 }
 
 // Takes off the rows and the columns that are past every value and every cell of a named range.
@@ -592,15 +364,4 @@ fn Sheet.grow_to_hold(edit self, area: Rectangle) {
 
   @catalog.rows.grow_to(edit @store, area.rows.end)
   @catalog.columns.grow_to(edit @store, area.columns.end)
-}
-
-fn each_id(spans: [Span]) -> List<Id> {
-  claim result == runs.ids(spans)
-
-  var ids = List<Id>()
-  for run in spans {
-    for id in run.start..run.end { ids.push(id) }
-  }
-
-  ids
 }
