@@ -1,6 +1,9 @@
 // A sheet as its user sees it, by position. The two axes turn positions into identities, and the
 // tiles hold the cells by identity.
 //
+// This file opens, saves and checks a sheet, and has the helpers that its parts share. Each part in
+// sheet/ has one kind of read or edit.
+//
 // The claims compare it with a plain grid, in the words of meaning/sheet.stet. They suppose that
 // the store gives back what it was given.
 import bytes { Bytes }
@@ -16,7 +19,7 @@ import ./store { Store }
 import ./tile { Id, Key, Value }
 import ./tile_tree { Part, Selection, TileSummary, TileTree }
 
-part sheet/reading, sheet/names, sheet/writing, sheet/lines
+part sheet/reading, sheet/names, sheet/writing, sheet/lines, sheet/sort, sheet/trim
 part meaning/sheet, proofs/sheet
 
 // One transaction on a sheet. Nothing is changed on the disk until `save`.
@@ -123,6 +126,16 @@ pub fn Sheet.extent(self) -> Rectangle {
 
 pub fn Sheet.value_count(self) -> Size { @catalog.tiles.cell_count() }
 
+// Reads every record, and fails unless they agree with each other and with the free pages.
+pub fn Sheet.survey(self) -> List<TileSummary> {
+  live = Selection { rows: @catalog.rows.survey(@store), columns: @catalog.columns.survey(@store) }
+  survey = @catalog.tiles.survey(@store, live)
+  tile_records = survey.tiles.map(summary => summary.record)
+  order_records = @catalog.rows.records() + @catalog.columns.records()
+  @store.check_pages(tile_records + survey.branches + order_records)
+  survey.tiles
+}
+
 // Whole rows or columns reach as far as the sheet does.
 pub fn Sheet.window(self, target: Target) -> Window {
   // Only a name that has no cells is refused.
@@ -164,169 +177,6 @@ pub fn Sheet.window(self, target: Target) -> Window {
   }
 }
 
-// Returns the positions of the lines that a sort is asked for. A name gives those in `direction`.
-pub fn Sheet.lines(self, target: SortTarget, direction: Direction) -> SpanSet {
-  match target {
-    :lines(lines) => SpanSet.of([lines.positions])
-    :onward(first) => {
-      @check_reach(first.direction, first.position + 1)
-      SpanSet.of([Span { start: first.position, end: @catalog.axis(first.direction).size }])
-    }
-    :named(name) => {
-      window = @window(:named(name))
-      if direction is :rows { window.rows } else { window.columns }
-    }
-  }
-}
-
-// Makes these lines trade places, so that they're in the order of the keys, which cross them.
-pub fn Sheet.sort(edit self, direction: Direction, lines: SpanSet, keys: [SortKey]) {
-  require keys.all(key => key.line.direction != direction)
-  claim (fails Refusal)
-    == (lines.bounds().end > (old self).line_count(direction) or any key in keys {
-      key.line.position >= (old self).line_count(key.line.direction)
-    })
-
-  claim identical(@catalog.tiles, old @catalog.tiles)
-  claim tile_tree.write_tile never called
-  claim every records: Records {
-    if succeeds and (old self).shares_no_page(records) { @spares_tiles(records, old self) }
-  }
-
-  claim every records: Records {
-    if succeeds and records.describe(old self) {
-      @has_gained(old self, direction, 0) and any sorting.sources returned moves {
-        sorting.only_trades(lines, moves)
-          and (any Sheet.ranks returned ranks { sorting.is_in_order(lines, moves, ranks) })
-          and every line: Int {
-            @has_line(records, direction, line, old self, sorting.source_of(lines, moves, line))
-          }
-      }
-    }
-  }
-
-  @check_reach(direction, lines.bounds().end)
-  for key in keys { @check_reach(key.line.direction, key.line.position + 1) }
-
-  sources = sorting.sources(lines, @ranks(direction, lines, keys))
-  @catalog.axis(direction).rearrange(edit @store, lines.bounds(), sources)
-}
-
-// Only one key's values are in memory at a time.
-fn Sheet.ranks(self, direction: Direction, lines: SpanSet, keys: [SortKey]) -> Map<Position, Rank> {
-  var ranking = sorting.Ranking()
-  for key in keys {
-    key_line = SpanSet.of([Span { start: key.line.position, end: key.line.position + 1 }])
-    entries = @read(match direction {
-      :rows => Window { rows: copy lines, columns: key_line }
-      :columns => Window { rows: key_line, columns: copy lines }
-    })
-
-    values = entries.map(entry => (entry.line(direction), entry.value[..]))
-    ranking.add_key(values, key.is_descending)
-  }
-
-  ranking.finish()
-}
-
-fn Entry.line(self, direction: Direction) -> Position {
-  if direction is :rows { @row } else { @column }
-}
-
-// Takes off the rows and the columns that are past every value and every cell of a named range.
-// They're empty, so there's nothing to erase.
-pub fn Sheet.trim(edit self) {
-  claim every records: Records {
-    if succeeds and records.describe(old self) {
-      @keeps_cells(records, old self) and @is_trimmed(records)
-    }
-  }
-
-  // So a second trim changes nothing.
-  claim every records: Records {
-    if succeeds and records.describe(old self) and (old self).is_trimmed(records) {
-      identical(self, old self)
-    }
-  }
-
-  (height, width) = @size_in_use()
-  @catalog.rows.shrink_to(edit @store, height)
-  @catalog.columns.shrink_to(edit @store, width)
-  prove every records: Records {
-    if records.describe(old self) {
-      @is_sound(records)
-        and @keeps_cells(records, old self)
-        and (every name: Text { @keeps_range(records, name, old self) })
-        and @is_trimmed(records)
-    }
-  } by {
-    cuts_nothing_in_use(old self, self, records)
-  }
-}
-
-// Returns the fewest rows and columns that hold every value, and every cell of a named range.
-fn Sheet.size_in_use(self) -> (Index, Index) {
-  claim every records: Records {
-    if succeeds and records.describe(self) { @just_fits(records, result.0, result.1) }
-  }
-
-  live = @select(Window.of(@extent()))
-  filled = @catalog.tiles.filled_lines(@store)
-  used = with_ranges(filled, @catalog.names, live)
-  rows = @catalog.rows.positions_of(@store, used.rows)
-  columns = @catalog.columns.positions_of(@store, used.columns)
-  prove every records: Records {
-    if records.describe(self) {
-      (every row: Int { rows.holds(row) == @uses_row(records, row) })
-        and every column: Int { columns.holds(column) == @uses_column(records, column) }
-    }
-  } by {
-    finds_used_lines(self, records, live, filled, used)
-  }
-
-  (rows.bounds().end, columns.bounds().end)
-}
-
-// Adds the lines of each range that has a `live` cell. One that has lost all its columns has none,
-// though it still lists its rows.
-fn with_ranges(lines: Selection, names: Map<Text, Selection>, live: Selection) -> Selection {
-  claim adds_ranges(lines, result, names, live)
-
-  var rows = copy lines.rows.spans, columns = copy lines.columns.spans
-  for _, range in names {
-    invariant every id: Int {
-      (any span in rows { span.has(id) })
-        == (lines.rows.holds(id) or any name, each in names {
-          not _rest.has(name) and has_live_cell(each, live) and each.rows.holds(id)
-        })
-    }
-
-    invariant every id: Int {
-      (any span in columns { span.has(id) })
-        == (lines.columns.holds(id) or any name, each in names {
-          not _rest.has(name) and has_live_cell(each, live) and each.columns.holds(id)
-        })
-    }
-
-    if range.rows.meets(live.rows) and range.columns.meets(live.columns) {
-      rows.extend(range.rows.spans)
-      columns.extend(range.columns.spans)
-    }
-  }
-
-  Selection { rows: SpanSet.of(rows), columns: SpanSet.of(columns) }
-}
-
-// Reads every record, and fails unless they agree with each other and with the free pages.
-pub fn Sheet.survey(self) -> List<TileSummary> {
-  live = Selection { rows: @catalog.rows.survey(@store), columns: @catalog.columns.survey(@store) }
-  survey = @catalog.tiles.survey(@store, live)
-  tile_records = survey.tiles.map(summary => summary.record)
-  order_records = @catalog.rows.records() + @catalog.columns.records()
-  @store.check_pages(tile_records + survey.branches + order_records)
-  survey.tiles
-}
-
 // Fails unless the sheet has at least `needed` lines.
 fn Sheet.check_reach(self, direction: Direction, needed: Int) {
   line_count = @catalog.axis(direction).size
@@ -340,6 +190,7 @@ fn Catalog.axis(self, direction: Direction) -> edit Axis {
   }
 }
 
+// Returns the identities of the window's lines, apart from any that are past the edge.
 fn Sheet.select(self, window: Window) -> Selection {
   claim every records: Records {
     if succeeds and records.describe(self) {
