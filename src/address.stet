@@ -20,7 +20,8 @@ pub data Line { direction: Direction, position: Position }
 
 pub data Lines { direction: Direction, positions: Span }
 
-pub data Cell { row: Position, column: Position }
+// Where a cell is shown, such as B2.
+pub data Address { row: Position, column: Position }
 
 pub data Rectangle { rows: Span, columns: Span }
 
@@ -114,14 +115,14 @@ pub Lines is Shown, FromText {
   }
 }
 
-pub Cell is Shown, FromText {
+pub Address is Shown, FromText {
   misfit = "has to be a cell such as B2"
 
   fn text(self) -> Text { label(:columns, @column) + label(:rows, @row) }
 
-  fn read(text: Str) -> Cell? {
+  fn read(text: Str) -> Address? {
     letters = text.skip(0, capitals)
-    Cell { row: try parse_row(text[letters..]), column: try parse_column(text[..letters]) }
+    Address { row: try parse_row(text[letters..]), column: try parse_column(text[..letters]) }
   }
 }
 
@@ -129,15 +130,15 @@ pub Rectangle is Shown, FromText {
   misfit = "has to be cells such as B2 or B2:D9"
 
   fn text(self) -> Text {
-    first = Cell { row: @rows.start, column: @columns.start }
-    last = Cell { row: @rows.end - 1, column: @columns.end - 1 }
+    first = Address { row: @rows.start, column: @columns.start }
+    last = Address { row: @rows.end - 1, column: @columns.end - 1 }
     joined("{first}", "{last}")
   }
 
   fn read(text: Str) -> Rectangle? {
     (first_text, last_text) = ends(text)
-    first = try Cell.read(first_text)
-    last = try Cell.read(last_text)
+    first = try Address.read(first_text)
+    last = try Address.read(last_text)
     Rectangle { rows: between(first.row, last.row), columns: between(first.column, last.column) }
   }
 }

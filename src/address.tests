@@ -1,15 +1,15 @@
 expect [0, 25, 26, 701, 702, 16383].map(column => label(:columns, column)).join(" ")
   == "A Z AA ZZ AAA XFD"
 
-expect Cell.read("C12") == Cell { row: 11, column: 2 }
+expect Address.read("C12") == Address { row: 11, column: 2 }
 expect Lines.read("E:C") == Lines { direction: :columns, positions: Span { start: 2, end: 5 } }
 expect Lines.read("7") == Lines { direction: :rows, positions: Span { start: 6, end: 7 } }
 expect Rectangle.read("D2:B9") == Rectangle.read("B2:D9")
 
-test "what is printed reads back" (a: Cell, b: Cell, direction: Direction) {
+test "what is printed reads back" (a: Address, b: Address, direction: Direction) {
   rectangle = Rectangle { rows: between(a.row, b.row), columns: between(a.column, b.column) }
   lines = Lines { direction, positions: rectangle.rows }
-  expect Cell.read("{a}") == a
+  expect Address.read("{a}") == a
   expect Rectangle.read("{rectangle}") == rectangle
   expect Lines.read("{lines}") == lines
 }

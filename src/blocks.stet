@@ -1,6 +1,6 @@
 // Blocks of cells as CSV or TSV text.
 import csv
-import ./address { Cell, Position }
+import ./address { Address, Position }
 import ./sheet { Sheet, Window }
 import ./spans { Span, SpanSet }
 
@@ -93,7 +93,7 @@ fn refuse_joined_cells(text: Str, format: Format) {
 
 // A batch rewrites each tile that it touches, so it should cover most of each. Lines therefore go
 // in the order in which they're stored, and a wide block in batches that are hundreds of rows tall.
-pub fn Block.paste_into(self, edit target: Sheet, corner: Cell, batch_size: Size = batch_cells) {
+pub fn Block.paste_into(self, edit target: Sheet, corner: Address, batch_size: Size = batch_cells) {
   if @height == 0 { return }
 
   area = sheet.block_area(corner, @width, @height)

@@ -11,7 +11,7 @@ fn pasted(
   batch_size: Size = 100,
 ) -> List<(Int, Int, Text)> {
   var target = sheet.create(test_folder(), 4, 2)
-  parse(text, format, quotes).paste_into(edit target, Cell { row: 0, column: 0 }, batch_size)
+  parse(text, format, quotes).paste_into(edit target, Address { row: 0, column: 0 }, batch_size)
   target.read(Window.of(target.extent())).map(entry => (entry.row, entry.column, entry.value))
 }
 
@@ -40,7 +40,7 @@ test "a block lands in place on sorted rows, whatever the size of a batch" (
   has_cr: Bool,
 ) {
   var target = sheet.create(test_folder(), 4, 2)
-  target.paste(Cell { row: 0, column: 0 }, 3, keys.map(key => ["{key}", "old", "old"]))
+  target.paste(Address { row: 0, column: 0 }, 3, keys.map(key => ["{key}", "old", "old"]))
   key = address.SortKey.read("A") else panic("not a key")
   target.sort(:rows, SpanSet.of([target.extent().rows]), [key])
 
@@ -54,7 +54,7 @@ test "a block lands in place on sorted rows, whatever the size of a batch" (
     text.add(fields.join("{Char(format.separator)}") + if has_cr { "\r\n" } else { "\n" })
   }
 
-  parse(text, format, :enclose).paste_into(edit target, Cell { row: top, column: 1 }, batch_size)
+  parse(text, format, :enclose).paste_into(edit target, Address { row: top, column: 1 }, batch_size)
   entries = target.read(Window.of(target.extent()))
   expect entries.all(entry => grid[entry.row][entry.column] == entry.value)
   expect entries.size == grid.sum(row => row.count(value => value != ""))
@@ -72,7 +72,7 @@ test "a ragged block lands in place on sorted columns, whatever the size of a ba
 ) {
   var target = sheet.create(test_folder(), 4, 2)
   olds: List<Text> = List.filled(8, "old")
-  target.paste(Cell { row: 0, column: 0 }, 8, [keys.map(key => "{key}"), olds, olds, olds])
+  target.paste(Address { row: 0, column: 0 }, 8, [keys.map(key => "{key}"), olds, olds, olds])
   key = address.SortKey.read("1") else panic("not a key")
   target.sort(:columns, SpanSet.of([target.extent().columns]), [key])
 
@@ -88,7 +88,8 @@ test "a ragged block lands in place on sorted columns, whatever the size of a ba
     text.add(fields.join("{Char(format.separator)}") + if has_cr { "\r\n" } else { "\n" })
   }
 
-  parse(text, format, :enclose).paste_into(edit target, Cell { row: 1, column: left }, batch_size)
+  parse(text, format, :enclose)
+    .paste_into(edit target, Address { row: 1, column: left }, batch_size)
   entries = target.read(Window.of(target.extent()))
   expect entries.all(entry => grid[entry.row][entry.column] == entry.value)
   expect entries.size == grid.sum(row => row.count(value => value != ""))

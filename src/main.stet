@@ -5,7 +5,7 @@ import cli
 import csv
 import io
 import system
-import ./address { Cell, Direction, Line, Lines, Name, Rectangle, SortKey, SortTarget, Target }
+import ./address { Address, Direction, Line, Lines, Name, Rectangle, SortKey, SortTarget, Target }
 import ./axis
 import ./blocks
 import ./journal
@@ -77,8 +77,8 @@ data Options { folder: cli.File, command: Command }
 
 type Command =
   | init(Tuning)  // create an empty sheet
-  | set(cell: Cell, value: cli.AnyText)  // put a value in one cell
-  | paste(corner: Cell, file: cli.File?, Pasting)  // paste a block from a file or standard input
+  | set(cell: Address, value: cli.AnyText)  // put a value in one cell
+  | paste(corner: Address, file: cli.File?, Pasting)  // paste a block from a file or standard input
   | clear(window: Target)  // empty some cells
   | insert(lines: Lines)  // make empty rows or columns at these places
   | move(lines: Lines, to: Line)  // move rows or columns so that they begin at TO

@@ -1,5 +1,5 @@
 import system { FakeDisk }
-import ./address { Cell, SortKey, Target }
+import ./address { Address, SortKey, Target }
 import ./helpers { test_folder }
 import ./axis
 
@@ -36,9 +36,9 @@ table Shown  | target: Str {
 fn saved_sheet(tiles: Sizing, pages: Sizing, order: Arrangement, notes: [u16]) -> Sheet {
   var made = sheet.create(test_folder(), tiles.count, pages.count)
   rows = List.filled_by(height, row => ["{order.place_of(row)}", "v{row}"].map(text => copy text))
-  made.paste(Cell { row: 0, column: 0 }, 2, rows)
+  made.paste(Address { row: 0, column: 0 }, 2, rows)
   for row in notes {
-    made.paste(Cell { row, column: 2 }, 1, [["ACGT".repeat(5000)]])
+    made.paste(Address { row, column: 2 }, 1, [["ACGT".repeat(5000)]])
   }
 
   made.name("half", Rectangle.read("A1:B{height / 2}") else panic("not cells"))

@@ -8,7 +8,9 @@
 // the store gives back what it was given.
 import bytes { Bytes }
 import io
-import ./address { Direction, Lines, Name, Position, Rectangle, SortKey, SortTarget, Target }
+import ./address {
+  Address, Direction, Lines, Name, Position, Rectangle, SortKey, SortTarget, Target,
+}
 import ./axis { Axis, Placement }
 import ./collation { Rank }
 import ./journal { Access, Damage, Outcome, max_page }

@@ -3,13 +3,13 @@ import ./helpers { test_folder }
 
 with Fs, Disk, FileInfo, FileControl = FakeDisk.new()
 
-fn at(text: Str) -> address.Cell { address.Cell.read(text) else panic("not a cell") }
+fn at(text: Str) -> Address { Address.read(text) else panic("not a cell") }
 
 fn contents(sheet: Sheet, cells: Str) -> Text {
   window = Window.of(Rectangle.read(cells) else panic("not cells"))
   sheet.read(window)
     .map(entry => {
-      "{address.Cell { row: entry.row, column: entry.column }}={entry.value}"
+      "{Address { row: entry.row, column: entry.column }}={entry.value}"
     })
     .join(" ")
 }

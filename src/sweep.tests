@@ -1,5 +1,5 @@
 import system { FakeDisk }
-import ./address { Cell, SortKey }
+import ./address { Address, SortKey }
 import ./helpers { test_folder }
 
 with Fs, Disk, FileInfo, FileControl = FakeDisk.new()
@@ -30,8 +30,8 @@ fn sorted_sheet(tiles: Tiles, shuffle: Shuffle) -> Sheet {
     ]
   })
 
-  made.paste(Cell { row: 0, column: 0 }, 3, rows)
-  made.paste(Cell { row: height + 300, column: 1000 }, 1, [["far"]])
+  made.paste(Address { row: 0, column: 0 }, 3, rows)
+  made.paste(Address { row: height + 300, column: 1000 }, 1, [["far"]])
   made.sort(:rows, SpanSet.of([made.extent().rows]), [SortKey.read("A") else panic("not a key")])
   made
 }

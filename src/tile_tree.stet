@@ -39,6 +39,7 @@ claim every branch: Branch { bytes.try_decode<Branch>(bytes.encode(branch)) == b
 data Square { top: Index, left: Index, level: Level }
   where top + (1 << level) <= max_index and left + (1 << level) <= max_index
 
+// A cell that isn't empty, by the identities of its row and column.
 pub data Cell { key: Key, value: Value }
 
 // The cells where these rows cross these columns, by identity.

@@ -3,7 +3,7 @@ part of sheet
 
 // Replaces a rectangle of cells, with its top left at `corner`. The rest of a row that's shorter
 // than `width` is emptied. The sheet grows to fit.
-pub fn Sheet.paste(edit self, corner: address.Cell, width: Index, take rows: List<List<Text>>) {
+pub fn Sheet.paste(edit self, corner: Address, width: Index, take rows: List<List<Text>>) {
   claim (fails Refusal)
     == (corner.row + (old rows).size > max_index or corner.column + width > max_index)
   claim every records: Records {
@@ -78,7 +78,7 @@ pub fn Sheet.clear(edit self, window: Window) {
   @catalog.tiles.erase(edit @store, @select(window))
 }
 
-pub fn block_area(corner: address.Cell, width: Index, height: Size) -> Rectangle {
+pub fn block_area(corner: Address, width: Index, height: Size) -> Rectangle {
   claim fails == (corner.row + height > max_index or corner.column + width > max_index)
 
   Rectangle {
