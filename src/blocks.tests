@@ -1,5 +1,5 @@
 import system { FakeDisk }
-import ./helpers { Piece, test_folder }
+import ./helpers { Piece, paste_rows, test_folder }
 import ./sheet { Window }
 
 with Fs, Disk, FileInfo, FileControl = FakeDisk.new()
@@ -40,7 +40,7 @@ test "a block lands in place on sorted rows, whatever the size of a batch" (
   has_cr: Bool,
 ) {
   var target = sheet.create(test_folder(), 4, 2)
-  target.paste(Address { row: 0, column: 0 }, 3, keys.map(key => ["{key}", "old", "old"]))
+  paste_rows(edit target, "A1", keys.map(key => ["{key}", "old", "old"]))
   key = address.SortKey.read("A") else panic("not a key")
   target.sort(:rows, SpanSet.of([target.extent().rows]), [key])
 
@@ -72,7 +72,7 @@ test "a ragged block lands in place on sorted columns, whatever the size of a ba
 ) {
   var target = sheet.create(test_folder(), 4, 2)
   olds: List<Text> = List.filled(8, "old")
-  target.paste(Address { row: 0, column: 0 }, 8, [keys.map(key => "{key}"), olds, olds, olds])
+  paste_rows(edit target, "A1", [keys.map(key => "{key}"), olds, olds, olds])
   key = address.SortKey.read("1") else panic("not a key")
   target.sort(:columns, SpanSet.of([target.extent().columns]), [key])
 

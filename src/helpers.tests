@@ -1,4 +1,6 @@
 import io
+import ./address { Address }
+import ./sheet { Sheet, Window }
 import ./store { Store }
 
 // Opens the folder that the tests use, on their fake disk. This adds nothing to the disk's syncs.
@@ -10,6 +12,14 @@ pub fn test_folder() -> io.Folder {
 pub fn test_store() -> Store {
   (opened, _) = store.open(test_folder(), :create)
   opened
+}
+
+pub fn at(cell: Str) -> Address { Address.read(cell) else panic("not a cell") }
+
+// Replaces a rectangle that's as wide as the longest of these rows, in one write.
+pub fn paste_rows(edit target: Sheet, corner: Str, take rows: List<List<Text>>) {
+  width = rows.map(row => row.size).max() else 0
+  target.paste_over(Window.of(sheet.block_area(at(corner), width, rows.size)), rows)
 }
 
 // What the tests build awkward values and blocks from.

@@ -134,7 +134,7 @@ fn run(folder: Path, command: Command) {
     :set(cell, argument) => {
       value = system.raw_name_bytes(argument.text()).into_text()
         else fail BadInput { message: "the value isn't UTF-8" }
-      change(folder, (edit opened) => opened.paste(cell, 1, [[value]]))
+      change(folder, (edit opened) => opened.set(cell, value))
     }
     :paste(corner, file, pasting) => {
       // The folder is opened before the input, which may be slow to come. If that fails, it's tried

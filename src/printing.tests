@@ -1,6 +1,6 @@
 import system { FakeDisk }
 import ./address { Address, SortKey, Target }
-import ./helpers { test_folder }
+import ./helpers { paste_rows, test_folder }
 import ./axis
 
 with Fs, Disk, FileInfo, FileControl = FakeDisk.new()
@@ -36,10 +36,8 @@ table Shown  | target: Str {
 fn saved_sheet(tiles: Sizing, pages: Sizing, order: Arrangement, notes: [u16]) -> Sheet {
   var made = sheet.create(test_folder(), tiles.count, pages.count)
   rows = List.filled_by(height, row => ["{order.place_of(row)}", "v{row}"].map(text => copy text))
-  made.paste(Address { row: 0, column: 0 }, 2, rows)
-  for row in notes {
-    made.paste(Address { row, column: 2 }, 1, [["ACGT".repeat(5000)]])
-  }
+  paste_rows(edit made, "A1", rows)
+  for row in notes { made.set(Address { row, column: 2 }, "ACGT".repeat(5000)) }
 
   made.name("half", Rectangle.read("A1:B{height / 2}") else panic("not cells"))
   made.sort(:rows, SpanSet.of([made.extent().rows]), [SortKey.read("A") else panic("not a key")])

@@ -1,9 +1,7 @@
 import system { FakeDisk }
-import ./helpers { test_folder }
+import ./helpers { at, paste_rows, test_folder }
 
 with Fs, Disk, FileInfo, FileControl = FakeDisk.new()
-
-fn at(text: Str) -> Address { Address.read(text) else panic("not a cell") }
 
 fn contents(sheet: Sheet, cells: Str) -> Text {
   window = Window.of(Rectangle.read(cells) else panic("not cells"))
@@ -16,8 +14,8 @@ fn contents(sheet: Sheet, cells: Str) -> Text {
 
 test "a block replaces its whole rectangle, and is there when the sheet is opened again" {
   var sheet = create(test_folder(), 2, 2)
-  sheet.paste(at("B2"), 3, [["a", "b", "c"], ["d", "e", "f"]])
-  sheet.paste(at("C2"), 2, [["x"], ["", "y"]])
+  paste_rows(edit sheet, "B2", [["a", "b", "c"], ["d", "e", "f"]])
+  paste_rows(edit sheet, "C2", [["x"], ["", "y"]])
   _ = sheet.save()
 
   saved = open(test_folder(), :read)
@@ -28,7 +26,7 @@ test "a block replaces its whole rectangle, and is there when the sheet is opene
 
 test "a block can be pasted over a window that's in pieces" {
   var sheet = create(test_folder(), 2, 2)
-  sheet.paste(at("A1"), 3, [["a", "b", "c"], ["d", "e", "f"], ["g", "h", "i"]])
+  paste_rows(edit sheet, "A1", [["a", "b", "c"], ["d", "e", "f"], ["g", "h", "i"]])
   lines = SpanSet.of([Span { start: 0, end: 1 }, Span { start: 2, end: 4 }])
   sheet.paste_over(Window { rows: lines, columns: lines }, [["1", "", "2"], ["3"], ["", "4"]])
   expect contents(sheet, "A1:Z99") == "A1=1 B1=b D1=2 A2=d B2=e C2=f A3=3 B3=h C4=4"
@@ -45,9 +43,9 @@ test "a sheet has to be created, and only once" {
 test "a block can reach the last row, but not pass it" {
   var sheet = create(test_folder(), 2, 2)
   last = "A1152921504606846976"
-  sheet.paste(at(last), 1, [["x"]])
+  sheet.set(at(last), "x")
   expect contents(sheet, "A1:{last}") == "{last}=x"
-  expect sheet.paste(at(last), 1, [["x"], ["y"]]) fails Refusal.too_far
+  expect paste_rows(edit sheet, last, [["x"], ["y"]]) fails Refusal.too_far
 }
 
 type Place = Int where 0 <= it <= 5
@@ -68,10 +66,10 @@ fn Sheet.sort_all(edit self, direction: Direction, position: Position, is_descen
 
 test "a sort passes over empty lines, and moves cells however far out they are" {
   var sheet = create(test_folder(), 2, 2)
-  sheet.paste(at("A2"), 2, [["b"], [" ", "spaces"], ["a"]])
-  sheet.paste(at("ZZZZZZZZZZZZ4"), 1, [["wide"]])
-  sheet.paste(at("B1000000000"), 1, [["note"]])
-  sheet.paste(at("A1152921504606846976"), 1, [["7"]])
+  paste_rows(edit sheet, "A2", [["b"], [" ", "spaces"], ["a"]])
+  sheet.set(at("ZZZZZZZZZZZZ4"), "wide")
+  sheet.set(at("B1000000000"), "note")
+  sheet.set(at("A1152921504606846976"), "7")
   sheet.sort_all(:rows, 0, false)
   expect contents(sheet, "{sheet.extent()}")
     == "A1=7 A2=a ZZZZZZZZZZZZ2=wide A3=b A5=  B5=spaces B1000000001=note"
@@ -83,12 +81,12 @@ test "a sort passes over empty lines, and moves cells however far out they are" 
 
 test "inserts, moves and sorts write no byte of any tile" (steps: List<Rearrangement>) {
   var filled = create(test_folder(), 4, 2)
-  filled.paste(
-    at("A1"),
-    7,
+  paste_rows(
+    edit filled,
+    "A1",
     List.filled_by(7, row => List.filled_by(7, column => "1.{(row + 2) * (column + 3) % 7}")),
   )
-  filled.paste(at("Z40"), 1, [["note"]])
+  filled.set(at("Z40"), "note")
   filled.delete(line(:columns, 2))  // This leaves free pages among the tiles.
   tiles = filled.survey()
   _ = filled.save()

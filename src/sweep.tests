@@ -1,6 +1,6 @@
 import system { FakeDisk }
 import ./address { Address, SortKey }
-import ./helpers { test_folder }
+import ./helpers { paste_rows, test_folder }
 
 with Fs, Disk, FileInfo, FileControl = FakeDisk.new()
 
@@ -30,8 +30,8 @@ fn sorted_sheet(tiles: Tiles, shuffle: Shuffle) -> Sheet {
     ]
   })
 
-  made.paste(Address { row: 0, column: 0 }, 3, rows)
-  made.paste(Address { row: height + 300, column: 1000 }, 1, [["far"]])
+  paste_rows(edit made, "A1", rows)
+  made.set(Address { row: height + 300, column: 1000 }, "far")
   made.sort(:rows, SpanSet.of([made.extent().rows]), [SortKey.read("A") else panic("not a key")])
   made
 }

@@ -1,26 +1,16 @@
 // The edits that put values in cells, or empty them.
 part of sheet
 
-// Replaces a rectangle of cells, with its top left at `corner`. The rest of a row that's shorter
-// than `width` is emptied. The sheet grows to fit.
-pub fn Sheet.paste(edit self, corner: Address, width: Index, take rows: List<List<Text>>) {
-  claim (fails Refusal)
-    == (corner.row + (old rows).size > max_index or corner.column + width > max_index)
+// Puts a value in one cell, or empties it if the value is "". The sheet grows to fit.
+pub fn Sheet.set(edit self, cell: Address, take value: Text) {
+  claim never (fails Refusal)
   claim every records: Records {
     if succeeds and records.describe(old self) {
-      @has_grown_to(old self, corner.row + (old rows).size, corner.column + width)
-    }
-  }
-
-  claim every records: Records {
-    if succeeds and records.describe(old self) {
-      every row: Int {
+      @has_grown_to(old self, cell.row + 1, cell.column + 1) and every row: Int {
         every column: Int {
-          down = row - corner.row
-          across = column - corner.column
           @text(records, row, column)
-            == if 0 <= down < (old rows).size and 0 <= across < width {
-              block_text(old rows, down, across)
+            == if row == cell.row and column == cell.column {
+              old value
             } else {
               (old self).text(records, row, column)
             }
@@ -29,17 +19,16 @@ pub fn Sheet.paste(edit self, corner: Address, width: Index, take rows: List<Lis
     }
   }
 
-  area = block_area(corner, width, rows.size)
+  area = block_area(cell, 1, 1)
   window = Window.of(area)
   proof runs.index_in_span(window.rows, area.rows)
   proof runs.index_in_span(window.columns, area.columns)
-
-  // A block with no rows or no columns still makes the sheet reach its corner.
-  @grow_to_hold(area)
-  @paste_over(window, rows)
+  @paste_over(window, [[value]])
 }
 
-// Pastes a block whose rows and columns go to the window's in turn, which may be in pieces.
+// Replaces the window's cells by these values, whose rows and columns go to the window's in turn. A
+// cell that they don't reach is emptied, and the sheet grows to fit. The `paste` command calls this
+// for each part of its block.
 pub fn Sheet.paste_over(edit self, window: Window, take rows: List<List<Text>>) {
   claim every records: Records {
     if succeeds and records.describe(old self) {
@@ -78,6 +67,7 @@ pub fn Sheet.clear(edit self, window: Window) {
   @catalog.tiles.erase(edit @store, @select(window))
 }
 
+// Returns the cells that a block covers, if its top left is at `corner`.
 pub fn block_area(corner: Address, width: Index, height: Size) -> Rectangle {
   claim fails == (corner.row + height > max_index or corner.column + width > max_index)
 
