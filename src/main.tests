@@ -8,10 +8,15 @@ import sim
 import ./helpers { Piece }
 import ./plain_order
 
-// The tiles and pages are tiny, so that a few cells are enough to split them.
-fn with_sheet(scene: fn()) {
-  scenarios.run(main, autostart: false, () => {
-    ok("init --tile-cells 4 --page-runs 2")
+fn with_empty_disk(scene: fn()) { scenarios.run(main, autostart: false, scene) }
+
+// With these, a few cells are enough to split the tiles and the pages.
+const tiny_sizes = "--tile-cells 4 --page-runs 2"
+
+// `sizes` has the options for `init`.
+fn with_sheet(sizes: Str = tiny_sizes, scene: fn()) {
+  with_empty_disk(() => {
+    ok("init {sizes}")
     scene()
   })
 }
@@ -29,6 +34,75 @@ fn values(window: Str = "") -> Text { output("show {window} --format csv") }
 
 fn failure(exit_code: u8, message: Str) -> CommandResult {
   CommandResult { exit_code, stderr: "sheet: {message}\n" }
+}
+
+fn page_file() -> List<u8> { read_file_bytes("s/sheet.pages") else panic("no page file") }
+
+fn journal_file() -> List<u8> { read_file_bytes("s/sheet.journal") else panic("no journal") }
+
+// One of each kind of command, for the sheet that `with_filled_sheet` makes.
+table TestCommand | arguments: Str {
+  set             | "s set B2 x"
+  paste           | "s paste B2 block"
+  clear           | "s clear A1:B3"
+  insert          | "s insert B"
+  move            | "s move 1 3"
+  sort            | "s sort 1: B:desc"
+  delete          | "s delete A"
+  trim            | "s trim"
+  name            | "s name mass B1:B3"
+  unname          | "s unname first"
+  show            | "s show"
+}
+
+fn with_filled_sheet(scene: fn()) {
+  with_sheet(() => {
+    write_file("block", "1,2,3\n4,5,6\n7,8,9\n")
+    ok("paste A1", "a,b,c\nd,e,f\ng,h,i\n")
+    ok("name first A1:C1")
+    ok("set D4 ''")  // This leaves trim something to take off.
+    scene()
+  })
+}
+
+// Between them, these print all that a user can see of the sheet.
+const state: List<Text> = ["s show", "s names", "s check"]
+
+fn read_state() -> List<CommandResult> { state.map(command => run_command(command)) }
+
+fn is_damage_report(result: CommandResult) -> Bool {
+  result.exit_code == 3
+    and result.stdout == ""
+    and result.stderr.starts_with("sheet: the sheet is damaged, in the ")
+}
+
+// Runs a change on a disk that fills up once the journal has been saved.
+fn leave_in_journal(command: Str) {
+  Disk.resize.answer_next(:failed(:full))
+  result = run_command(command)
+  expect result.exit_code == 0 and result.stderr.contains("only in the journal")
+}
+
+// How far an earlier run got with copying its journal into the page file.
+type Progress = not_begun | half_copied | header_torn | all_copied
+
+// Leaves the journal of a change that the user was told is saved.
+fn interrupt(command: Str, progress: Progress) {
+  before = page_file()
+  leave_in_journal(command)
+  saved = journal_file()
+
+  // A change that's refused still finishes the copy first.
+  expect run_command("s unname absent").exit_code == 1
+  after = page_file()
+  write_file("s/sheet.journal", saved)
+  write_file("s/sheet.pages", match progress {
+    :not_begun => before
+    :half_copied => concat([after[..after.size / 2], before[min(after.size / 2, before.size)..]])
+    :header_torn =>
+      concat([after[..100], before[100..journal.page_bytes], after[journal.page_bytes..]])
+    :all_copied => after
+  })
 }
 
 test "values are kept as typed, and shown in a table" with scenarios {
@@ -105,7 +179,8 @@ test "any window reads back whole, in another CSV reader and in paste" (
       expect csv.rows(values(window), ',') == cells
 
       ok("paste A11 --format {format} --quotes enclose", output("show {window} --format {format}"))
-      expect csv.rows(values("A11:{cell_name(9 + cells.size, cells[0].size - 1)}"), ',') == cells
+      last_column = if cells[0].size == 1 { "A" } else { "B" }
+      expect csv.rows(values("A11:{last_column}{10 + cells.size}"), ',') == cells
       ok("delete 4:{10 + cells.size}")
       expect output("check").starts_with("ok: 3 rows, {width} column")
     }
@@ -422,8 +497,6 @@ test "tiles change form, split and merge, and the values stay" with scenarios {
   })
 }
 
-fn page_file() -> List<u8> { read_file_bytes("s/sheet.pages") else panic("no page file") }
-
 test "a damaged file is reported, or else the damage was in unused bytes" with scenarios {
   with_sheet(() => {
     ok("paste A1", "a,b,c\nd,e,f\n")
@@ -457,13 +530,6 @@ test "a page file that's been cut to nothing is damaged, and isn't started afres
       == failure(3, "the sheet is damaged, in the header")
     expect page_file() == []
   })
-}
-
-// Runs a change on a disk that fills up once the journal has been saved.
-fn leave_in_journal(command: Str) {
-  Disk.resize.answer_next(:failed(:full))
-  result = run_command(command)
-  expect result.exit_code == 0 and result.stderr.contains("only in the journal")
 }
 
 test "a journal that has lost its page file is reported, and is kept" with scenarios {
@@ -551,8 +617,7 @@ test "sorted rows print just as if they had been pasted in that order" with scen
   set_time_limit(2m)
   count = each(256, 768, 769, 2000)
   rows = List.filled_by(count, row => "p{row},{"x".repeat(row / 200 % 4)}\n")
-  scenarios.run(main, autostart: false, () => {
-    ok("init")
+  with_sheet(sizes: "", () => {
     ok("paste A1", List.filled_by(count, row => rows[row * 77 % count]).join(""))
     ok("set B3000 note")
     ok("sort 1: A")
@@ -567,8 +632,7 @@ test "sorted rows print just as if they had been pasted in that order" with scen
 }
 
 test "a name that a sort has interleaved is shown from the largest tiles" with scenarios {
-  scenarios.run(main, autostart: false, () => {
-    ok("init --tile-cells 1048576")
+  with_sheet(sizes: "--tile-cells 1048576", () => {
     ok(
       "paste A1",
       "10,ctrl,1.50\n20,ctrl,\n30,ctrl,1.80\n10,salt,1.40\n20,salt,1.30\n30,salt,1.10\n",
@@ -582,8 +646,7 @@ test "a name that a sort has interleaved is shown from the largest tiles" with s
 test "a wide block with a short row lands in place" with scenarios {
   first = List.filled_by(1200, column => "{column % 3}").join(",")
   last = List.filled_by(1199, column => "{(column + 1) % 3},").join("") + "last"
-  scenarios.run(main, autostart: false, () => {
-    ok("init")
+  with_sheet(sizes: "", () => {
     ok("paste B2", "{first}\nshort\n{last}\n")
     expect values("ATC1:ATF4") == ",,,\n0,1,2,\n,,,\n1,2,last,\n"
   })
@@ -623,40 +686,6 @@ test "a long window prints only whole rows before it reports damage" with scenar
     expect shown.exit_code == 3 and shown.stdout == rows[..256].join("")
   })
 }
-
-table TestCommand | arguments: Str {
-  set             | "s set B2 x"
-  paste           | "s paste B2 block"
-  clear           | "s clear A1:B3"
-  insert          | "s insert B"
-  move            | "s move 1 3"
-  sort            | "s sort 1: B:desc"
-  delete          | "s delete A"
-  trim            | "s trim"
-  name            | "s name mass B1:B3"
-  unname          | "s unname first"
-  show            | "s show"
-}
-
-const state: List<Text> = ["s show", "s names", "s check"]
-
-fn with_filled_sheet(scene: fn()) {
-  with_sheet(() => {
-    write_file("block", "1,2,3\n4,5,6\n7,8,9\n")
-    ok("paste A1", "a,b,c\nd,e,f\ng,h,i\n")
-    ok("name first A1:C1")
-    ok("set D4 ''")  // This leaves trim something to take off.
-    scene()
-  })
-}
-
-fn is_damage_report(result: CommandResult) -> Bool {
-  result.exit_code == 3
-    and result.stdout == ""
-    and result.stderr.starts_with("sheet: the sheet is damaged, in the ")
-}
-
-fn read_state() -> List<CommandResult> { state.map(command => run_command(command)) }
 
 // Returns the file with each page in turn changed, zeroed, swapped for the next, or cut off.
 fn damaged_copies(intact: [u8]) -> List<List<u8>> {
@@ -713,7 +742,7 @@ test "every command reports a damaged journal, and leaves both files alone" with
   with_filled_sheet(() => {
     leave_in_journal("s set A1 x")
     pages = page_file()
-    intact = read_file_bytes("s/sheet.journal") else panic("no journal")
+    intact = journal_file()
     var flipped = copy intact
     flipped[intact.size / 2] ^= 1
     for damaged in [flipped, [], copy intact[..4], copy intact[..intact.size - 1]] {
@@ -750,7 +779,7 @@ test "a journal is only used with the sheet as it was just before or after its c
   with_filled_sheet(() => {
     older = backups_through(earlier)
     interrupt("s set A1 journaled", :all_copied)
-    saved = read_file_bytes("s/sheet.journal") else panic("no journal")
+    saved = journal_file()
     newer = backups_through(later)
     own = [older[older.size - 1], newer[0]]
 
@@ -776,28 +805,6 @@ test "whatever fails, a command happens completely or not at all" with scenarios
   set_time_limit(5m)
   command = each(TestCommand.all.filter(which => which is not :show))
   with_filled_sheet(() => check_all_or_nothing(command.arguments, reads: state))
-}
-
-// How far an earlier run got with copying its journal into the page file.
-type Progress = not_begun | half_copied | header_torn | all_copied
-
-// Leaves the journal of a change that the user was told is saved.
-fn interrupt(command: Str, progress: Progress) {
-  before = page_file()
-  leave_in_journal(command)
-  saved = read_file_bytes("s/sheet.journal") else panic("no journal")
-
-  // A change that's refused still finishes the copy first.
-  expect run_command("s unname absent").exit_code == 1
-  after = page_file()
-  write_file("s/sheet.journal", saved)
-  write_file("s/sheet.pages", match progress {
-    :not_begun => before
-    :half_copied => concat([after[..after.size / 2], before[min(after.size / 2, before.size)..]])
-    :header_torn =>
-      concat([after[..100], before[100..journal.page_bytes], after[journal.page_bytes..]])
-    :all_copied => after
-  })
 }
 
 test "whatever fails, an earlier run's journal is finished and not lost" with scenarios {
@@ -833,7 +840,7 @@ test "a change that grew the file lasts, though the page file's first sync faile
 }
 
 test "whatever fails, a sheet is created completely or not at all" with scenarios {
-  scenarios.run(main, autostart: false, () => check_all_or_nothing("s init", reads: state))
+  with_empty_disk(() => check_all_or_nothing("s init", reads: state))
 }
 
 test "two commands at once act as if one ran after the other" (
@@ -927,7 +934,7 @@ test "a command keeps to the sheet that it opened, whatever happens to the folde
 test "so does init, which only succeeds if it has made a whole sheet" with scenarios {
   switch = each(Switch.replaced, Switch.link_repointed)
   operation = each(1..=80)
-  scenarios.run(main, autostart: false, () => {
+  with_empty_disk(() => {
     expect run_command("other init") == CommandResult {}
     others = files_in("other")
     io.make_folders("s")
