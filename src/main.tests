@@ -1,13 +1,11 @@
 // These tests run the real main on a simulated machine, with a sheet in the folder s.
-import file_details
 import server/scenarios {
   CommandResult, check_all_or_nothing, check_concurrent, main_host, power_loss, read_file_bytes,
   remove_file, set_disk_fault, run_command, start_command, write_file,
 }
-import sim
 import ./helpers { Piece }
 
-fn with_empty_disk(scene: fn()) { scenarios.run(main, autostart: false, scene) }
+pub fn with_empty_disk(scene: fn()) { scenarios.run(main, autostart: false, scene) }
 
 // With these, a few cells are enough to split the tiles and the pages.
 const tiny_sizes = "--tile-cells 4 --page-runs 2"
@@ -35,26 +33,26 @@ pub fn failure(exit_code: u8, message: Str) -> CommandResult {
   CommandResult { exit_code, stderr: "sheet: {message}\n" }
 }
 
-fn page_file() -> List<u8> { read_file_bytes("s/sheet.pages") else panic("no page file") }
+pub fn page_file() -> List<u8> { read_file_bytes("s/sheet.pages") else panic("no page file") }
 
-fn journal_file() -> List<u8> { read_file_bytes("s/sheet.journal") else panic("no journal") }
+pub fn journal_file() -> List<u8> { read_file_bytes("s/sheet.journal") else panic("no journal") }
 
 // One of each kind of command, for the sheet that `with_filled_sheet` makes.
-table TestCommand | arguments: Str {
-  set             | "s set B2 x"
-  paste           | "s paste B2 block"
-  clear           | "s clear A1:B3"
-  insert          | "s insert B"
-  move            | "s move 1 3"
-  sort            | "s sort 1: B:desc"
-  delete          | "s delete A"
-  trim            | "s trim"
-  name            | "s name mass B1:B3"
-  unname          | "s unname first"
-  show            | "s show"
+pub table TestCommand | arguments: Str {
+  set                 | "s set B2 x"
+  paste               | "s paste B2 block"
+  clear               | "s clear A1:B3"
+  insert              | "s insert B"
+  move                | "s move 1 3"
+  sort                | "s sort 1: B:desc"
+  delete              | "s delete A"
+  trim                | "s trim"
+  name                | "s name mass B1:B3"
+  unname              | "s unname first"
+  show                | "s show"
 }
 
-fn with_filled_sheet(scene: fn()) {
+pub fn with_filled_sheet(scene: fn()) {
   with_sheet(() => {
     write_file("block", "1,2,3\n4,5,6\n7,8,9\n")
     ok("paste A1", "a,b,c\nd,e,f\ng,h,i\n")
@@ -67,26 +65,26 @@ fn with_filled_sheet(scene: fn()) {
 // Between them, these print all that a user can see of the sheet.
 const state: List<Text> = ["s show", "s names", "s check"]
 
-fn read_state() -> List<CommandResult> { state.map(command => run_command(command)) }
+pub fn read_state() -> List<CommandResult> { state.map(command => run_command(command)) }
 
-fn is_damage_report(result: CommandResult) -> Bool {
+pub fn is_damage_report(result: CommandResult) -> Bool {
   result.exit_code == 3
     and result.stdout == ""
     and result.stderr.starts_with("sheet: the sheet is damaged, in the ")
 }
 
 // Runs a change on a disk that fills up once the journal has been saved.
-fn leave_in_journal(command: Str) {
+pub fn leave_in_journal(command: Str) {
   Disk.resize.answer_next(:failed(:full))
   result = run_command(command)
   expect result.exit_code == 0 and result.stderr.contains("only in the journal")
 }
 
 // How far an earlier run got with copying its journal into the page file.
-type Progress = not_begun | half_copied | header_torn | all_copied
+pub type Progress = not_begun | half_copied | header_torn | all_copied
 
 // Leaves the journal of a change that the user was told is saved.
-fn interrupt(command: Str, progress: Progress) {
+pub fn interrupt(command: Str, progress: Progress) {
   before = page_file()
   leave_in_journal(command)
   saved = journal_file()
@@ -496,41 +494,6 @@ test "tiles change form, split and merge, and the values stay" with scenarios {
   })
 }
 
-test "a damaged file is reported, or else the damage was in unused bytes" with scenarios {
-  with_sheet(() => {
-    ok("paste A1", "a,b,c\nd,e,f\n")
-    ok("name all A1:C2")
-    intact = page_file()
-    var reported = 0
-    for at in 0..intact.size by 29 {
-      var flipped = copy intact
-      flipped[at] ^= 0x10
-      for damaged in [flipped, copy intact[..at + 1]] {
-        write_file("s/sheet.pages", damaged)
-        shown = run_command("s show all --format csv")
-        expect run_command("s check").exit_code == shown.exit_code
-        if shown != CommandResult { stdout: "a,b,c\nd,e,f\n" } {
-          expect shown.exit_code == 3 and shown.stdout == ""
-          expect shown.stderr.starts_with("sheet: the sheet is damaged, in the ")
-          reported += 1
-        }
-      }
-    }
-
-    expect reported > intact.size / 29
-  })
-}
-
-test "a page file that's been cut to nothing is damaged, and isn't started afresh" with scenarios {
-  with_sheet(() => {
-    ok("set A1 x")
-    write_file("s/sheet.pages", [])
-    expect run_command("s {each("check", "show", "set A1 y", "init")}")
-      == failure(3, "the sheet is damaged, in the header")
-    expect page_file() == []
-  })
-}
-
 test "a journal that has lost its page file is reported, and is kept" with scenarios {
   with_sheet(() => {
     ok("paste A1", "a,b,c\nd,e,f\n")
@@ -672,88 +635,6 @@ test "a reader that goes away ends the tool with 141" with scenarios {
   })
 }
 
-test "a long window prints only whole rows before it reports damage" with scenarios {
-  with_sheet(() => {
-    rows = List.filled_by(300, row => "{row.zero_pad(100)}\n")
-    ok("paste A1", rows.join(""))
-    var pages = page_file()
-    at = pages.find_bytes(rows[299].trim()) else panic("a value is saved as it is")
-    pages[at] ^= 1
-    write_file("s/sheet.pages", pages)
-
-    shown = run_command("s show --format csv")
-    expect shown.exit_code == 3 and shown.stdout == rows[..256].join("")
-  })
-}
-
-// Returns the file with each page in turn changed, zeroed, swapped for the next, or cut off.
-fn damaged_copies(intact: [u8]) -> List<List<u8>> {
-  var copies = List<List<u8>>()
-  for at in 0..intact.size by journal.page_bytes {
-    end = at + journal.page_bytes
-    next = end % intact.size
-    for page in [
-      concat([intact[at..at + 3], [intact[at + 3] ^ 1], intact[at + 4..end]]),
-      List.filled(journal.page_bytes, u8(0)),
-      copy intact[next..next + journal.page_bytes],
-    ] {
-      copies.push(concat([intact[..at], page, intact[end..]]))
-    }
-
-    copies.push(copy intact[..at])
-  }
-
-  copies
-}
-
-test "a change to a damaged sheet is refused, or else doesn't hide the damage" with scenarios {
-  set_time_limit(5m)
-  command = each(TestCommand.all.filter(which => which is not :show)).arguments
-  with_filled_sheet(() => {
-    intact = page_file()
-    expect run_command(command) == CommandResult {}
-    expected = read_state()
-
-    var refusals = 0
-    for damaged in damaged_copies(intact) {
-      write_file("s/sheet.pages", damaged)
-      result = run_command(command)
-      if result == CommandResult {} {
-        seen = read_state()
-        for at, shown in seen { expect shown == expected[at] or is_damage_report(shown) }
-
-        // If `check` passes, there's no damage left for another command to find.
-        expect is_damage_report(seen[2]) or seen == expected
-      } else {
-        expect is_damage_report(result) and page_file() == damaged
-        refusals += 1
-      }
-
-      expect read_file_bytes("s/sheet.journal") is none
-    }
-
-    // Every command reads the header and the root.
-    expect refusals >= 8
-  })
-}
-
-test "every command reports a damaged journal, and leaves both files alone" with scenarios {
-  with_filled_sheet(() => {
-    leave_in_journal("s set A1 x")
-    pages = page_file()
-    intact = journal_file()
-    var flipped = copy intact
-    flipped[intact.size / 2] ^= 1
-    for damaged in [flipped, [], copy intact[..4], copy intact[..intact.size - 1]] {
-      write_file("s/sheet.journal", damaged)
-      for command in TestCommand.all {
-        expect run_command(command.arguments) == failure(3, "the sheet is damaged, in the journal")
-        expect page_file() == pages and read_file_bytes("s/sheet.journal") == damaged
-      }
-    }
-  })
-}
-
 type History = List<TestCommand> where it.size <= 3
 type PartOfPage = Int where 0 <= it < journal.page_bytes
 
@@ -848,110 +729,4 @@ test "two commands at once act as if one ran after the other" (
 ) with scenarios {
   set_time_limit(5m)
   with_filled_sheet(() => check_concurrent(first.arguments, second.arguments, reads: state))
-}
-
-// What becomes of the name `current`. It leads to the sheet s, until it's lost or given to `other`.
-type Switch = renamed | replaced | link_removed | link_repointed
-
-fn Switch.prepare(self) {
-  match self {
-    :renamed | :replaced => io.rename("s", "current")
-    :link_removed | :link_repointed => file_details.make_symlink("s", "current")
-  }
-}
-
-fn Switch.make(self) {
-  match self {
-    :renamed | :replaced => io.rename("current", "s")
-    :link_removed | :link_repointed => io.remove("current")
-  }
-
-  if self is :replaced { io.rename("other", "current") }
-  if self is :link_repointed { file_details.make_symlink("other", "current") }
-}
-
-fn files_in(folder: Path) -> List<(Text, List<u8>)> {
-  io.list_names(folder).map(name => (copy name, io.read("{folder}/{name}")))
-}
-
-// Runs the command with the switch before each of its file operations in turn, apart from the
-// first, which opens the folder. If `cut` is given, the power fails that many changes later.
-fn switch_at_each_step(command: Str, switch: Switch, cut: Int?) {
-  others = files_in("other")
-  own = files_in("s")
-  before = read_state()
-  undisturbed = run_command("s {command}")
-  after = read_state()
-
-  var operation = 2
-  loop {
-    io.remove_tree("s")
-    io.make_folders("s")
-    for (name, contents) in own { io.save("s/{name}", contents) }
-
-    switch.prepare()
-    (result, switched) = sim.pause_at_file_operation(
-      operation,
-      1m,
-      () => run_command("current {command}"),
-      _ => {
-        switch.make()
-        main_host().edit_disk(disk => { disk.power_loss_after = cut else -1 })
-      },
-    )
-    if switched is none { return }
-
-    if cut is none { expect result == undisturbed } else { power_loss() }
-    if switch is :replaced { io.rename("current", "other") }
-    if switch is :link_repointed { io.remove("current") }
-    expect not io.exists("current") and files_in("other") == others
-
-    seen = read_state()
-    expect seen == after or (seen == before and result.exit_code != 0)
-    operation += 1
-  }
-}
-
-type Cut = Int where 0 <= it <= 20
-
-test "a command keeps to the sheet that it opened, whatever happens to the folder's name" (
-  command: TestCommand,
-  switch: Switch,
-  earlier: Progress?,
-  other_has_journal: Bool,
-  cut: Cut?,
-) with scenarios {
-  set_time_limit(5m)
-  with_filled_sheet(() => {
-    if earlier is some(progress) { interrupt("s set A1 journaled", progress) }
-    expect run_command("other init") == CommandResult {}
-    if other_has_journal { leave_in_journal("other set A1 kept") }
-    switch_at_each_step(command.arguments.trim_prefix("s "), switch, cut)
-  })
-}
-
-test "so does init, which only succeeds if it has made a whole sheet" with scenarios {
-  switch = each(Switch.replaced, Switch.link_repointed)
-  operation = each(1..=80)
-  with_empty_disk(() => {
-    expect run_command("other init") == CommandResult {}
-    others = files_in("other")
-    io.make_folders("s")
-    switch.prepare()
-    (result, switched) = sim.pause_at_file_operation(
-      operation,
-      1m,
-      () => run_command("current init"),
-      _ => switch.make(),
-    )
-    if operation == 80 { expect switched is none }  // So no operation was left out.
-    if switched is none { return }
-
-    expect files_in("current") == others
-    if result == CommandResult {} {
-      expect files_in("s") == others
-    } else {
-      expect result == failure(1, "there's already a sheet in this folder") and files_in("s") == []
-    }
-  })
 }
