@@ -218,6 +218,22 @@ test "a named range follows its cells" with scenarios {
   })
 }
 
+test "a name and a table both follow an insert, a delete and a clear" with scenarios {
+  with_sheet(sizes: "", () => {
+    ok("paste A1", "plant,day 1,day 7,note\np1,1.50,4.20,torn\np2,1.35,3.90\np3,007,2.80,wet\n")
+    ok("name heights B2:C4")
+    ok("insert C")
+    ok("delete 3")
+    ok("clear D3:Z99")
+    expect output("names") == "heights  B2:D3\n"
+    expect output("show")
+      == "   A      B      C  D      E\n"
+        + "1  plant  day 1     day 7  note\n"
+        + "2  p1     1.50      4.20   torn\n"
+        + "3  p3     007\n"
+  })
+}
+
 test "a new line joins every range that it's inside, and no other" with scenarios {
   with_sheet(() => {
     ok("name wide A1:D4")
