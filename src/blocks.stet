@@ -1,8 +1,5 @@
-// Blocks of cells as CSV or TSV text.
+// Blocks of cells as CSV or TSV text: checking it, finding its fields and writing a value as one.
 import csv
-import ./address { Address, Position }
-import ./sheet { Sheet, Window }
-import ./spans { Span, SpanSet }
 
 pub table Format | separator: csv.Separator {
   csv            | ','
@@ -11,11 +8,9 @@ pub table Format | separator: csv.Separator {
 
 const byte_order_mark = "\u{feff}"
 
-// A large block is pasted in batches of about this many cells, which keeps its memory down.
-const batch_cells = 1 << 18
-
-// A block that is known to parse. It's as wide as its longest row.
-pub type Block { text: Text, format: Format, width: Size, height: Size }
+// A block whose text has been made strict, so each quote either encloses a field or is one of a
+// pair inside it. It's as wide as its longest row.
+pub type Block { text: Text, format: Format, pub readonly width: Size, pub readonly height: Size }
 
 // A `plain` quote is an ordinary character. With `enclose`, so is one that doesn't enclose a field,
 // as in `5" pot`.
@@ -45,7 +40,8 @@ pub fn parse(text: Str, format: Format, quotes: Quotes?) -> Block {
   Block { text: strict, format, width, height }
 }
 
-// Where a byte is in its field. `closed` is just after a closing quote, which another would double.
+// Where a byte is in its field, in text as it was typed, where a quote may be anywhere. `closed` is
+// just after a closing quote, which another would double.
 type Spot = start | quoted | closed | bare
 
 fn Spot.after(self, byte: u8, format: Format) -> Spot {
@@ -91,128 +87,47 @@ fn refuse_joined_cells(text: Str, format: Format) {
   }
 }
 
-// A batch rewrites each tile that it touches, so it should cover most of each. Lines therefore go
-// in the order in which they're stored, and a wide block in batches that are hundreds of rows tall.
-pub fn Block.paste_into(self, edit target: Sheet, corner: Address, batch_size: Size = batch_cells) {
-  if @height == 0 { return }
-
-  area = sheet.block_area(corner, @width, @height)
-  row_pieces = target.as_stored(:rows, area.rows)
-  column_pieces = target.as_stored(:columns, area.columns)
-  last_piece = row_pieces.max_by(piece => piece.start) else panic("the block has rows")
-  starts = @row_starts(last_piece.start - corner.row + 1)
-
-  // Each batch reads the order of all the pieces, so it has at least a cell for each.
-  full_size = max(batch_size, row_pieces.size + column_pieces.size)
-  var band = Band { left: corner.column }
-  for piece in row_pieces {
-    var at = starts[piece.start - corner.row]
-    for position in piece.start..piece.end {
-      if band.cell_count() >= full_size and band.rows.size >= batch_size.isqrt() {
-        @paste_band(edit target, edit band, column_pieces, full_size)
-      }
-
-      at = @add_row(edit band, position, at)
-    }
-  }
-
-  @paste_band(edit target, edit band, column_pieces, full_size)
-}
-
-// Some of a block's rows, with the column where they begin. It holds places in the text and not
-// values, as it may have many batches of cells.
-data Band { left: Position, rows: List<Row> = [], edges: List<Size> = [] }
-
-// A row's fields begin at `width` of the band's edges, from `first` on, and one more edge ends it.
-data Row { position: Position, first: Size, width: Size }
-
-fn Band.cell_count(self) -> Int { @edges.size - @rows.size }
-
-// Adds the row that begins at `start` in the text, and returns where the next one begins.
-fn Block.add_row(self, edit band: Band, position: Position, start: Size) -> Size {
-  first = band.edges.size
-  band.edges.push(start)
-
-  // By now, each quote either encloses a field or is one of a pair inside it.
-  var is_quoted = false, end = start
-  for byte in @text.bytes[start..] {
-    if byte == '"' { is_quoted = not is_quoted }
-    if byte == '\n' and not is_quoted { break }
-    end += 1
-    if byte == @format.separator and not is_quoted { band.edges.push(end) }
-  }
-
-  band.rows.push(Row { position, first, width: band.edges.size - first })
-  band.edges.push(end + 1)
-  end + 1
-}
-
-// Pastes the band's rows, and takes them out of it.
-fn Block.paste_band(self, edit target: Sheet, edit band: Band, columns: [Span], full_size: Size) {
-  band.rows.sort_by_int(row => row.position)
-  positions = SpanSet.of(band.rows.map(row => Span { start: row.position, end: row.position + 1 }))
-
-  // A tall block's band is only just over the full size, and isn't worth cutting.
-  for strip in band.strips(columns, 2 * full_size) {
-    values = band.rows.map(row => @values(band, row, strip))
-    target.paste_over(Window { rows: copy positions, columns: strip }, values)
-  }
-
-  band.rows.clear()
-  band.edges.clear()
-}
-
-// Shares out these columns in turn, starting a new strip once one has `size` of the band's cells.
-fn Band.strips(self, columns: [Span], size: Size) -> List<SpanSet> {
-  ends = @rows.map(row => @left + row.width).sorted()
-  var strips = List<SpanSet>(), strip = List<Span>(), cell_count = 0
-  for piece in columns {
-    var start = piece.start
-    for column in piece.start..piece.end {
-      if cell_count >= size {
-        strip.push(Span { start, end: column })
-        strips.push(SpanSet.of(replace(edit strip, [])))
-        (start, cell_count) = (column, 0)
-      }
-
-      cell_count += ends.size - ends.partition_point(end => end <= column)
-    }
-
-    strip.push(Span { start, end: piece.end })
-  }
-
-  strips + [SpanSet.of(strip)]
-}
-
-// Returns the row's values in these columns, as far as it reaches.
-fn Block.values(self, band: Band, row: Row, columns: SpanSet) -> List<Text> {
-  var values = List<Text>()
-  for span in columns.within(Span { start: band.left, end: band.left + row.width }) {
-    for column in span.start..span.end {
-      at = row.first + (column - band.left)
-      values.push(value_of(@text[band.edges[at]..band.edges[at + 1] - 1]))
-    }
-  }
-
-  values
-}
-
-// Undoes `field`. The last field of a row may be followed by the CR of its line end.
-fn value_of(written: Str) -> Text {
-  bare = written.trim_suffix("\r")
-  if bare.starts_with("\"") { bare[1..bare.size - 1].replace("\"\"", "\"") } else { bare }
-}
-
 // Returns where each of the first `count` rows begins in the text.
-fn Block.row_starts(self, count: Size) -> List<Size> {
-  var starts: List<Size> = [0], spot = Spot.start
-  for at, byte in @text.bytes {
-    if starts.size == count { break }
-    spot = spot.after(byte, @format)
-    if byte == '\n' and spot is :start { starts.push(at + 1) }
+pub fn Block.row_starts(self, count: Size) -> List<Size> {
+  var starts: List<Size> = [0]
+  while starts.size < count {
+    starts.push(@each_field(starts[starts.size - 1], _ => {}))
   }
 
   starts
+}
+
+// Visits the start of each field in the row that begins at `start`, and returns the next row's.
+pub fn Block.each_field(self, start: Size, visit: fn(Size)) -> Size {
+  var at = start
+  loop {
+    visit(at)
+    end = @field_end(at)
+    at = end + 1
+    if @text.get(end) != @format.separator { return at }
+  }
+}
+
+// Returns the place of the separator or LF that ends this field, or else the text's size. The text
+// is strict, so this can jump from quote to quote. Using `Spot` made long values slower to paste.
+fn Block.field_end(self, start: Size) -> Size {
+  bytes = @text.bytes
+  var at = start
+  while bytes.get(at) == '"' {
+    at += 2 + (bytes[at + 1..].find('"') else panic("quotes are in pairs"))
+  }
+
+  while at < bytes.size and bytes[at] != @format.separator and bytes[at] != '\n' { at += 1 }
+  at
+}
+
+// Returns the value of the field that begins at `start`, given where the next one does. This undoes
+// `field`.
+pub fn Block.value(self, start: Size, next_start: Size) -> Text {
+  // The last field of a row may be followed by the CR of its line end.
+  written = @text[start..next_start - 1].trim_suffix("\r")
+  if not written.starts_with("\"") { return written }
+  written[1..written.size - 1].replace("\"\"", "\"")
 }
 
 // Returns a value as it's written in a block, so that `parse` gives it back with `enclose`.

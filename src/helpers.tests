@@ -22,6 +22,11 @@ pub fn paste_rows(edit target: Sheet, corner: Str, take rows: List<List<Text>>) 
   target.paste_over(Window.of(sheet.block_area(at(corner), width, rows.size)), rows)
 }
 
+// Returns each of the sheet's values after its row and column, in reading order.
+pub fn all_values(source: Sheet) -> List<(Int, Int, Text)> {
+  source.read(Window.of(source.extent())).map(entry => (entry.row, entry.column, entry.value))
+}
+
 // What the tests build awkward values and blocks from.
 pub table Piece   | text: Str {
   letter          | "a"

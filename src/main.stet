@@ -10,6 +10,7 @@ import ./axis
 import ./blocks
 import ./journal
 import ./output
+import ./pasting
 import ./printing
 import ./sheet { Sheet }
 import ./store
@@ -136,15 +137,15 @@ fn run(folder: Path, command: Command) {
         else fail BadInput { message: "the value isn't UTF-8" }
       change(folder, (edit opened) => opened.set(cell, value))
     }
-    :paste(corner, file, pasting) => {
+    :paste(corner, file, options) => {
       // The folder is opened before the input, which may be slow to come. If that fails, it's tried
       // again later, so that a bad block is reported first.
       early: io.Folder? = open_folder(folder, :write) catch _ { none }
 
       // The input is read before the sheet is locked, since it may be a `show` of the same sheet.
-      block = read_block(file?.path(), pasting)
+      block = read_block(file?.path(), options)
       target = early else open_folder(folder, :write)
-      change_in(target, (edit opened) => block.paste_into(edit opened, corner))
+      change_in(target, (edit opened) => pasting.paste(edit opened, block, corner))
     }
     :clear(target) => change(folder, (edit opened) => opened.clear(opened.window(target)))
     :insert(lines) => change(folder, (edit opened) => opened.insert(lines))
@@ -187,13 +188,13 @@ fn sort_direction(target: SortTarget, keys: SortKeys) -> Direction {
   across.other()
 }
 
-fn read_block(file: Path?, pasting: Pasting) -> blocks.Block {
+fn read_block(file: Path?, options: Pasting) -> blocks.Block {
   input = io.reader_or_stdin(file).read_all() catch error {
     fail BadInput { message: "{error.unquoted()}" }
   }
 
   text = input.utf8() else fail BadInput { message: "the block isn't UTF-8" }
-  blocks.parse(text, pasting.format, pasting.quotes)
+  blocks.parse(text, options.format, options.quotes)
 }
 
 fn show(opened: Sheet, target: Target?, format: blocks.Format?, add: fn([u8]) fails io.Error) {

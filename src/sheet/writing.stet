@@ -28,7 +28,7 @@ pub fn Sheet.set(edit self, cell: Address, take value: Text) {
 
 // Replaces the window's cells by these values, whose rows and columns go to the window's in turn. A
 // cell that they don't reach is emptied, and the sheet grows to fit. The `paste` command calls this
-// for each part of its block.
+// for each strip of its block (see src/pasting.stet).
 pub fn Sheet.paste_over(edit self, window: Window, take rows: List<List<Text>>) {
   claim every records: Records {
     if succeeds and records.describe(old self) {
