@@ -1,5 +1,5 @@
 import system { FakeDisk }
-import ./helpers { test_store }
+import ./helpers { numbers, test_store }
 import ./spans { max_index }
 
 with Fs, Disk, FileInfo, FileControl = FakeDisk.new()
@@ -7,15 +7,6 @@ with Fs, Disk, FileInfo, FileControl = FakeDisk.new()
 type SmallCapacity = Int where 2 <= it <= 6
 type Count = Int where 1 <= it <= 5
 type Step = insert(u8, Count) | remove(u8, Count) | move(u8, Count, u8) | shuffle(List<u8>)
-
-fn numbers(spans: [Span]) -> List<Int> {
-  var all = List<Int>()
-  for span in spans {
-    for number in span.start..span.end { all.push(number) }
-  }
-
-  all
-}
 
 // Chooses up to `count` of the positions below `size`.
 fn pick(size: Size, choice: u8, count: Count) -> Span {

@@ -1,6 +1,7 @@
 import io
 import ./address { Address }
 import ./sheet { Sheet, Window }
+import ./spans { Index, Span }
 import ./store { Store }
 
 // Opens the folder that the tests use, on their fake disk. This adds nothing to the disk's syncs.
@@ -12,6 +13,19 @@ pub fn test_folder() -> io.Folder {
 pub fn test_store() -> Store {
   (opened, _) = store.open(test_folder(), :create)
   opened
+}
+
+// Returns the numbers from the lower of these up to, but not including, the higher.
+pub fn span_of(a: Index, b: Index) -> Span { Span { start: min(a, b), end: max(a, b) } }
+
+// Returns the numbers in each of these spans in turn.
+pub fn numbers(spans: [Span]) -> List<Int> {
+  var all = List<Int>()
+  for span in spans {
+    for number in span.start..span.end { all.push(number) }
+  }
+
+  all
 }
 
 pub fn at(cell: Str) -> Address { Address.read(cell) else panic("not a cell") }

@@ -1,29 +1,20 @@
+import ./helpers { numbers, span_of }
+
 type Small = Int where 0 <= it <= 12
 type Step = add(Small, Small) | remove(Small, Small)
 
-fn between(a: Small, b: Small) -> Span { Span { start: min(a, b), end: max(a, b) } }
-
-fn numbers(spans: [Span]) -> List<Int> {
-  var all = List<Int>()
-  for span in spans {
-    for number in span.start..span.end { all.push(number) }
-  }
-
-  all
-}
-
 test "a SpanSet agrees with a plain set" (steps: List<Step>, low: Small, high: Small) {
   var set = SpanSet(), model = Set<Int>()
-  probe = between(low, high)
+  probe = span_of(low, high)
   probed = numbers([probe])
   for step in steps {
     match step {
       :add(a, b) => {
-        set.add(between(a, b))
-        model.extend(numbers([between(a, b)]))
+        set.add(span_of(a, b))
+        model.extend(numbers([span_of(a, b)]))
       }
       :remove(a, b) => {
-        set.remove(between(a, b))
+        set.remove(span_of(a, b))
         model.retain(number => not min(a, b) <= number < max(a, b))
       }
     }
@@ -41,8 +32,8 @@ test "a SpanSet agrees with a plain set" (steps: List<Step>, low: Small, high: S
   }
 }
 
-expect SpanSet.of([between(5, 7), between(0, 2), between(2, 3)]).spans
-  == [between(0, 3), between(5, 7)]
+expect SpanSet.of([span_of(5, 7), span_of(0, 2), span_of(2, 3)]).spans
+  == [span_of(0, 3), span_of(5, 7)]
 
 expect Span.sized(max_index - 1, 1) == Span { start: max_index - 1, end: max_index }
 expect Span.sized(max_index, 1) is none

@@ -1,5 +1,5 @@
 import system { FakeDisk }
-import ./helpers { test_store }
+import ./helpers { span_of, test_store }
 import ./spans { max_index }
 
 with Fs, Disk, FileInfo, FileControl = FakeDisk.new()
@@ -7,15 +7,18 @@ with Fs, Disk, FileInfo, FileControl = FakeDisk.new()
 type Near = Int where 0 <= it <= 9
 type SmallCapacity = Int where 1 <= it <= 8
 
-type Step = fill(Near, Near, Near, Near) | note(Key) | erase(Near, Near, Near, Near)
+// The identities from one of these to the other, including both.
+data Ends { a: Near, b: Near }
+
+fn Ends.ids(self) -> Span { span_of(min(@a, @b), max(@a, @b) + 1) }
+
+type Step = fill(rows: Ends, columns: Ends) | note(Key) | erase(rows: Ends, columns: Ends)
 
 const every_id = Span { start: 0, end: max_index }
 
 fn select(rows: Span, columns: Span) -> Selection {
   Selection { rows: SpanSet.of([rows]), columns: SpanSet.of([columns]) }
 }
-
-fn between(a: Near, b: Near) -> Span { Span { start: min(a, b), end: max(a, b) + 1 } }
 
 fn block(rows: Span, columns: Span, value: Value) -> List<Cell> {
   var cells = List<Cell>()
@@ -40,8 +43,8 @@ test "a tree agrees with a plain map" (capacity: SmallCapacity, steps: List<Step
   var store = test_store(), tree = TileTree(capacity), model = Cells()
   for number, step in steps {
     match step {
-      :fill(a, b, c, d) => {
-        cells = block(between(a, b), between(c, d), "{number}")
+      :fill(rows, columns) => {
+        cells = block(rows.ids(), columns.ids(), "{number}")
         for cell in cells { model[cell.key] = cell.value }
         tree.put(edit store, cells)
       }
@@ -49,9 +52,9 @@ test "a tree agrees with a plain map" (capacity: SmallCapacity, steps: List<Step
         model[key] = "note {number}"
         tree.put(edit store, [Cell { key, value: "note {number}" }])
       }
-      :erase(a, b, c, d) => {
-        model.retain((key, _) => not (between(a, b).has(key.0) and between(c, d).has(key.1)))
-        tree.erase(edit store, select(between(a, b), between(c, d)))
+      :erase(rows, columns) => {
+        model.retain((key, _) => not (rows.ids().has(key.0) and columns.ids().has(key.1)))
+        tree.erase(edit store, select(rows.ids(), columns.ids()))
       }
     }
 
@@ -69,19 +72,19 @@ test "a tree agrees with a plain map" (capacity: SmallCapacity, steps: List<Step
 
 test "a tile splits when it overflows, and merges again at half" {
   var store = test_store(), tree = TileTree(4)
-  tree.put(edit store, block(between(0, 1), between(0, 1), "x"))
+  tree.put(edit store, block(span_of(0, 2), span_of(0, 2), "x"))
   expect tree.root?.kind == :tile
   tree.put(edit store, [Cell { key: (2, 0), value: "x" }])
   expect tree.root?.kind == :branch
-  tree.erase(edit store, select(between(0, 0), every_id))
+  tree.erase(edit store, select(span_of(0, 1), every_id))
   expect tree.root?.kind == :branch
-  tree.erase(edit store, select(every_id, between(1, 1)))
+  tree.erase(edit store, select(every_id, span_of(1, 2)))
   expect tree.root?.kind == :tile
   expect tree.cell_count() == 2
 }
 
 test "a survey finds a cell of a line that's gone" {
   var store = test_store(), tree = TileTree(4)
-  tree.put(edit store, block(between(0, 1), between(0, 1), "x"))
-  expect tree.survey(store, select(every_id, between(0, 0))) fails Damage { .. }
+  tree.put(edit store, block(span_of(0, 2), span_of(0, 2), "x"))
+  expect tree.survey(store, select(every_id, span_of(0, 1))) fails Damage { .. }
 }
