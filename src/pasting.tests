@@ -1,6 +1,6 @@
 import system { FakeDisk }
 import ./blocks { Format, field }
-import ./helpers { Piece, all_values, at, paste_rows, test_folder }
+import ./helpers { Piece, all_values, at, paste_rows, sort_all, test_folder }
 
 with Fs, Disk, FileInfo, FileControl = FakeDisk.new()
 
@@ -16,8 +16,7 @@ test "a block lands in place on sorted rows, whatever the size of a write" (
 ) {
   var target = sheet.create(test_folder(), 4, 2)
   paste_rows(edit target, "A1", keys.map(key => ["{key}", "old", "old"]))
-  key = address.SortKey.read("A") else panic("not a key")
-  target.sort(:rows, SpanSet.of([target.extent().rows]), [key])
+  sort_all(edit target, "A")
 
   var grid: List<List<Text>> = keys.sorted().map(each => ["{each}", "old", "old"]), text = ""
   grid.grow_to(top + spellings.size, ["", "", ""])
@@ -49,8 +48,7 @@ test "a ragged block lands in place on sorted columns, whatever the size of a wr
   var target = sheet.create(test_folder(), 4, 2)
   olds: List<Text> = List.filled(8, "old")
   paste_rows(edit target, "A1", [keys.map(key => "{key}"), olds, olds, olds])
-  key = address.SortKey.read("1") else panic("not a key")
-  target.sort(:columns, SpanSet.of([target.extent().columns]), [key])
+  sort_all(edit target, "1")
 
   // A row with no fields is written as a blank line, which has one.
   rows = spellings.map(row => row.map(pieces => pieces.map(piece => piece.text).join("")))

@@ -1,5 +1,5 @@
 import system { FakeDisk }
-import ./helpers { at, paste_rows, test_folder }
+import ./helpers { at, paste_rows, sort_all, test_folder }
 
 with Fs, Disk, FileInfo, FileControl = FakeDisk.new()
 
@@ -59,22 +59,17 @@ fn line(direction: Direction, start: Place) -> Lines {
   Lines { direction, positions: Span { start, end: start + 1 } }
 }
 
-fn Sheet.sort_all(edit self, direction: Direction, position: Position, is_descending: Bool) {
-  key = SortKey { line: address.Line { direction: direction.other(), position }, is_descending }
-  @sort(direction, SpanSet.of([@catalog.axis(direction).positions()]), [key])
-}
-
 test "a sort passes over empty lines, and moves cells however far out they are" {
   var sheet = create(test_folder(), 2, 2)
   paste_rows(edit sheet, "A2", [["b"], [" ", "spaces"], ["a"]])
   sheet.set(at("ZZZZZZZZZZZZ4"), "wide")
   sheet.set(at("B1000000000"), "note")
   sheet.set(at("A1152921504606846976"), "7")
-  sheet.sort_all(:rows, 0, false)
+  sort_all(edit sheet, "A")
   expect contents(sheet, "{sheet.extent()}")
     == "A1=7 A2=a ZZZZZZZZZZZZ2=wide A3=b A5=  B5=spaces B1000000001=note"
 
-  sheet.sort_all(:columns, 1, true)
+  sort_all(edit sheet, "2:desc")
   expect contents(sheet, "{sheet.extent()}")
     == "B1=7 A2=wide B2=a B3=b B5=  C5=spaces C1000000001=note"
 }
@@ -97,7 +92,10 @@ test "inserts, moves and sorts write no byte of any tile" (steps: List<Rearrange
     match step {
       :insert(direction, place) => sheet.insert(line(direction, place))
       :move(direction, place, to) => sheet.move(line(direction, place), to)
-      :sort(direction, key, is_descending) => sheet.sort_all(direction, key, is_descending)
+      :sort(direction, place, is_descending) => {
+        key = address.label(direction.other(), place)
+        sort_all(edit sheet, if is_descending { "{key}:desc" } else { key })
+      }
     }
 
     _ = sheet.save()

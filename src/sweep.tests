@@ -1,39 +1,17 @@
 import system { FakeDisk }
-import ./address { Address, SortKey }
-import ./helpers { paste_rows, test_folder }
+import ./address { Address }
+import ./helpers { Arrangement, Sizing, paste_rows, sorted_sheet }
 
 with Fs, Disk, FileInfo, FileControl = FakeDisk.new()
 
 const height = 1500
 
-// Sorting by the first column puts row `n` at `n * factor % height`.
-table Shuffle | factor: Int {
-  unchanged   | 1
-  reversed    | height - 1
-  in_sevens   | 7
-  scattered   | 929
-}
-
-table Tiles | cells: tile_tree.Capacity {
-  tiny      | 3
-  usual     | 1024
-  largest   | 1 << 20
-}
-
-fn sorted_sheet(tiles: Tiles, shuffle: Shuffle) -> Sheet {
-  var made = sheet.create(test_folder(), tiles.cells, 8)
-  rows: List<List<Text>> = List.filled_by(height, row => {
-    [
-      "{row * shuffle.factor % height}",
-      "é".repeat(row % 100),
-      if row % 9 == 0 { "note" } else { "" },
-    ]
-  })
-
-  paste_rows(edit made, "A1", rows)
-  made.set(Address { row: height + 300, column: 1000 }, "far")
-  made.sort(:rows, SpanSet.of([made.extent().rows]), [SortKey.read("A") else panic("not a key")])
-  made
+// Adds values of many lengths, a few notes and a far cell.
+fn add_values(edit target: Sheet) {
+  rows: List<List<Text>> =
+    List.filled_by(height, row => ["é".repeat(row % 100), if row % 9 == 0 { "note" } else { "" }])
+  paste_rows(edit target, "B1", rows)
+  target.set(Address { row: height + 300, column: 1000 }, "far")
 }
 
 type Line = Int where 0 <= it <= 2000
@@ -42,8 +20,8 @@ type Step = Int where 20 <= it <= 600
 type Few = Int where 0 <= it <= 1000
 
 test "a sweep gives what one read of the window does, and holds no more than it may" (
-  tiles: Tiles,
-  shuffle: Shuffle,
+  tiles: Sizing,
+  order: Arrangement,
   gaps: Gaps,
   first_column: Bool,
   step: Step,
@@ -52,7 +30,7 @@ test "a sweep gives what one read of the window does, and holds no more than it 
   runs: Few,
 ) {
   set_time_limit(2m)
-  sorted = sorted_sheet(tiles, shuffle)
+  sorted = sorted_sheet(tiles, 8, order, height, add_values)
   var rows = SpanSet.of([Span { start: 0, end: 2000 }])
   for (start, size) in gaps { rows.remove(Span { start, end: start + size }) }
   window = Window { rows, columns: SpanSet.of([Span { start: Int(first_column), end: 2000 }]) }
@@ -75,7 +53,7 @@ test "a sweep gives what one read of the window does, and holds no more than it 
 }
 
 test "a sweep that can hold a third of a shuffled sheet takes only a few passes" {
-  sorted = sorted_sheet(each(Tiles.all), :scattered)
+  sorted = sorted_sheet(each(Sizing.all), 8, :shuffled, height, add_values)
   window = Window.of(sorted.extent())
   var sweep =
     Sweep(sorted, window, Limits { values: sorted.value_count() / 3, bytes: 0, runs: height })
