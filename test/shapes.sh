@@ -7,23 +7,20 @@ set -eu
 sheet() { "$PROGRAM" "$@"; }
 
 for shape in '3 500000' '32 131072' '600 3000'; do
-  block "${shape#* }" "${shape% *}" > tall.csv
-  block "${shape% *}" "${shape#* }" > wide.csv
+  make_blocks $shape
   for tile_cells in 1024 1048576; do
     echo "$shape, $tile_cells" >&2
     rm -rf tall wide
     sheet tall init --tile-cells $tile_cells
     sheet wide init --tile-cells $tile_cells
-    tall=$(cost tall paste A1 tall.csv)
-    about_as_long "$tall" wide paste A1 wide.csv
+    compare_pastes
 
     for folder in tall wide; do
       sheet $folder sort 1: A
       sheet $folder sort A: 1
     done
 
-    tall=$(cost tall paste A1 tall.csv)
-    about_as_long "$tall" wide paste A1 wide.csv
+    compare_pastes
     sheet wide show --format csv | cmp - wide.csv
   done
 done

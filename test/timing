@@ -27,3 +27,15 @@ block() {
     }
   }'
 }
+
+# Writes a block of $1 rows and $2 columns to wide.csv, and one of the transposed shape to tall.csv.
+make_blocks() {
+  block "$1" "$2" > wide.csv
+  block "$2" "$1" > tall.csv
+}
+
+# Pastes those blocks into the sheets wide and tall. The wide one has to take about as long.
+compare_pastes() {
+  tall=$(cost tall paste A1 tall.csv)
+  about_as_long "$tall" wide paste A1 wide.csv
+}
