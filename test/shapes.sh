@@ -6,13 +6,16 @@ set -eu
 
 sheet() { "$PROGRAM" "$@"; }
 
-for shape in '3 500000' '32 131072' '600 3000'; do
-  make_blocks $shape
-  for tile_cells in 1024 1048576; do
-    echo "$shape, $tile_cells" >&2
+# Tries each shape with tiles of $1 cells, in a folder of its own.
+try_shapes() {
+  mkdir "$1"
+  cd "$1"
+  for shape in '3 500000' '32 131072' '600 3000'; do
+    echo "$shape, $1" >&2
+    make_blocks $shape
     rm -rf tall wide
-    sheet tall init --tile-cells $tile_cells
-    sheet wide init --tile-cells $tile_cells
+    sheet tall init --tile-cells "$1"
+    sheet wide init --tile-cells "$1"
     compare_pastes
 
     for folder in tall wide; do
@@ -23,4 +26,14 @@ for shape in '3 500000' '32 131072' '600 3000'; do
     compare_pastes
     sheet wide show --format csv | cmp - wide.csv
   done
-done
+}
+
+# One after the other, these would take over a minute.
+try_shapes 1024 &
+usual=$!
+try_shapes 1048576 &
+largest=$!
+code=0
+wait $usual || code=$?
+wait $largest || code=$?
+exit $code
