@@ -56,3 +56,20 @@ spec fn Axis.keeps_to_own_pages(self, store: Store, before: Axis, store_before: 
     store.has_traded(store_before, page, before.uses(page), @uses(page))
   }
 }
+
+spec fn PlacedRun.has(self, id: Int, position: Int) -> Bool {
+  @ids.start <= id < @ids.end and position == @position + (id - @ids.start)
+}
+
+pub spec fn Placement.has(self, id: Int, position: Int) -> Bool {
+  any run in @runs { run.has(id, position) }
+}
+
+// It has just the lines that are at these positions of the order.
+pub spec fn Placement.places(self, positions: SpanSet, order: [Int]) -> Bool {
+  every id: Int {
+    every position: Int {
+      @has(id, position) == (positions.holds(position) and order.get(position) == id)
+    }
+  }
+}
