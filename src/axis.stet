@@ -16,6 +16,9 @@ part meaning/axis, proofs/axis
 
 pub type Capacity = Int where 2 <= it <= 1 << 20
 
+// Looking up a span walks the index of pages from its start. Reading a page costs as much as very
+// roughly a thousand of those steps, so more lookups than this would cost more than reading them
+// all.
 const max_lookups = 1024
 
 pub type Axis {
@@ -61,8 +64,43 @@ pub fn Axis.stretch_end(self, start: Index, run_count: Size) -> Index {
   range.position + @pages[range.first..past].sum(page => page.line_count)
 }
 
-// Returns the identities of the lines at these positions, in order.
-pub fn Axis.ids_at(self, store: Store, positions: Span) -> List<Span> {
+// Returns the identities at each of these spans of positions in turn.
+pub fn Axis.ids_at_each(self, store: Store, spans: [Span]) -> List<Span> {
+  require spans.all(span => span.end <= @size)
+  claim every orders: Orders {
+    if succeeds and orders.are_stored() and @is_counted(orders) {
+      runs.are_picked(runs.ids(result), @order(orders), 0, runs.ids(spans))
+    }
+  }
+
+  start = spans.map(span => span.start).min() else 0
+  end = spans.map(span => span.end).max() else 0
+  range = @pages_holding(Span { start, end })
+
+  // Speed needs both of these ways. A few spans may be far apart, with many pages between them. But
+  // a sort can leave so many spans that it's quicker to read all of those pages once.
+  if spans.size > min(range.past - range.first, max_lookups) {
+    return runs.pick(@ids_at(store, Span { start, end }), start, spans)
+  }
+
+  var picked = List<Span>()
+  for done, span in spans {
+    invariant every orders: Orders {
+      if orders.are_stored() and @is_counted(orders) {
+        runs.are_picked(runs.ids(picked), @order(orders), 0, runs.ids(spans[..done]))
+      }
+    }
+
+    found = @ids_at(store, span)
+    proof runs.ids_join(picked, found)
+    picked.append(found)
+  }
+
+  picked
+}
+
+// The same for one span. It reads only the pages that the span is in.
+fn Axis.ids_at(self, store: Store, positions: Span) -> List<Span> {
   require positions.end <= @size
   claim every orders: Orders {
     if succeeds and orders.are_stored() and @is_counted(orders) {
@@ -79,42 +117,6 @@ pub fn Axis.ids_at(self, store: Store, positions: Span) -> List<Span> {
 
   // allow(slow-guard): it only adds up the pages that were just read.
   runs.slice(read_runs(store, @pages[range.first..range.past]), range.relative(positions))
-}
-
-// Returns the identities at each of these positions in turn, which are all within `bounds`.
-pub fn Axis.pick(self, store: Store, bounds: Span, positions: [Span]) -> List<Span> {
-  require bounds.end <= @size
-  claim every orders: Orders {
-    if succeeds and orders.are_stored() and @is_counted(orders) {
-      runs.are_picked(runs.ids(result), @order(orders), 0, runs.ids(positions))
-    }
-  }
-
-  runs.pick(@ids_at(store, bounds), bounds.start, positions)
-}
-
-fn Axis.ids_at_each(self, store: Store, spans: [Span]) -> List<List<Span>> {
-  require spans.all(span => span.end <= @size)
-  claim if succeeds { result.size == spans.size }
-  claim every orders: Orders {
-    if succeeds and orders.are_stored() and @is_counted(orders) {
-      runs.are_slices(result, @order(orders), spans)
-    }
-  }
-
-  start = spans.map(span => span.start).min() else 0
-  end = spans.map(span => span.end).max() else 0
-  range = @pages_holding(Span { start, end })
-
-  // A sort can leave a range in so many pieces that it's quicker to read all of their pages once.
-  if spans.size <= min(range.past - range.first, max_lookups) {
-    return spans.map(span => @ids_at(store, span))
-  }
-
-  runs.slices(
-    @ids_at(store, Span { start, end }),
-    spans.map(span => Span { start: span.start - start, end: span.end - start }),
-  )
 }
 
 // Returns the identities on either side of the gap before `position`, or none at either end.
@@ -309,7 +311,21 @@ pub fn Axis.rearrange(edit self, edit store: Store, positions: Span, sources: [S
     }
   }
 
-  @splice(edit store, positions, @pick(store, positions, sources))
+  @splice(edit store, positions, @ids_at_each(store, sources))
+  prove every orders: Orders {
+    if orders.are_stored()
+        and (old self).is_sound(orders)
+        and runs.is_shuffle(runs.ids(sources), positions) {
+      @is_sound(orders) and every id in (old self).order(orders) { @order(orders).has(id) }
+    }
+  } by {
+    spec was = (old self).order(orders)
+    spec now = @order(orders)
+    prove now.size == was.size
+    prove every at in 0..was.size { positions.start <= at < positions.end or now[at] == was[at] }
+    prove every at, move in runs.ids(sources) { was.get(move) == now[positions.start + at] }
+    shuffle_keeps_lines(was, now, positions, runs.ids(sources))
+  }
 }
 
 pub fn Axis.records(self) -> List<Record> { @pages.map(page => page.record) }

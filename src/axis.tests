@@ -9,7 +9,7 @@ type Count = Int where 1 <= it <= 5
 type Step = insert(u8, Count) | remove(u8, Count) | move(u8, Count, u8) | shuffle(List<u8>)
 
 // Chooses up to `count` of the positions below `size`.
-fn pick(size: Size, choice: u8, count: Count) -> Span {
+fn choose_span(size: Size, choice: u8, count: Count) -> Span {
   start = Int(choice) % (size + 1)
   Span { start, end: min(start + count, size) }
 }
@@ -26,13 +26,13 @@ test "an axis agrees with a plain list" (capacity: SmallCapacity, steps: List<St
         made += count
       }
       :remove(choice, count) => {
-        gone = pick(model.size, choice, count)
+        gone = choose_span(model.size, choice, count)
         removed = axis.remove(edit store, gone)
         expect numbers(removed) == model[gone.start..gone.end]
         model.remove_range(gone.start, gone.end)
       }
       :move(choice, count, target) => {
-        from = pick(model.size, choice, count)
+        from = choose_span(model.size, choice, count)
         to = Int(target) % (model.size - from.size() + 1)
         axis.move(edit store, from, to)
         rest = model[..from.start] + model[from.end..]
@@ -58,8 +58,15 @@ test "an axis agrees with a plain list" (capacity: SmallCapacity, steps: List<St
     expect axis.place(store, SpanSet.of([axis.positions()])).positions_of(marked).spans
       == axis.positions_of(store, marked).spans
     singles = List.filled_by(model.size, start => Span { start, end: start + 1 })
-    expect axis.ids_at_each(store, singles + [axis.positions()]).map(ids => numbers(ids))
-      == model.map(id => List.filled(1, id)) + [model]
+    expect numbers(axis.ids_at_each(store, singles + [axis.positions()])) == model + model
+    expect numbers(axis.ids_at_each(store, singles.last_items(1) + singles.first_items(1)))
+      == model.last_items(1) + model.first_items(1)
+
+    // Here `marked` stands for positions.
+    placed = axis.place(store, marked)
+    wanted = numbers(marked.within(axis.positions()))
+    expect numbers(placed.ids().spans).map(id => placed.position_of(id))
+      == wanted.sorted_by(at => model[at])
     for at, page in axis.pages {
       run_count = read_runs(store, [page]).size
       expect run_count <= capacity and (run_count >= capacity / 2 or at == axis.pages.size - 1)

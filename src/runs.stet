@@ -210,33 +210,13 @@ fn Indexed.copy_slice(self, positions: Span, edit copied: List<Span>) {
   }
 }
 
-pub spec fn are_slices(parts: [List<Span>], whole: [Int], positions: [Span]) -> Bool {
-  parts.size == positions.size and every at, span in positions {
-    span.end <= whole.size and ids(parts[at]) == whole[span.start..span.end]
-  }
-}
-
-// Returns the identities in each of these spans of positions.
-pub fn slices(runs: [Span], positions: [Span]) -> List<List<Span>> {
-  claim are_slices(result, ids(runs), positions)
-
-  indexed = Indexed(runs)
-  var all = List<List<Span>>()
-  for span in positions {
-    var copied = List<Span>()
-    indexed.copy_slice(span, edit copied)
-    all.push(copied)
-  }
-
-  all
-}
-
 pub spec fn are_picked(picked: [Int], whole: [Int], first: Int, positions: [Int]) -> Bool {
   picked.size == positions.size
     and every at, position in positions { whole.get(position - first) == picked[at] }
 }
 
-// Returns the identities at each of these positions in turn. The runs begin at position `first`.
+// Returns the identities at each of these spans of positions in turn. The runs begin at position
+// `first`. This indexes them once, where `slice` would go through them all again for each span.
 pub fn pick(runs: [Span], first: Index, positions: [Span]) -> List<Span> {
   claim are_picked(ids(result), ids(runs), first, ids(positions))
 

@@ -15,35 +15,69 @@ pub fn Axis.place(self, store: Store, positions: SpanSet) -> Placement {
     }
   }
 
-  var placed = List<PlacedRun>()
   wanted = positions.within(@positions())
-  pieces = @ids_at_each(store, wanted)
-  for done, span in wanted {
-    // The spans that are done have been placed whole, and nothing else has.
-    invariant every orders: Orders {
-      if orders.are_stored() and @is_counted(orders) {
-        places(placed, @order(orders), wanted[..done], 0, 0)
-      }
-    }
-
-    var position = span.start
-    found = pieces[done]
-    for at, ids in found {
-      invariant position == span.start + runs.ids(found[..at]).size
-      invariant every orders: Orders {
-        if orders.are_stored() and @is_counted(orders) {
-          places(placed, @order(orders), wanted[..done], span.start, position)
-        }
-      }
-
-      proof runs.ids_of_run(found, at)
-      placed.push(PlacedRun { ids, position })
-      position += ids.size()
-    }
+  found = @ids_at_each(store, wanted)
+  var placed = pair_up(wanted, found)
+  prove every orders: Orders {
+    if orders.are_stored() and @is_counted(orders) { places(placed, @order(orders), wanted) }
+  } by {
+    pairing_places(placed, wanted, runs.ids(found), @order(orders))
   }
 
   placed.sort_by(run => run.ids.start)
   Placement { runs: placed }
+}
+
+// Gives these positions the identities in turn, cutting a run wherever a span of positions ends.
+fn pair_up(positions: [Span], ids: [Span]) -> List<PlacedRun> {
+  claim are_paired(result, runs.ids(positions), runs.ids(ids), runs.ids(positions).size)
+
+  // `rest` is what's left of the run before `next`.
+  var placed = List<PlacedRun>(), next = 0, rest = Span { start: 0, end: 0 }
+  for done, span in positions {
+    invariant is_rest(rest, ids, next, runs.ids(positions[..done]).size)
+    invariant are_paired(
+      placed,
+      runs.ids(positions),
+      runs.ids(ids),
+      runs.ids(positions[..done]).size,
+    )
+
+    proof runs.ids_of_run(positions, done)
+    spec first = runs.ids(positions[..done]).size
+    var position = span.start
+    while position < span.end {
+      invariant span.start <= position <= span.end
+      invariant is_rest(rest, ids, next, first + (position - span.start))
+      invariant are_paired(
+        placed,
+        runs.ids(positions),
+        runs.ids(ids),
+        first + (position - span.start),
+      )
+
+      if rest.is_empty() {
+        rest = ids[next]
+        proof runs.ids_of_run(ids, next)
+        next += 1
+      }
+
+      size = min(rest.size(), span.end - position)
+      run = PlacedRun { ids: Span { start: rest.start, end: rest.start + size }, position }
+      proof pairs_run(
+        placed,
+        run,
+        runs.ids(positions),
+        runs.ids(ids),
+        first + (position - span.start),
+      )
+      placed.push(run)
+      position += size
+      rest.start += size
+    }
+  }
+
+  placed
 }
 
 pub fn Axis.place_all(self, store: Store) -> Placement {

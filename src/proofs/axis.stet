@@ -32,14 +32,58 @@ proof fn has_counted_size(orders: Orders, pages: [PageEntry]) {
   claim if orders.are_counted(pages) { orders.of(pages).size == lines_in(pages) }
 }
 
-// The runs place just the lines that are in `spans`, or at the positions `from..to`.
-spec fn places(placed: [PlacedRun], order: [Int], spans: [Span], from: Int, to: Int) -> Bool {
+// The runs place the first `count` of these identities at as many of the positions, and no others.
+spec fn are_paired(placed: [PlacedRun], positions: [Int], ids: [Int], count: Int) -> Bool {
   every id: Int {
     every position: Int {
-      is_wanted = from <= position < to or any span in spans { span.has(position) }
+      (any run in placed { run.has(id, position) })
+        == any at in 0..count { positions.get(at) == position and ids.get(at) == id }
+    }
+  }
+}
+
+proof fn pairs_run(placed: [PlacedRun], run: PlacedRun, positions: [Int], ids: [Int], count: Int) {
+  require 0 <= count and are_paired(placed, positions, ids, count)
+  require every at in count..count + run.ids.size() {
+    positions.get(at) == run.position + (at - count) and ids.get(at) == run.ids.start + (at - count)
+  }
+
+  claim are_paired(placed + [run], positions, ids, count + run.ids.size())
+
+  prove every id: Int {
+    every position: Int {
+      at = count + (id - run.ids.start)
+      if run.has(id, position) { positions.get(at) == position and ids.get(at) == id }
+    }
+  }
+}
+
+// The runs place just the lines that are at these positions.
+spec fn places(placed: [PlacedRun], order: [Int], spans: [Span]) -> Bool {
+  every id: Int {
+    every position: Int {
+      is_wanted = any span in spans { span.has(position) }
       (any run in placed { run.has(id, position) }) == (is_wanted and order.get(position) == id)
     }
   }
+}
+
+proof fn pairing_places(placed: [PlacedRun], spans: [Span], ids: [Int], order: [Int]) {
+  require runs.are_picked(ids, order, 0, runs.ids(spans))
+  require are_paired(placed, runs.ids(spans), ids, runs.ids(spans).size)
+  claim places(placed, order, spans)
+
+  runs.ids_members(spans)
+}
+
+// The first `next` runs have `count` identities, and then those of `rest`.
+spec fn is_rest(rest: Span, all: [Span], next: Int, count: Int) -> Bool {
+  0 <= next <= all.size
+    and 0 <= count
+    and count + rest.size() == runs.ids(all[..next]).size
+    and every at in count..count + rest.size() {
+      runs.ids(all).get(at) == rest.start + (at - count)
+    }
 }
 
 // The runs put one of these lines at the position.
@@ -72,4 +116,18 @@ proof fn shows_set_at(placement: Placement, ids: SpanSet) {
       }
     }
   }
+}
+
+// Shuffling the lines at some positions loses none and repeats none.
+proof fn shuffle_keeps_lines(was: [Int], now: [Int], positions: Span, moves: [Int]) {
+  require positions.end <= was.size and runs.are_distinct(was) and runs.is_shuffle(moves, positions)
+  require now.size == was.size
+  require every at in 0..was.size { positions.start <= at < positions.end or now[at] == was[at] }
+  require every at, move in moves { was.get(move) == now[positions.start + at] }
+  claim runs.are_distinct(now)
+  claim every id in was { now.has(id) }
+  claim every id in now { was.has(id) }
+
+  prove every move in moves { positions.start <= move < positions.end }
+  prove every at in positions.start..positions.end { moves.has(at) and now.has(was[at]) }
 }

@@ -117,7 +117,7 @@ fn Sheet.line_ids(self, direction: Direction, positions: SpanSet) -> List<Id> {
   }
 
   proof runs.ids_of_set(positions)
-  each_id(@catalog.axis(direction).pick(@store, positions.bounds(), positions.spans))
+  each_id(@catalog.axis(direction).ids_at_each(@store, positions.spans))
 }
 
 fn each_id(spans: [Span]) -> List<Id> {
