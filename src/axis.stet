@@ -3,6 +3,11 @@
 // The order is a paged list. An edit rewrites only the pages that it touches, and the index of
 // pages that's kept here. Positions count from 0.
 //
+// To look lines up:
+// - `ids_at_each` gives the identities at some positions, as a list in the same order.
+// - `place` gives them as a `Placement`, which can also say where each of those lines is.
+// - `scan_for` gives the positions of one set of identities, by reading the whole order.
+//
 // The claims compare it with a plain list. They suppose that the store gives back what it was
 // given.
 import bytes { Bytes }
@@ -139,8 +144,9 @@ pub fn Axis.neighbors(self, store: Store, position: Index) -> (Index, Index)? {
   (pair[0].start, pair[pair.size - 1].end - 1)
 }
 
-// Returns where these lines are now. Those that have been deleted are left out.
-pub fn Axis.positions_of(self, store: Store, ids: SpanSet) -> SpanSet {
+// Returns where these lines are now. Those that have been deleted are left out. For one set, this
+// is several times as fast as `place_all`, which has to sort the order. For many, use that.
+pub fn Axis.scan_for(self, store: Store, ids: SpanSet) -> SpanSet {
   claim every orders: Orders {
     if succeeds and orders.are_stored() {
       every position: Int {

@@ -53,10 +53,10 @@ test "an axis agrees with a plain list" (capacity: SmallCapacity, steps: List<St
     }
 
     expect numbers(axis.ids_at(store, axis.positions())) == model
-    expect numbers(axis.positions_of(store, marked).spans)
+    expect numbers(axis.scan_for(store, marked).spans)
       == numbers([axis.positions()]).filter(at => marked.has(model[at]))
     expect axis.place(store, SpanSet.of([axis.positions()])).positions_of(marked).spans
-      == axis.positions_of(store, marked).spans
+      == axis.scan_for(store, marked).spans
     singles = List.filled_by(model.size, start => Span { start, end: start + 1 })
     expect numbers(axis.ids_at_each(store, singles + [axis.positions()])) == model + model
     expect numbers(axis.ids_at_each(store, singles.last_items(1) + singles.first_items(1)))

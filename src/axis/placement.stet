@@ -80,6 +80,7 @@ fn pair_up(positions: [Span], ids: [Span]) -> List<PlacedRun> {
   placed
 }
 
+// Finds every line, which takes reading and sorting the whole order.
 pub fn Axis.place_all(self, store: Store) -> Placement {
   claim every orders: Orders {
     if succeeds and orders.are_stored() and @is_counted(orders) {
@@ -106,6 +107,7 @@ pub fn Placement.ids(self) -> SpanSet {
   SpanSet.of(@runs.map(run => run.ids))
 }
 
+// Returns the positions of all the lines, in the order of their identities.
 pub fn Placement.positions(self) -> List<Span> {
   @runs.map(run => Span { start: run.position, end: run.position + run.ids.size() })
 }
@@ -129,7 +131,8 @@ pub fn Placement.first_position(self, ids: Span) -> Index {
   first
 }
 
-// Returns where these lines are. Those that weren't placed are left out.
+// Returns where these lines are. Those that weren't placed are left out. Unlike `Axis.scan_for`,
+// this only looks at the runs that have them, so it can be called for each of many sets.
 pub fn Placement.positions_of(self, ids: SpanSet) -> SpanSet {
   claim every position: Int {
     result.holds(position) == any id: Int { ids.holds(id) and @has(id, position) }

@@ -95,8 +95,8 @@ fn Sheet.locate(self, range: Selection) -> Window? {
     }
   }
 
-  rows = @catalog.rows.positions_of(@store, range.rows)
-  columns = @catalog.columns.positions_of(@store, range.columns)
+  rows = @catalog.rows.scan_for(@store, range.rows)
+  columns = @catalog.columns.scan_for(@store, range.columns)
   crossing(rows, columns)
 }
 

@@ -41,8 +41,8 @@ fn Sheet.size_in_use(self) -> (Index, Index) {
   live = @select(Window.of(@extent()))
   filled = @catalog.tiles.filled_lines(@store)
   used = with_ranges(filled, @catalog.names, live)
-  rows = @catalog.rows.positions_of(@store, used.rows)
-  columns = @catalog.columns.positions_of(@store, used.columns)
+  rows = @catalog.rows.scan_for(@store, used.rows)
+  columns = @catalog.columns.scan_for(@store, used.columns)
   prove every records: Records {
     if records.describe(self) {
       (every row: Int { rows.holds(row) == @uses_row(records, row) })
