@@ -60,11 +60,14 @@ pub fn Axis.new(capacity: Capacity) -> Axis {
 
 pub fn Axis.positions(self) -> Span { Span { start: 0, end: @size } }
 
+// Returns how many runs the order's pages have room for.
+pub fn Axis.run_room(self) -> Size { @pages.size * @capacity }
+
 // Returns where a stretch of the order ends, if it has the line at `start`, and pages with room for
-// `run_count` runs or an eighth of all the pages, whichever is more. The last stretch has no end.
+// `run_count` runs. The last stretch has no end.
 pub fn Axis.stretch_end(self, start: Index, run_count: Size) -> Index {
   range = @pages_holding(Span { start, end: start })
-  past = range.first + max(run_count.ceil_div(@capacity), @pages.size.ceil_div(8))
+  past = range.first + max(run_count.ceil_div(@capacity), 1)
   if past >= @pages.size { return max_index }
   range.position + @pages[range.first..past].sum(page => page.line_count)
 }

@@ -86,6 +86,16 @@ test "an insert rewrites just one page of a long order" {
   expect before.count(page => not axis.pages.has(page)) == 1
 }
 
+test "stretches with an eighth of an order's room cover it in eight steps" {
+  var store = test_store(), axis = Axis(2)
+  axis.grow_to(edit store, 64)
+  backwards = List.filled_by(64, at => Span { start: 63 - at, end: 64 - at })
+  axis.rearrange(edit store, axis.positions(), backwards)
+  expect List.filled_by(8, step => axis.stretch_end(8 * step, axis.run_room() / 8))
+    == [8, 16, 24, 32, 40, 48, 56, max_index]
+  expect axis.stretch_end(5, 0) == 6
+}
+
 test "identities run out, and aren't used again" {
   var store = test_store(), axis = Axis(2)
   axis.grow_to(edit store, max_index)

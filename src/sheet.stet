@@ -126,8 +126,6 @@ pub fn Sheet.extent(self) -> Rectangle {
   Rectangle { rows: @catalog.rows.positions(), columns: @catalog.columns.positions() }
 }
 
-pub fn Sheet.value_count(self) -> Size { @catalog.tiles.cell_count() }
-
 // Reads every record, and fails unless they agree with each other and with the free pages.
 pub fn Sheet.survey(self) -> List<TileSummary> {
   live = Selection { rows: @catalog.rows.survey(@store), columns: @catalog.columns.survey(@store) }

@@ -14,15 +14,22 @@ import ./tile_tree { Part }
 // Values are held in bundles, each for this many rows of the sheet.
 const bundle_rows = 256
 
+// A large, shuffled sheet is read in about this many passes, each of which may hold its share of
+// the values and of the order. Fewer would take more memory, and more would take longer, as each
+// pass may read every tile.
+const pass_count = 8
+
 // A pass may hold this many values, or more if they fit in this many bytes. It keeps track of about
 // this many runs of the rows' order.
 pub data Limits { values: Size, bytes: Size, runs: Size }
 
-// An eighth of the values makes for only a few passes. As entries they'd take about 100 bytes each,
-// so the same room is allowed for packed ones, which is enough for a whole sheet of measurements.
 pub fn Limits.of(sheet: Sheet) -> Limits {
-  values = max(sheet.value_count() / 8, 1 << 18)
-  Limits { values, bytes: 100 * values, runs: 1 << 20 }
+  values = max(sheet.value_count() / pass_count, 1 << 18)
+  runs = max(sheet.row_run_room().ceil_div(pass_count), 1 << 20)
+
+  // As entries the values would take about 100 bytes each, so the same room is allowed for packed
+  // ones, which is enough for a whole sheet of measurements.
+  Limits { values, bytes: 100 * values, runs }
 }
 
 pub type Sweep { sheet: read Sheet, window: read Window, limits: Limits, pass: Pass? = none }

@@ -84,6 +84,11 @@ pub fn Sheet.read_part(self, layout: Layout, part: Part) -> List<Entry> {
 // Returns the first of the window's rows that has one of these identities, or else `max_index`.
 pub fn Layout.first_row(self, ids: Span) -> Index { @rows.first_position(ids) }
 
+pub fn Sheet.value_count(self) -> Size { @catalog.tiles.cell_count() }
+
+// Returns how many runs the pages of the rows' order have room for.
+pub fn Sheet.row_run_room(self) -> Size { @catalog.rows.run_room() }
+
 // Returns how far down from `start` a window can reach, if its layout isn't to be too large.
 pub fn Sheet.stretch_end(self, start: Position, run_count: Size) -> Index {
   @catalog.rows.stretch_end(start, run_count)
