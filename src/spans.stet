@@ -106,11 +106,6 @@ pub fn SpanSet.meets(self, other: SpanSet) -> Bool {
   @spans.any(span => other.overlaps(span))
 }
 
-pub fn SpanSet.covers(self, other: Span) -> Bool {
-  other.is_empty()
-    or (@spans.get(@first_reaching(other.start)) is some(span) and span.overlap(other) == other)
-}
-
 // Returns the parts of the set that are inside `bounds`, in order.
 pub fn SpanSet.within(self, bounds: Span) -> List<Span> {
   claim every part in result { bounds.start <= part.start and part.end <= bounds.end }

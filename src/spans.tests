@@ -23,7 +23,6 @@ test "a SpanSet agrees with a plain set" (steps: List<Step>, low: Small, high: S
     expect set.spans.all(span => not span.is_empty() and not model.has(span.end))
     expect set.has(low) == model.has(low)
     expect set.overlaps(probe) == probed.any(number => model.has(number))
-    expect set.covers(probe) == probed.all(number => model.has(number))
     expect numbers(set.within(probe)) == probed.filter(number => model.has(number))
     expect numbers(SpanSet.of([probe]).without(set).spans)
       == probed.filter(number => not model.has(number))
