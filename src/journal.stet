@@ -13,6 +13,9 @@ import ./spans { Index, Span, SpanSet }
 
 pub const page_bytes = 512
 
+// The size of the u32 that `with_checksum` adds.
+pub const checksum_bytes = 4
+
 // What a page file holds until its first change. It's never empty, so one that is has been damaged.
 const blank = "no sheet yet\n"
 
@@ -111,7 +114,8 @@ fn read_journal(folder: io.Folder) -> Change? {
   claim if succeeds {
     match result {
       some(_) => any io.Folder.read(_, _, _) returned saved {
-        has_checksum(saved) and bytes.try_decode<Change>(saved[..saved.size - 4]) == result
+        has_checksum(saved)
+          and bytes.try_decode<Change>(saved[..saved.size - checksum_bytes]) == result
       }
       none => any io.Folder.read(_, _, _) failed error { error.reason is :missing }
     }
@@ -151,7 +155,7 @@ pub fn PageFile.commit(self, take change: Change) -> Outcome {
   // The page file isn't touched until that same change has been saved, in a way that lasts.
   claim before PageFile.apply(_, applied) {
     any io.Folder.save(_, _, saved, _, _) returned _ {
-      has_checksum(saved) and saved[..saved.size - 4] == bytes.encode(applied)
+      has_checksum(saved) and saved[..saved.size - checksum_bytes] == bytes.encode(applied)
     }
   }
 
@@ -247,11 +251,12 @@ pub fn pages_for(size: Size) -> Size {
 pub fn checksum(body: [u8]) -> u32 { crc.crc32c(0, body) }
 
 pub spec fn has_checksum(saved: [u8]) -> Bool {
-  saved.size >= 4 and saved.le32(saved.size - 4) == checksum(saved[..saved.size - 4])
+  saved.size >= checksum_bytes
+    and saved.le32(saved.size - checksum_bytes) == checksum(saved[..saved.size - checksum_bytes])
 }
 
 pub fn with_checksum(take body: List<u8>) -> List<u8> {
-  claim has_checksum(result) and result[..result.size - 4] == old body
+  claim has_checksum(result) and result[..result.size - checksum_bytes] == old body
 
   body.put_le32(checksum(body))
   body
@@ -260,9 +265,9 @@ pub fn with_checksum(take body: List<u8>) -> List<u8> {
 // Returns none if the bytes don't end in their own checksum.
 pub fn without_checksum(saved: [u8]) -> [u8]? {
   claim (result is not none) == has_checksum(saved)
-  claim if result is some(body) { body == saved[..saved.size - 4] }
+  claim if result is some(body) { body == saved[..saved.size - checksum_bytes] }
 
-  expected = try saved.le32(saved.size - 4)
-  body = saved[..saved.size - 4]
+  expected = try saved.le32(saved.size - checksum_bytes)
+  body = saved[..saved.size - checksum_bytes]
   if checksum(body) == expected { body } else { none }
 }

@@ -79,7 +79,7 @@ test "a change is finished however much of its first page was copied" {
 
 fn header_change(filler: u8) -> Change {
   Change {
-    writes: Map.of_pairs([(0, with_checksum(List.filled(page_bytes - 4, filler)))]),
+    writes: Map.of_pairs([(0, with_checksum(List.filled(page_bytes - checksum_bytes, filler)))]),
     page_count: 1,
   }
 }

@@ -5,11 +5,12 @@
 // what it points to, so a damaged or misplaced page can't be taken for the right one.
 import bytes { Bytes }
 import io
-import ./journal { Access, Damage, Outcome, Page, PageFile, max_page, page_bytes, pages_for }
+import ./journal {
+  Access, Damage, Outcome, Page, PageFile, checksum_bytes, max_page, page_bytes, pages_for,
+}
 import ./spans { Span, SpanSet }
 
 const magic = "paged measurement sheet 1\n"
-const checksum_bytes = 4
 
 // Where a record is. It takes whole pages, one after another.
 pub data Record { page: Page, size: Size, checksum: u32 }

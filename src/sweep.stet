@@ -11,8 +11,9 @@ import ./sheet { Entry, Layout, Sheet, Window }
 import ./spans { Index, Span, SpanSet }
 import ./tile_tree { Part }
 
-// Values are held in bundles, each for this many rows of the sheet.
-const bundle_rows = 256
+// Values are held in bundles, each for this many rows of the sheet. `pack` gives a value's row in
+// its bundle just one byte.
+const bundle_rows = Int(u8.max_value()) + 1
 
 // A large, shuffled sheet is read in about this many passes, each of which may hold its share of
 // the values and of the order. Fewer would take more memory, and more would take longer, as each
