@@ -320,21 +320,9 @@ pub fn Axis.rearrange(edit self, edit store: Store, positions: Span, sources: [S
     }
   }
 
-  @splice(edit store, positions, @ids_at_each(store, sources))
-  prove every orders: Orders {
-    if orders.are_stored()
-        and (old self).is_sound(orders)
-        and runs.is_shuffle(runs.ids(sources), positions) {
-      @is_sound(orders) and every id in (old self).order(orders) { @order(orders).has(id) }
-    }
-  } by {
-    spec was = (old self).order(orders)
-    spec now = @order(orders)
-    prove now.size == was.size
-    prove every at in 0..was.size { positions.start <= at < positions.end or now[at] == was[at] }
-    prove every at, move in runs.ids(sources) { was.get(move) == now[positions.start + at] }
-    shuffle_keeps_lines(was, now, positions, runs.ids(sources))
-  }
+  picked = @ids_at_each(store, sources)
+  @splice(edit store, positions, picked)
+  proof shuffle_keeps_lines(old self, self, positions, sources, picked)
 }
 
 pub fn Axis.records(self) -> List<Record> { @pages.map(page => page.record) }

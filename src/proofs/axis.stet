@@ -118,16 +118,44 @@ proof fn shows_set_at(placement: Placement, ids: SpanSet) {
   }
 }
 
-// Shuffling the lines at some positions loses none and repeats none.
-proof fn shuffle_keeps_lines(was: [Int], now: [Int], positions: Span, moves: [Int]) {
-  require positions.end <= was.size and runs.are_distinct(was) and runs.is_shuffle(moves, positions)
-  require now.size == was.size
-  require every at in 0..was.size { positions.start <= at < positions.end or now[at] == was[at] }
-  require every at, move in moves { was.get(move) == now[positions.start + at] }
-  claim runs.are_distinct(now)
-  claim every id in was { now.has(id) }
-  claim every id in now { was.has(id) }
+// `now` is `was`, with the identities at these positions picked in a shuffled order and put back.
+spec fn is_shuffled(was: [Int], now: [Int], positions: Span, moves: [Int], picked: [Int]) -> Bool {
+  positions.end <= was.size
+    and runs.is_shuffle(moves, positions)
+    and runs.are_picked(picked, was, 0, moves)
+    and now == was[..positions.start] + picked + was[positions.end..]
+}
 
-  prove every move in moves { positions.start <= move < positions.end }
-  prove every at in positions.start..positions.end { moves.has(at) and now.has(was[at]) }
+spec fn has_each_once(was: [Int], now: [Int]) -> Bool {
+  runs.are_distinct(now) and (every id in was { now.has(id) }) and every id in now { was.has(id) }
+}
+
+// A shuffle loses no line and repeats none.
+proof fn shuffle_keeps_lines(
+  before: Axis,
+  after: Axis,
+  positions: Span,
+  sources: [Span],
+  picked: [Span],
+) {
+  spec moves = runs.ids(sources)
+  claim every orders: Orders {
+    if before.is_sound(orders)
+        and is_shuffled(
+          before.order(orders),
+          after.order(orders),
+          positions,
+          moves,
+          runs.ids(picked),
+        ) {
+      has_each_once(before.order(orders), after.order(orders))
+    }
+  } by {
+    spec was = before.order(orders)
+    spec now = after.order(orders)
+    prove every at in 0..was.size { positions.start <= at < positions.end or now[at] == was[at] }
+    prove every at, move in moves { was.get(move) == now[positions.start + at] }
+    prove every move in moves { positions.start <= move < positions.end }
+    prove every at in positions.start..positions.end { moves.has(at) and now.has(was[at]) }
+  }
 }
