@@ -92,13 +92,7 @@ pub fn Axis.ids_at_each(self, store: Store, spans: [Span]) -> List<Span> {
   }
 
   var picked = List<Span>()
-  for done, span in spans {
-    invariant every orders: Orders {
-      if orders.are_stored() and @is_counted(orders) {
-        runs.are_picked(runs.ids(picked), @order(orders), 0, runs.ids(spans[..done]))
-      }
-    }
-
+  for span in spans {
     found = @ids_at(store, span)
     proof runs.ids_join(picked, found)
     picked.append(found)

@@ -36,12 +36,6 @@ fn pair_up(positions: [Span], ids: [Span]) -> List<PlacedRun> {
   var placed = List<PlacedRun>(), next = 0, rest = Span { start: 0, end: 0 }
   for done, span in positions {
     invariant is_rest(rest, ids, next, runs.ids(positions[..done]).size)
-    invariant are_paired(
-      placed,
-      runs.ids(positions),
-      runs.ids(ids),
-      runs.ids(positions[..done]).size,
-    )
 
     proof runs.ids_of_run(positions, done)
     spec first = runs.ids(positions[..done]).size
@@ -49,6 +43,8 @@ fn pair_up(positions: [Span], ids: [Span]) -> List<PlacedRun> {
     while position < span.end {
       invariant span.start <= position <= span.end
       invariant is_rest(rest, ids, next, first + (position - span.start))
+
+      // Each position before this one has been given its identity.
       invariant are_paired(
         placed,
         runs.ids(positions),

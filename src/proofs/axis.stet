@@ -153,8 +153,6 @@ proof fn shuffle_keeps_lines(
   } by {
     spec was = before.order(orders)
     spec now = after.order(orders)
-    prove every at in 0..was.size { positions.start <= at < positions.end or now[at] == was[at] }
-    prove every at, move in moves { was.get(move) == now[positions.start + at] }
     prove every move in moves { positions.start <= move < positions.end }
     prove every at in positions.start..positions.end { moves.has(at) and now.has(was[at]) }
   }
