@@ -1,13 +1,28 @@
 # Paged Measurement Sheet
 
-`sheet` keeps a sheet of measurements in a folder. You can paste blocks, insert, move, sort and delete
-rows and columns, trim empty edges, name ranges and print any window. Inserting or moving a line
-rewrites no cells, so it takes a few milliseconds even with a million rows. A journal protects each
-change.
+`sheet` is a command that keeps a sheet of measurements in a folder. It's for someone like a biology
+student, whose sheet has dense blocks of numbers, scattered notes and columns that keep being inserted
+in the middle, and who would rather work from a terminal or a script than in a spreadsheet.
 
-A value is exact text, so `1.50`, `007` and `SEPT2` stay what they are. There are no formulas.
+A value is kept as exact text, so `1.50`, `007` and `SEPT2` stay what they are, and there are no
+formulas. You can name a range of cells, and the name follows them through every edit. Inserting or
+moving a row or a column takes a few milliseconds even with a million rows, and a journal protects each
+change from a crash.
 
-Build it with `stet build -o tmp/sheet`, and put `tmp` on your PATH.
+It's proved that the engine's edits put cells where a plain grid would, supposing that the files give
+back what was written. Reading CSV, printing and surviving a crash are only tested.
+[The last section](#whats-proved-and-whats-tested) has the details.
+
+## Getting started
+Build the program from the top of this project, and put it on your PATH:
+
+```sh
+stet build -o tmp/sheet
+export PATH="$PWD/tmp:$PATH"
+```
+
+Then try this in any folder. It pastes the heights of two plants and names them, adds a day in the
+middle and a note, and swaps the plants' rows. The name keeps up with each change.
 
 ```console
 $ sheet plants init
@@ -33,8 +48,9 @@ ok: 3 rows, 5 columns, 10 values in 1 tile
 ```
 
 ## Commands
-Each is `sheet FOLDER COMMAND`. Columns are written in capitals. LINES is columns (`C`, `C:E`) or rows
-(`7`, `7:9`). A WINDOW is cells (`B2`, `B2:D9`), LINES or a name.
+Each command is written `sheet FOLDER COMMAND`. Columns are written in capitals, and a *line* is a row
+or a column. LINES is columns (`C`, `C:E`) or rows (`7`, `7:9`). A WINDOW is cells (`B2`, `B2:D9`),
+LINES or a name.
 
 | Command | What it does |
 |-|-|
@@ -52,8 +68,8 @@ Each is `sheet FOLDER COMMAND`. Columns are written in capitals. LINES is column
 | `tiles` | Lists each tile's form, cells and place in the file. |
 | `check` | Reads the whole sheet, and reports any damage. |
 
-It exits with 1 if the sheet refuses a command, 2 for a bad command line or input, and 3 for a damaged
-sheet or a failing disk. NOTES.md has the finer rules.
+A command exits with 1 if the sheet refuses a command, 2 for a bad command line or input, and 3 for a
+damaged sheet or a failing disk. NOTES.md has the finer rules.
 
 ### Sorting
 `sheet plants sort 2: B C:desc` sorts the rows from 2 to the last by column B, and those that tie by
@@ -105,25 +121,17 @@ message says about WASI and a `.saving~` file.
 A command keeps to the sheet that it opened, even if you rename or replace the folder meanwhile, or
 repoint a link to it.
 
-## How it's stored
-- **Order** (`axis`, `runs`). Each row and column has a permanent identity. Two paged lists hold the
-  visible order, as runs of consecutive identities. Named ranges are sets of identities. A sort ranks
-  its keys' values (`collation`), works out where each line goes (`sorting`), and rewrites just the
-  order.
-- **Cells** (`tile_tree`, `tile`). A quadtree over identities has tiles as its leaves. A tile splits
-  past 1,024 cells, and tiles merge again at half that. A tile is dense if its cells fill at least half
-  of the rectangle of identities around them, and sparse otherwise.
-- **Showing** (`sweep`, `printing`). `show` reads a tile when the first of its rows is due, and holds
-  its values for later rows until they're printed.
-- **Files** (`store`, `journal`). All of these are checksummed records in the 512-byte pages of
-  `sheet.pages`. A change is saved whole as `sheet.journal` before any page is overwritten. If you
-  find that file after a crash, leave it there: the next change finishes its work.
-- **Deleted values** aren't wiped. No command shows them, but their bytes stay in the file until those
-  pages are used again, so anyone who's given the folder may find them.
-- **Backups.** Copy the whole folder while no command is running, and restore it to an empty one. If a
-  journal is left beside some other copy of `sheet.pages`, every command reports damage and changes
-  neither file. To go on with that copy, move the journal away. A copy made of hard links, as by
-  `cp -al`, is no backup: it shares the page file, and changes along with the sheet.
+## Looking after a sheet's files
+The folder has one file, `sheet.pages`, and during a change it has `sheet.journal` too. If you find that
+journal after a crash, leave it there, and the next change will finish its work.
+
+To make a backup, copy the whole folder while no command is running, and restore it to an empty one. If
+a journal is left beside some other copy of `sheet.pages`, every command reports damage and changes
+neither file. To go on with that copy, move the journal away. A copy made of hard links, as by `cp -al`,
+is no backup: it shares the page file, and changes along with the sheet.
+
+Deleted values aren't wiped. No command shows them, but their bytes stay in the file until those pages
+are used again, so anyone who's given the folder may find them.
 
 ### Damage that can't be noticed
 - A checksum has 32 bits, so about one in four billion random changes passes it.
@@ -136,51 +144,56 @@ repoint a link to it.
 - A command checks only what it reads, so use `check` for the whole sheet. A long `show` may print
   some good rows before it reports damage.
 
-## Speed
-With a million rows of ten columns (59 MB of CSV), a paste took 4 s and 220 MB of memory, printing it
-all took 1 to 2 s, and deleting a column 0.5 s. An insert, a move or a small window took 2 ms.
+## Speed and memory
+These times are for a million rows of ten columns (62 MB of CSV). All the times in this section come
+from one machine with four cores. A sort moves no cells, so afterwards each row may be stored far from
+its neighbors, and most commands cost more.
 
-A block's shape hardly matters: 64 rows of 300,000 columns pasted in 2.6 s and 350 MB, and 300,000 rows
-of 64 in 2.3 s and 170 MB. With `--tile-cells 1048576`, a paste took up to seven times as long.
+| Command | As pasted | After a sort has shuffled the rows |
+|-|-|-|
+| Pasting them all | 6 s, 210 MB | 11 s, 310 MB |
+| Sorting by one column | 2 s, 180 MB | 2 s, 170 MB |
+| Printing them all as CSV | 1 s, 7 MB | 3.5 s, 150 MB |
+| Deleting a column | 1.5 s, 130 MB | 1.5 s, 130 MB |
+| `check`, or `trim`, which also reads every tile | 1 s, up to 60 MB | 1 s, up to 85 MB |
+| An insert, or printing a small window | 3 ms | 6 ms |
 
-Two things cost more. `show` holds 256 rows at a time, which took 1 GB with 40,000 full columns. And
-time grows with the square of the gaps in the file, so don't give a large sheet small tiles. After two
-columns were deleted, pasting those million rows again took 3 s, but 14 s with `--tile-cells 64`.
+Empty lines cost next to nothing, however many there are. A wide block pastes about as fast as a tall
+one with as many cells, but may take twice the memory. These things cost more:
+- **Wide windows.** `show` holds 256 rows at a time, which took 1 GB with 40,000 full columns.
+- **Large shuffled sheets.** Where rows are scattered, `show` holds about an eighth of the sheet's values
+  at a time, or more if the rows suddenly get fuller. It packs them, so all of a sheet of short values
+  fits in the same room. It also keeps track of a million such rows at a time, or an eighth of them if
+  that's more. A sheet that doesn't fit is read in several passes, so eight million shuffled numbers
+  took 11 s to print, against 1.4 s before the sort.
+- **Many sort keys.** A sort by all ten columns took 13 s and 500 MB.
+- **Names after a sort.** Finding a name reads the whole order, which took 40 ms for one name, and 0.2 s
+  for `names`. A name that's given to half of the rows after a sort adds about 30 ms to each change.
+- **Very large tiles.** With `--tile-cells 1048576`, a paste can take up to seven times as long, and
+  printing those million rows took 2 s and 120 MB.
+- **Very small tiles.** Time grows with the square of the number of gaps in the file, which deleting
+  columns can leave, so don't give a large sheet small tiles.
 
-A sort moves no cells, so afterwards each row may be stored far from its neighbors. These times are for
-a million shuffled rows of ten columns, on a slower machine than those above.
+## How the code fits together
+- **The command** (`main`, `address`, `output`) reads the command line, and makes one change or prints.
+- **The sheet** (`sheet`, with its parts in src/sheet) has the edits and the reads, by position.
+- **The order** (`axis`, `runs`) gives each row and column a permanent identity. Two paged lists hold the
+  visible order, as runs of consecutive identities. Named ranges are sets of identities (`spans`). A
+  sort ranks its keys' values (`collation`), works out where each line goes (`sorting`), and rewrites
+  just the order.
+- **The cells** (`tile_tree`, `tile`) are in a quadtree over identities, whose leaves are tiles. A tile
+  splits past 1,024 cells, and tiles merge again at half that. A tile is dense if its cells fill at
+  least half of the rectangle of identities around them, and sparse otherwise.
+- **Pasting** checks the text of a block (`blocks`), and writes it a part at a time (`pasting`).
+- **Showing** (`sweep`, `printing`) reads a tile when the first of its rows is due, and holds its values
+  for later rows until they're printed.
+- **The files** (`store`, `journal`) keep the order and the cells as checksummed records, in the 512-byte
+  pages of `sheet.pages`. A change is saved whole as `sheet.journal` before any page is overwritten.
 
-| Command | Before a sort | After it | Memory after it |
-|-|-|-|-|
-| `sort 1: A` | 3 s | 2 s | 170 MB |
-| `sort 2: B C:desc` | 4 s | 6 s | 210 MB |
-| An insert, a move of a few rows or a small window | under 10 ms | 7 to 15 ms | under 15 MB |
-| A move of 400,000 rows | under 10 ms | 0.1 s | 20 MB |
-| A small window by its name | under 10 ms | 60 ms | 20 MB |
-| `names` | under 10 ms | 0.2 s | 50 MB |
-| Pasting over it all | 6 s | 10 s | 290 MB |
-| Deleting a column | 2 s | 2 s | 130 MB |
-| `check` | 1 s | 1 s | 80 MB |
-
-A sort by all ten columns took 15 s and 480 MB. Empty lines cost nothing: a few plants and a note in
-row 1,000,000,000 sorted in 6 ms. A name that's given to half of the rows after a sort adds about 40 ms
-to each change.
-
-Where rows are scattered, `show` holds about an eighth of the sheet's values at a time, or more if the
-rows suddenly get fuller. It packs them, so all of a sheet of short values fits in the same room. It also
-keeps track of a million such rows at a time, or an eighth of them if that's more. A sheet that doesn't
-fit is read in several passes. These times are from a faster machine than the table above.
-
-| Sheet | `check` | Printing it all | Memory for that |
-|-|-|-|-|
-| A million rows of ten columns | 0.3 s | 0.4 s | 7 MB |
-| The same, with `--tile-cells 1048576` | 0.7 s | 0.8 s | 120 MB |
-| The same, with the usual tiles, shuffled by a sort | 0.3 s | 1.3 s | 140 MB |
-| A million shuffled values of 400 letters | 0.2 s | 2.8 s | 180 MB |
-| Eight million shuffled numbers | 1 s | 4.4 s | 110 MB |
-
-`trim` reads every tile. It took about 1 s and 70 MB on those million rows, sorted or not, and 3 ms on
-24 plants in a sheet of 1,000,000,000 rows.
+The words that the sheet's claims use are defined in src/meaning, and the longer proofs are in
+src/proofs. A lower module may define a word beside the code that it describes. Each module's tests are
+beside it, the tests of the whole program are in src/suites, and the scripts in test/ try the built
+program. `stet prove --thorough` and `stet test --thorough --scripts` check them all.
 
 ## What's proved, and what's tested
 A proof covers every input, and a test only those that it tries.
