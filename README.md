@@ -152,7 +152,7 @@ its neighbors, and most commands cost more.
 | Command | As pasted | After a sort has shuffled the rows |
 |-|-|-|
 | Pasting them all | 6 s, 210 MB | 11 s, 310 MB |
-| Sorting by one column | 2 s, 180 MB | 2 s, 170 MB |
+| Sorting by one column | 1.5 s, 180 MB | 1.5 s, 170 MB |
 | Printing them all as CSV | 1 s, 7 MB | 3.5 s, 150 MB |
 | Deleting a column | 1.5 s, 130 MB | 1.5 s, 130 MB |
 | `check`, or `trim`, which also reads every tile | 1 s, up to 60 MB | 1 s, up to 85 MB |
